@@ -1,0 +1,19 @@
+# Notes
+
+## Open questions
+- **What if a peer only breaks when three or more features meet?** SPEC.md blames a feature or a
+  pair. So the two that are cheapest to lose are kept apart, although they work without the others,
+  and the retest tries the whole combination. Blaming larger groups would be more exact, but a peer
+  that takes any five features and no six could then cause thousands of failures.
+- **Does old blame lapse by itself?** SPEC.md lets it expire, but also allows a bad combination only
+  as a marked retest. So expiry makes a retest due, and only a retest that works lifts the blame.
+- **Should blame outlive the process?** SPEC.md doesn't ask for that, so it's kept in memory only.
+
+## Rules that must always hold
+1. My required features are in every attempt.
+2. I'm never told to use a feature without its prerequisites.
+3. When a peer fails even with the bare minimum, no feature gets the blame.
+4. I'm only sent back to a known bad combination by a marked retest, after its waiting period.
+5. Once the blame is placed, I get the most valuable set that avoids it.
+6. A peer that's repaired gets its features back.
+7. One peer's trouble never costs me a feature with another.
