@@ -1,0 +1,103 @@
+// The features that the user listed, and the sets of them that may be attempted.
+
+import graph
+
+pub type Names = Set<Text>
+
+pub data Feature {
+  name: Text,
+  value: u32 = 1,  // A set is worth the sum of its features' values.
+  prerequisites: List<Text> = [],
+  is_required: Bool = false,
+}
+
+pub type InvalidFeatures =
+  | duplicate_name(Text)
+  | unknown_prerequisite(feature: Text, prerequisite: Text)
+  | prerequisite_cycle(List<Text>)
+
+pub InvalidFeatures is Shown {
+  fn text(self) -> Text {
+    match self {
+      :duplicate_name(name) => "{name} is listed twice"
+      :unknown_prerequisite(feature, prerequisite) =>
+        "{feature} needs {prerequisite}, which isn't listed"
+      :prerequisite_cycle(names) => "prerequisites form a cycle: {names.join(", ")}"
+    }
+  }
+}
+
+pub type Catalog {
+  // Each feature comes after its prerequisites, so that one pass completes or trims a set.
+  pub readonly features: List<Feature>,
+  pub readonly everything: Names,
+
+  // The bare minimum: the required features, and all that they need.
+  pub readonly minimum: Names,
+}
+
+pub fn Catalog.new(listed: [Feature]) -> Catalog fails InvalidFeatures {
+  features = prerequisites_first(listed)
+  required = Set.of(features.filter(feature => feature.is_required).map(feature => feature.name))
+  Catalog {
+    everything: Set.of(features.map(feature => feature.name)),
+    minimum: add_prerequisites(features, required),
+    features,
+  }
+}
+
+// The smallest set that may be attempted and has all of these features.
+pub fn Catalog.completed(self, names: Names) -> Names {
+  add_prerequisites(@features, @minimum.union(names))
+}
+
+// What's left of a set after dropping some features, and all that need them.
+pub fn Catalog.without(self, names: Names, dropped: [Text]) -> Names {
+  var rest = names.difference(Set.of(dropped))
+  while @features.any(feature => feature.lacks_prerequisite(rest)) {
+    for feature in @features {
+      if feature.lacks_prerequisite(rest) { rest.swap_remove(feature.name) }
+    }
+  }
+
+  rest
+}
+
+fn add_prerequisites(features: [Feature], names: Names) -> Names {
+  var all = copy names
+  while features.any(feature => feature.lacks_prerequisite(all)) {
+    for feature in reverse features {
+      if all.has(feature.name) { all.extend(feature.prerequisites) }
+    }
+  }
+
+  all
+}
+
+fn Feature.lacks_prerequisite(self, names: Names) -> Bool {
+  names.has(@name) and @prerequisites.any(name => not names.has(name))
+}
+
+fn prerequisites_first(features: [Feature]) -> List<Feature> fails InvalidFeatures {
+  var by_name = Map<Text, Feature>()
+  for feature in features {
+    if by_name.has(feature.name) { fail :duplicate_name(feature.name) }
+    by_name[feature.name] = feature
+  }
+
+  var edges = List<(Text, Text)>()
+  for feature in features {
+    for prerequisite in feature.prerequisites {
+      if not by_name.has(prerequisite) { fail :unknown_prerequisite(feature.name, prerequisite) }
+      edges.push((feature.name, prerequisite))
+    }
+  }
+
+  match graph.dependency_order(by_name.keys(), edges) {
+    :sorted(names) =>
+      names.map(name => by_name.get(name) else panic("only listed names are sorted"))
+
+    // No attempt could tell the features of a cycle apart, so none could be given the blame.
+    :cycle(names) => fail :prerequisite_cycle(names)
+  }
+}

@@ -1,0 +1,31 @@
+import ./samples { Letter, Sample, allowed_sets, names, spelled, web_features }
+
+test "the bare minimum has what the required features need" {
+  expect Catalog(web_features()).minimum == names(["tls", "tcp"])
+  expect Catalog([]).minimum.is_empty()
+}
+
+test "a list that makes no sense is refused" {
+  gzip = Feature { name: "gzip" }
+  expect Catalog([gzip, gzip]) fails :duplicate_name("gzip")
+
+  hen = Feature { name: "hen", prerequisites: ["egg"] }
+  egg = Feature { name: "egg", prerequisites: ["hen"] }
+  expect Catalog([hen]) fails :unknown_prerequisite("hen", "egg")
+  expect Catalog([gzip, hen, egg]) fails :prerequisite_cycle([_, _])
+  expect Catalog([Feature { name: "a", prerequisites: ["a"] }]) fails :prerequisite_cycle(["a"])
+}
+
+test "completing a set adds no more than it has to" (sample: Sample, wanted: List<Letter>) {
+  sets = allowed_sets(sample.features()).filter(set => set.has_all(spelled(wanted)))
+  expect sets.min_by(set => set.size) == Catalog(sample.features()).completed(spelled(wanted))
+}
+
+test "dropping a feature loses no more than it has to" (sample: Sample, dropped: Letter) {
+  catalog = Catalog(sample.features())
+  sets = allowed_sets(sample.features()).filter(set => not set.has(dropped.name))
+  expect sets.is_empty() == catalog.minimum.has(dropped.name)
+  if sets.max_by(set => set.size) is some(largest) {
+    expect catalog.without(catalog.everything, [dropped.name]) == largest
+  }
+}

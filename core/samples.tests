@@ -1,0 +1,53 @@
+// Lists of features for the tests, and a slow model of the sets that SPEC.md allows.
+
+import ./catalog { Feature, Names }
+
+pub fn names(list: [Text]) -> Names { Set.of(list) }
+
+pub fn web_features() -> List<Feature> {
+  [
+    Feature { name: "tls", is_required: true, prerequisites: ["tcp"] },
+    Feature { name: "tcp" },
+    Feature { name: "pipelining", value: 30, prerequisites: ["keep-alive"] },
+    Feature { name: "keep-alive", value: 20 },
+    Feature { name: "gzip", value: 40 },
+    Feature { name: "ranges", value: 10 },
+    Feature { name: "trailers", value: 5 },
+  ]
+}
+
+// Generated tests use so few features that their faults often overlap.
+pub type Letter = a | b | c | d | e | f
+pub type SmallValue = u32 where it <= 9
+
+pub data Sample { values: [SmallValue; 6], links: List<(Letter, Letter)>, required: Letter? }
+
+// Only links to a later letter count, since a cycle would be refused.
+pub fn Sample.features(self) -> List<Feature> {
+  Letter.all.map(letter => Feature {
+    name: letter.name,
+    value: @values[Int(letter)],
+    prerequisites: spelled(
+      Letter.all.filter(other => Int(other) > Int(letter) and @links.has((letter, other)))
+    ).keys(),
+    is_required: @required == letter,
+  })
+}
+
+pub fn spelled(letters: [Letter]) -> Names { Set.of(letters.map(letter => "{letter.name}")) }
+
+pub fn is_allowed(features: [Feature], set: Names) -> Bool {
+  features.all(feature => {
+    if set.has(feature.name) {
+      feature.prerequisites.all(name => set.has(name))
+    } else {
+      not feature.is_required
+    }
+  })
+}
+
+pub fn allowed_sets(features: [Feature]) -> List<Names> {
+  var sets: List<Names> = [names([])]
+  for feature in features { sets += sets.map(set => set.union(names([feature.name]))) }
+  sets.filter(set => is_allowed(features, set))
+}
