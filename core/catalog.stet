@@ -34,6 +34,9 @@ pub type Catalog {
 
   // The bare minimum: the required features, and all that they need.
   pub readonly minimum: Names,
+
+  // For each feature, those that list it as a prerequisite.
+  needed_by: Map<Text, List<Text>>,
 }
 
 pub fn Catalog.new(listed: [Feature]) -> Catalog fails InvalidFeatures {
@@ -42,8 +45,18 @@ pub fn Catalog.new(listed: [Feature]) -> Catalog fails InvalidFeatures {
   Catalog {
     everything: Set.of(features.map(feature => feature.name)),
     minimum: add_prerequisites(features, required),
+    needed_by: direct_dependents(features),
     features,
   }
+}
+
+pub fn Catalog.value_of(self, names: Names) -> Int {
+  @features.sum(feature => if names.has(feature.name) { Int(feature.value) } else { 0 })
+}
+
+// These features, and all that would be lost with them.
+pub fn Catalog.with_dependents(self, names: [Text]) -> Names {
+  graph.reachable(names, name => @needed_by.get(name) else [])
 }
 
 // The smallest set that may be attempted and has all of these features.
@@ -76,6 +89,15 @@ fn add_prerequisites(features: [Feature], names: Names) -> Names {
 
 fn Feature.lacks_prerequisite(self, names: Names) -> Bool {
   names.has(@name) and @prerequisites.any(name => not names.has(name))
+}
+
+fn direct_dependents(features: [Feature]) -> Map<Text, List<Text>> {
+  var needed_by = Map<Text, List<Text>>()
+  for feature in features {
+    for name in feature.prerequisites { needed_by.get_or_insert(name, []).push(feature.name) }
+  }
+
+  needed_by
 }
 
 fn prerequisites_first(features: [Feature]) -> List<Feature> fails InvalidFeatures {

@@ -51,3 +51,29 @@ pub fn allowed_sets(features: [Feature]) -> List<Names> {
   for feature in features { sets += sets.map(set => set.union(names([feature.name]))) }
   sets.filter(set => is_allowed(features, set))
 }
+
+// What a set is worth, and then its size, which breaks ties.
+pub fn score(features: [Feature], set: Names) -> (Int, Int) {
+  (features.filter(feature => set.has(feature.name)).sum(feature => Int(feature.value)), set.size)
+}
+
+pub fn avoids(set: Names, faults: [Names]) -> Bool { not faults.any(fault => set.has_all(fault)) }
+
+pub fn is_best(features: [Feature], faults: [Names], chosen: Names) -> Bool {
+  sets = allowed_sets(features).filter(set => avoids(set, faults))
+  sets.has(chosen) and sets.all(set => score(features, set) <= score(features, chosen))
+}
+
+// Each pair is a fault, of one feature if its letters are the same. One that the bare minimum holds
+// is left out, since that's a peer that is down.
+pub fn Sample.faults(self, pairs: [(Letter, Letter)]) -> List<Names> {
+  sets = allowed_sets(@features())
+  pairs
+    .map(pair => spelled([pair.0, pair.1]))
+    .filter(fault => sets.any(set => not set.has_all(fault)))
+}
+
+// Features named f0, f1 and so on, each worth more than the one before.
+pub fn numbered_features(count: Size) -> List<Feature> {
+  List.filled_by(count, i => Feature { name: "f{i}", value: u32(i + 1) })
+}
