@@ -59,6 +59,17 @@ pub fn Catalog.with_dependents(self, names: [Text]) -> Names {
   graph.reachable(names, name => @needed_by.get(name) else [])
 }
 
+// The optional features of a set, in order of the value that's lost by dropping each. So a feature
+// comes before its prerequisites.
+pub fn Catalog.cheapest_first(self, names: Names) -> List<Text> {
+  losses = names.difference(@minimum).map(name => {
+    lost = @with_dependents([name]).intersection(names)
+    (@value_of(lost), lost.size, name)
+  })
+
+  losses.sorted().map(((_, _, name)) => name)
+}
+
 // The smallest set that may be attempted and has all of these features.
 pub fn Catalog.completed(self, names: Names) -> Names {
   add_prerequisites(@features, @minimum.union(names))

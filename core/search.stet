@@ -1,0 +1,108 @@
+// Finds out what made one set of features fail, an attempt at a time.
+
+import ./catalog { Catalog, Names }
+
+// The stages, in order. A peer that goes down makes innocent features look guilty. So once the
+// suspects are narrowed down, they have to fail again between two working baselines, and no single
+// outage can fake both that and the narrowing.
+table Stage       | is_baseline: Bool {
+  first_baseline  | true
+  repeating       | false
+  narrowing       | false
+  second_baseline | true
+  confirming      | false
+  last_baseline   | true
+}
+
+pub type Search {
+  stage: Stage,
+
+  // The set to attempt next.
+  pub readonly probe: Names,
+
+  // The smallest set that has failed.
+  pub readonly failing: Names,
+  working: List<Names>,
+
+  // Dropping the cheapest features first keeps the probes as useful as they can be.
+  drop_order: List<Text>,
+}
+
+pub type Verdict = undecided | no_blame | blame(Names)
+
+pub fn Search.new(catalog: Catalog, failed: Names) -> Search {
+  Search {
+    stage: :first_baseline,
+    probe: catalog.minimum,
+    failing: failed,
+    working: [],
+    drop_order: catalog.cheapest_first(failed),
+  }
+}
+
+// Whether the probe is the bare minimum, which shows whether the peer is up.
+pub fn Search.is_at_baseline(self) -> Bool { @stage.is_baseline }
+
+// Takes the outcome of attempting the probe. The search is over unless it's still undecided.
+pub fn Search.record(edit self, catalog: Catalog, worked: Bool) -> Verdict {
+  if worked { @working.push(@probe) }
+
+  match (@stage, worked) {
+    (:first_baseline, true) => @go_to(:repeating, @failing)
+    (:repeating, false) | (:narrowing, _) => {
+      if not worked { @failing = @probe }
+      match @smaller_probe(catalog) {
+        some(probe) => @go_to(:narrowing, probe)
+        none => @go_to(:second_baseline, catalog.minimum)
+      }
+    }
+    (:second_baseline, true) => @go_to(:confirming, @failing)
+    (:confirming, false) => @go_to(:last_baseline, catalog.minimum)
+    (:last_baseline, true) => return :blame(@culprits(catalog))
+
+    // The peer is down.
+    (:first_baseline | :second_baseline | :last_baseline, false) => return :no_blame
+
+    // The failure has passed.
+    (:repeating | :confirming, true) => return :no_blame
+  }
+
+  :undecided
+}
+
+fn Search.go_to(edit self, stage: Stage, take probe: Names) {
+  @stage = stage
+  @probe = probe
+}
+
+// Drops a group of suspects from the failing set, or returns none if the failure needs every
+// feature that's left. The group is all the suspects, or half of the smallest group that it has
+// helped to drop.
+fn Search.smaller_probe(self, catalog: Catalog) -> Names? {
+  suspects = @drop_order.filter(name => @failing.has(name) and not @works_without(catalog, [name]))
+  if suspects.is_empty() { return none }
+
+  var group_size = suspects.size
+  if @works_without(catalog, suspects) {
+    sizes = List.filled_by(suspects.size, i => i + 1)
+    smallest = sizes.partition_point(size => not @works_without(catalog, suspects[..size])) + 1
+    group_size = smallest / 2
+  }
+
+  catalog.without(@failing, suspects[..group_size])
+}
+
+// A part of a set that worked is taken to work too.
+fn Search.works_without(self, catalog: Catalog, dropped: [Text]) -> Bool {
+  lost = catalog.with_dependents(dropped)
+  @working.any(set => @failing.all(name => set.has(name) or lost.has(name)))
+}
+
+// The feature or pair to blame. It leaves out what's only there as a prerequisite.
+fn Search.culprits(self, catalog: Catalog) -> Names {
+  involved = @drop_order.filter(name => {
+    @failing.has(name) and catalog.with_dependents([name]).intersection(@failing).size == 1
+  })
+
+  Set.of(involved.first_items(2))
+}

@@ -1,0 +1,73 @@
+import ./catalog { Feature }
+import ./samples { Letter, Sample, allowed_sets, avoids, names, numbered_features, web_features }
+
+// Searches to the end, with a peer that answers by the attempt's number and features. Returns the
+// verdict and the number of attempts.
+fn run(features: [Feature], works: fn(Int, Names) -> Bool) -> (Verdict, Int) {
+  catalog = Catalog(features)
+  var search = Search(catalog, catalog.everything), attempts = 0
+  loop {
+    verdict = search.record(catalog, works(attempts, search.probe))
+    attempts += 1
+    if verdict is not :undecided { return (verdict, attempts) }
+  }
+}
+
+fn verdict_on(fault: [Text]) -> Verdict {
+  run(web_features(), (_, probe) => avoids(probe, [names(fault)])).0
+}
+
+test "the blame falls on the feature or pair that breaks" {
+  expect verdict_on(["gzip"]) == :blame(names(["gzip"]))
+  expect verdict_on(["gzip", "ranges"]) == :blame(names(["gzip", "ranges"]))
+}
+
+test "a feature and its prerequisite are told apart" {
+  expect verdict_on(["pipelining"]) == :blame(names(["pipelining"]))
+  expect verdict_on(["keep-alive"]) == :blame(names(["keep-alive"]))
+}
+
+test "a required feature doesn't share the blame" {
+  expect verdict_on(["tls", "gzip"]) == :blame(names(["gzip"]))
+}
+
+test "of three features that break together, the cheapest pair is blamed" {
+  expect verdict_on(["gzip", "ranges", "trailers"]) == :blame(names(["ranges", "trailers"]))
+}
+
+test "nothing is blamed if the peer is down, or the failure doesn't repeat" {
+  expect run(web_features(), (_, _) => false) == (:no_blame, 1)
+  expect run(web_features(), (_, _) => true) == (:no_blame, 2)
+}
+
+test "an outage during the search never shifts the blame" {
+  start = each(0..16)
+  end = start + each(1..16)
+  for fault in [names(["gzip"]), names(["keep-alive"]), names(["pipelining", "ranges"])] {
+    (verdict, _) =
+      run(web_features(), (i, probe) => not (start <= i < end) and avoids(probe, [fault]))
+    expect verdict == :no_blame or verdict == :blame(fault)
+  }
+}
+
+test "suspects are dropped in groups" {
+  // Halving 256 features takes 8 attempts for each culprit. One more clears the rest, and there are
+  // 5 checks.
+  fault = names(["f{each(0, 1, 77, 128, 255)}", "f{each(0, 77, 200, 255)}"])
+  (verdict, attempts) = run(numbered_features(256), (_, probe) => avoids(probe, [fault]))
+  expect verdict == :blame(fault)
+  expect attempts <= 9 * fault.size + 5
+}
+
+test "the blame rules out just the sets that one fault breaks" (
+  sample: Sample,
+  pairs: List<(Letter, Letter)>,
+) {
+  faults = sample.faults(pairs)
+  if faults.is_empty() { return }
+
+  (verdict, _) = run(sample.features(), (_, probe) => avoids(probe, faults))
+  sets = allowed_sets(sample.features())
+  expect verdict is :blame(blamed)
+    and faults.any(fault => sets.all(set => set.has_all(fault) == set.has_all(blamed)))
+}
