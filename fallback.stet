@@ -1,9 +1,49 @@
 // Learns which optional features break with each peer, keeps the most valuable set that works, and
 // tries the dropped features again later.
+//
+// Call `propose` before each attempt, and `report` after it.
 
 pub module
 
-import ./core/catalog
+import ./core/catalog { Catalog }
+import ./core/peer as peers { Peer }
 
 pub type Feature = catalog.Feature
 pub type InvalidFeatures = catalog.InvalidFeatures
+pub type Attempt = peers.Attempt
+pub type Purpose = peers.Purpose
+pub type Outcome = peers.Outcome
+pub type Blame = peers.Blame
+
+pub type Fallback {
+  catalog: Catalog,
+
+  // A healthy peer has no entry, so it takes no memory.
+  troubled: Map<Text, Peer> = Map(),
+}
+
+pub fn Fallback.new(features: [Feature]) -> Fallback fails InvalidFeatures {
+  Fallback { catalog: Catalog(features) }
+}
+
+// Returns the features to try next with a peer.
+pub fn Fallback.propose(self, peer: Str) -> Attempt {
+  if @troubled.get(peer) is some(known) { return known.propose(peer) }
+  Peer(@catalog).propose(peer)
+}
+
+// Learns from how an attempt went.
+pub fn Fallback.report(edit self, attempt: Attempt, outcome: Outcome) {
+  var known = @troubled.swap_remove(attempt.peer) else Peer(@catalog)
+  known.report(@catalog, attempt, outcome)
+  if not known.is_healthy() { @troubled[attempt.peer] = known }
+}
+
+// What's known to break with a peer, oldest first.
+pub fn Fallback.blames(self, peer: Str) -> List<Blame> { @troubled.get(peer)?.blames else [] }
+
+// The peers that have some blame, or a failure that's still being looked into.
+pub fn Fallback.troubled_peers(self) -> List<Text> { @troubled.keys() }
+
+// Drops all that's known about a peer, as when it has been upgraded or has gone for good.
+pub fn Fallback.forget(edit self, peer: Str) { _ = @troubled.swap_remove(peer) }

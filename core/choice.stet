@@ -28,7 +28,7 @@ fn best_part(catalog: Catalog, offered: Names, kept: Names, conflicts: [Names]) 
     group = related(catalog, chosen, kept, conflict, conflicts)
     name = most_disputed(group, kept)
     if_dropped = best_part(catalog, catalog.without(chosen, [name]), kept, group)
-    if_kept = best_part(catalog, chosen, catalog.completed(kept.union(Set.of([name]))), group)
+    if_kept = best_part(catalog, chosen, catalog.completed(Set.of([name]).union(kept)), group)
     chosen = try better(catalog, if_kept, if_dropped)
   }
 

@@ -1,0 +1,36 @@
+// A client for the tests. Its peer breaks whenever an attempt holds one of the given faults.
+
+import fallback { Attempt, Fallback, Outcome }
+import /core/catalog { Names }
+import /core/samples { avoids, web_features }
+
+pub const peer = "peer"
+
+pub fn answer(attempt: Attempt, faults: [Names]) -> Outcome {
+  if avoids(attempt.features, faults) { :worked } else { :failed }
+}
+
+pub fn try_once(edit learner: Fallback, faults: [Names]) -> Attempt {
+  attempt = learner.propose(peer)
+  learner.report(attempt, answer(attempt, faults))
+  attempt
+}
+
+// Makes attempts until the best set works, and returns that set.
+pub fn settle(edit learner: Fallback, faults: [Names]) -> Names {
+  for _ in 0..1000 {
+    attempt = try_once(edit learner, faults)
+    if attempt.purpose is :best and avoids(attempt.features, faults) { return attempt.features }
+  }
+
+  panic("the attempts never settled")
+}
+
+pub fn blamed(learner: Fallback) -> List<Names> {
+  learner.blames(peer).map(blame => blame.features)
+}
+
+// The web features that a set leaves out.
+pub fn dropped(set: Names) -> Names {
+  Set.of(web_features().map(feature => feature.name)).difference(set)
+}

@@ -1,0 +1,60 @@
+import fallback { Fallback, Feature }
+import /core/samples { Letter, Sample, is_best, names, numbered_features, web_features }
+import ./client { blamed, dropped, peer, settle, try_once }
+
+test "a healthy peer gets everything, and takes no memory" {
+  var learner = Fallback(web_features())
+  expect dropped(try_once(edit learner, []).features).is_empty()
+  expect learner.troubled_peers().is_empty()
+}
+
+test "blame is remembered for one peer, until it's forgotten" {
+  var learner = Fallback(web_features())
+  faults = [names(["keep-alive"]), names(["gzip", "ranges"])]
+  expect dropped(settle(edit learner, faults)) == names(["keep-alive", "pipelining", "ranges"])
+  expect blamed(learner) == faults
+  expect dropped(learner.propose("other").features).is_empty()
+  expect learner.troubled_peers() == [peer]
+
+  learner.forget(peer)
+  expect dropped(learner.propose(peer).features).is_empty()
+}
+
+test "an outage blames nothing, however long it lasts" {
+  var learner = Fallback(web_features())
+  for _ in 0..each(1..12) { _ = try_once(edit learner, [names([])]) }
+  expect dropped(settle(edit learner, [])).is_empty()
+  expect learner.troubled_peers().is_empty()
+}
+
+test "an outage only delays finding a real fault" {
+  var learner = Fallback(web_features())
+  faults = [names(["gzip", "ranges"])]
+  for _ in 0..each(0..16) { _ = try_once(edit learner, faults) }
+  for _ in 0..each(1..10) { _ = try_once(edit learner, [names([])]) }
+  expect dropped(settle(edit learner, faults)) == names(["ranges"])
+  expect blamed(learner) == faults
+}
+
+test "with nothing optional there's nothing to search for" {
+  var learner = Fallback([Feature { name: "tls", is_required: true }][..each(0, 1)])
+  _ = try_once(edit learner, [names([])])
+  expect learner.troubled_peers().is_empty()
+}
+
+test "a peer that takes any five features, but no six, ends up with five" {
+  var learner = Fallback(numbered_features(10))
+  var attempt = learner.propose(peer)
+  while attempt.purpose is not :best or attempt.features.size > 5 {
+    learner.report(attempt, if attempt.features.size <= 5 { :worked } else { :failed })
+    attempt = learner.propose(peer)
+  }
+
+  expect attempt.features == names(["f5", "f6", "f7", "f8", "f9"])
+}
+
+test "it settles on the best set that works" (sample: Sample, pairs: List<(Letter, Letter)>) {
+  var learner = Fallback(sample.features())
+  faults = sample.faults(pairs)
+  expect is_best(sample.features(), faults, settle(edit learner, faults))
+}
