@@ -1,7 +1,8 @@
 // Learns which optional features break with each peer, keeps the most valuable set that works, and
 // tries the dropped features again later.
 //
-// Call `propose` before each attempt, and `report` after it.
+// Call `propose` before each attempt, and `report` after it. Both take the time, as from
+// `Clock.monotonic()`, since the package itself uses no clock and no network.
 
 pub module
 
@@ -10,6 +11,8 @@ import ./core/peer as peers { Peer }
 
 pub type Feature = catalog.Feature
 pub type InvalidFeatures = catalog.InvalidFeatures
+pub type Options = peers.Options
+pub type Wait = peers.Wait
 pub type Attempt = peers.Attempt
 pub type Purpose = peers.Purpose
 pub type Outcome = peers.Outcome
@@ -17,25 +20,28 @@ pub type Blame = peers.Blame
 
 pub type Fallback {
   catalog: Catalog,
+  options: Options,
 
   // A healthy peer has no entry, so it takes no memory.
   troubled: Map<Text, Peer> = Map(),
 }
 
-pub fn Fallback.new(features: [Feature]) -> Fallback fails InvalidFeatures {
-  Fallback { catalog: Catalog(features) }
+pub fn Fallback.new(features: [Feature], options: Options = Options {}) -> Fallback
+    fails InvalidFeatures {
+  Fallback { catalog: Catalog(features), options }
 }
 
 // Returns the features to try next with a peer.
-pub fn Fallback.propose(self, peer: Str) -> Attempt {
-  if @troubled.get(peer) is some(known) { return known.propose(peer) }
-  Peer(@catalog).propose(peer)
+pub fn Fallback.propose(edit self, peer: Str, now: MonotonicTime) -> Attempt {
+  if edit @troubled.get(peer) is some(known) { return known.propose(@catalog, peer, now) }
+  var healthy = Peer(@catalog)
+  healthy.propose(@catalog, peer, now)
 }
 
 // Learns from how an attempt went.
-pub fn Fallback.report(edit self, attempt: Attempt, outcome: Outcome) {
+pub fn Fallback.report(edit self, attempt: Attempt, outcome: Outcome, now: MonotonicTime) {
   var known = @troubled.swap_remove(attempt.peer) else Peer(@catalog)
-  known.report(@catalog, attempt, outcome)
+  known.report(@catalog, @options, attempt, outcome, now)
   if not known.is_healthy() { @troubled[attempt.peer] = known }
 }
 

@@ -5,9 +5,10 @@ import ./choice
 import ./search { Search }
 
 pub type Purpose =
-  | best      // The most valuable set that isn't known to be bad.
-  | baseline  // The bare minimum, to see whether the peer is up.
-  | probe     // A step in finding what broke.
+  | best           // The most valuable set that isn't known to be bad.
+  | baseline       // The bare minimum, to see whether the peer is up.
+  | probe          // A step in finding what broke.
+  | retest(Names)  // These features are known to be bad, but may have been repaired.
 
 // A set of features to try with a peer.
 pub type Attempt {
@@ -18,13 +19,33 @@ pub type Attempt {
 
 pub type Outcome = worked | failed
 
+pub type Wait = Duration where it > 0s
+
+pub data Options {
+  // How long new blame waits for its retest.
+  first_wait: Wait = 10m,
+
+  // The wait doubles each time that a retest confirms the blame, until it reaches this. It never
+  // shrinks, so a first wait that's longer than this stays as it is.
+  longest_wait: Wait = 24h,
+}
+
 pub type Blame {
   // A feature that breaks, or a pair that breaks together.
   pub readonly features: Names,
 
   // The smallest whole set that was seen to fail.
   pub readonly combination: Names,
+
+  // The waiting period, which starts when the blame is placed, and again with each retest.
+  pub readonly wait: Duration,
+  pub readonly waiting_since: MonotonicTime,
+
+  // Its retest has failed, but an outage may be why. The next attempt at the best set will tell.
+  has_failed_retest: Bool = false,
 }
+
+pub fn Blame.is_due(self, now: MonotonicTime) -> Bool { now - @waiting_since >= @wait }
 
 pub type Peer {
   pub readonly blames: List<Blame> = [],
@@ -32,6 +53,9 @@ pub type Peer {
   // This is costly to work out, so it's kept until the blames change.
   best: Names,
   search: Search? = none,
+
+  // Retests never come twice in a row, or a client that seldom connects would get nothing else.
+  was_just_retested: Bool = false,
 }
 
 pub fn Peer.new(catalog: Catalog) -> Peer { Peer { best: catalog.everything } }
@@ -39,36 +63,125 @@ pub fn Peer.new(catalog: Catalog) -> Peer { Peer { best: catalog.everything } }
 // Whether there's nothing to remember about it.
 pub fn Peer.is_healthy(self) -> Bool { @blames.is_empty() and @search is none }
 
-pub fn Peer.propose(self, name: Str) -> Attempt {
+pub fn Peer.propose(edit self, catalog: Catalog, name: Str, now: MonotonicTime) -> Attempt {
   if @search is some(search) {
     purpose: Purpose = if search.is_at_baseline() { :baseline } else { :probe }
     return Attempt { peer: name, features: search.probe, purpose }
   }
 
+  if not @was_just_retested and next_retest(catalog, @blames, now) is some((index, features)) {
+    @was_just_retested = true
+
+    // Starting the wait now gives the retest to one caller, and repeats it if it's never reported.
+    @blames[index].waiting_since = now
+    return Attempt { peer: name, features, purpose: :retest(@blames[index].features) }
+  }
+
+  @was_just_retested = false
   Attempt { peer: name, features: @best, purpose: :best }
 }
 
-pub fn Peer.report(edit self, catalog: Catalog, attempt: Attempt, outcome: Outcome) {
+// Picks the blame that's been due for longest, so that each gets its turn. Returns its index, and
+// the set to attempt.
+fn next_retest(catalog: Catalog, blames: [Blame], now: MonotonicTime) -> (Int, Names)? {
+  due = List.filled_by(blames.size, index => index).filter(index => blames[index].is_due(now))
+  for index in due.sorted_by(each => blames[each].waiting_since + blames[each].wait) {
+    if retest_set(catalog, blames, index) is some(features) { return (index, features) }
+  }
+
+  none
+}
+
+// A retest holds no other blame, which would get past its own wait and spoil the answer.
+fn retest_set(catalog: Catalog, blames: [Blame], index: Int) -> Names? {
+  blame = blames[index]
+  if avoids_others(blame.combination, blames, index) { return blame.combination }
+
+  // A pair that needed a third feature to fail can come back alone, once the third is ruled out.
+  alone = catalog.completed(blame.features)
+  if avoids_others(alone, blames, index) { alone } else { none }
+}
+
+fn avoids_others(set: Names, blames: [Blame], index: Int) -> Bool {
+  every other, blame in blames { other == index or not set.has_all(blame.features) }
+}
+
+pub fn Peer.report(
+  edit self,
+  catalog: Catalog,
+  options: Options,
+  attempt: Attempt,
+  outcome: Outcome,
+  now: MonotonicTime,
+) {
   match attempt.purpose {
-    :best => @report_best(catalog, attempt, outcome)
-    :baseline | :probe => @report_probe(catalog, outcome)
+    :best => @report_best(catalog, options, attempt, outcome)
+    :baseline | :probe => @report_probe(catalog, options, outcome, now)
+    :retest(features) => @report_retest(catalog, features, outcome, now)
   }
 }
 
-fn Peer.report_best(edit self, catalog: Catalog, attempt: Attempt, outcome: Outcome) {
+fn Peer.report_best(
+  edit self,
+  catalog: Catalog,
+  options: Options,
+  attempt: Attempt,
+  outcome: Outcome,
+) {
   if @search is not none or attempt.features != @best { return }
+
+  for edit blame in @blames {
+    if not blame.has_failed_retest { continue }
+    blame.has_failed_retest = false
+    if outcome is :worked {
+      blame.wait = max(blame.wait, min(blame.wait * 2, options.longest_wait))
+    }
+  }
 
   if outcome is :failed and @best != catalog.minimum { @search = Search(catalog, @best) }
 }
 
-fn Peer.report_probe(edit self, catalog: Catalog, outcome: Outcome) {
+fn Peer.report_probe(
+  edit self,
+  catalog: Catalog,
+  options: Options,
+  outcome: Outcome,
+  now: MonotonicTime,
+) {
   var search = @search.take() else return
   match search.record(catalog, outcome is :worked) {
     :undecided => @search = search
     :no_blame => {}
     :blame(features) => {
-      @blames.push(Blame { features, combination: search.failing })
+      @blames.push(Blame {
+        features,
+        combination: search.failing,
+        wait: options.first_wait,
+        waiting_since: now,
+      })
+
       @best = best_set(catalog, @blames)
+    }
+  }
+}
+
+fn Peer.report_retest(
+  edit self,
+  catalog: Catalog,
+  features: Names,
+  outcome: Outcome,
+  now: MonotonicTime,
+) {
+  index = @blames.find_where(blame => blame.features == features) else return
+  match outcome {
+    :worked => {
+      _ = @blames.remove(index)
+      @best = best_set(catalog, @blames)
+    }
+    :failed => {
+      edit blame = @blames[index]
+      blame.has_failed_retest = true
+      blame.waiting_since = max(blame.waiting_since, now)
     }
   }
 }

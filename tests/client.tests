@@ -5,21 +5,22 @@ import /core/catalog { Names }
 import /core/samples { avoids, web_features }
 
 pub const peer = "peer"
+pub const start = MonotonicTime.distant_past()
 
 pub fn answer(attempt: Attempt, faults: [Names]) -> Outcome {
   if avoids(attempt.features, faults) { :worked } else { :failed }
 }
 
-pub fn try_once(edit learner: Fallback, faults: [Names]) -> Attempt {
-  attempt = learner.propose(peer)
-  learner.report(attempt, answer(attempt, faults))
+pub fn try_once(edit learner: Fallback, faults: [Names], after: Duration = 0s) -> Attempt {
+  attempt = learner.propose(peer, start + after)
+  learner.report(attempt, answer(attempt, faults), start + after)
   attempt
 }
 
 // Makes attempts until the best set works, and returns that set.
-pub fn settle(edit learner: Fallback, faults: [Names]) -> Names {
+pub fn settle(edit learner: Fallback, faults: [Names], after: Duration = 0s) -> Names {
   for _ in 0..1000 {
-    attempt = try_once(edit learner, faults)
+    attempt = try_once(edit learner, faults, after)
     if attempt.purpose is :best and avoids(attempt.features, faults) { return attempt.features }
   }
 

@@ -1,6 +1,6 @@
 import fallback { Fallback, Feature }
 import /core/samples { Letter, Sample, is_best, names, numbered_features, web_features }
-import ./client { blamed, dropped, peer, settle, try_once }
+import ./client { blamed, dropped, peer, settle, start, try_once }
 
 test "a healthy peer gets everything, and takes no memory" {
   var learner = Fallback(web_features())
@@ -13,11 +13,11 @@ test "blame is remembered for one peer, until it's forgotten" {
   faults = [names(["keep-alive"]), names(["gzip", "ranges"])]
   expect dropped(settle(edit learner, faults)) == names(["keep-alive", "pipelining", "ranges"])
   expect blamed(learner) == faults
-  expect dropped(learner.propose("other").features).is_empty()
+  expect dropped(learner.propose("other", start).features).is_empty()
   expect learner.troubled_peers() == [peer]
 
   learner.forget(peer)
-  expect dropped(learner.propose(peer).features).is_empty()
+  expect dropped(learner.propose(peer, start).features).is_empty()
 }
 
 test "an outage blames nothing, however long it lasts" {
@@ -44,10 +44,10 @@ test "with nothing optional there's nothing to search for" {
 
 test "a peer that takes any five features, but no six, ends up with five" {
   var learner = Fallback(numbered_features(10))
-  var attempt = learner.propose(peer)
+  var attempt = learner.propose(peer, start)
   while attempt.purpose is not :best or attempt.features.size > 5 {
-    learner.report(attempt, if attempt.features.size <= 5 { :worked } else { :failed })
-    attempt = learner.propose(peer)
+    learner.report(attempt, if attempt.features.size <= 5 { :worked } else { :failed }, start)
+    attempt = learner.propose(peer, start)
   }
 
   expect attempt.features == names(["f5", "f6", "f7", "f8", "f9"])

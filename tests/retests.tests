@@ -1,0 +1,107 @@
+import fallback { Fallback, Options }
+import /core/catalog { Names }
+import /core/samples { Letter, Sample, is_best, names, web_features }
+import ./client { blamed, dropped, peer, settle, start, try_once }
+
+const gzip = names(["gzip"])
+const outage = names([])
+
+fn taught(faults: [Names], options: Options = Options {}) -> Fallback {
+  var learner = Fallback(web_features(), options)
+  _ = settle(edit learner, faults)
+  learner
+}
+
+test "a repaired peer gets its feature back after the wait, and no sooner" {
+  var learner = taught([gzip])
+  expect dropped(try_once(edit learner, [], 10m - 1us).features) == gzip
+
+  retest = try_once(edit learner, [], 10m)
+  expect retest.purpose == :retest(gzip) and retest.features == names(["tcp", "tls", "gzip"])
+  expect dropped(try_once(edit learner, [], 10m).features).is_empty()
+  expect learner.troubled_peers().is_empty()
+}
+
+test "each failed retest doubles the wait, up to the longest" {
+  var learner = taught([gzip], Options { first_wait: 1m, longest_wait: 5m }), time = 0s
+  for wait in [1m, 2m, 4m, 5m, 5m] {
+    time += wait
+    expect try_once(edit learner, [gzip], time - 1us).purpose == :best
+    expect try_once(edit learner, [gzip], time).purpose == :retest(gzip)
+    expect dropped(try_once(edit learner, [gzip], time).features) == gzip
+  }
+}
+
+test "a first wait that's longer than the longest isn't cut short" {
+  var learner = taught([gzip], Options { first_wait: 48h })
+  _ = settle(edit learner, [gzip], 48h)
+  expect learner.blames(peer)[0].wait == 48h
+}
+
+test "a retest that fails in an outage doesn't lengthen the wait" {
+  var learner = taught([gzip])
+  for _ in 0..each(2..8) { _ = try_once(edit learner, [outage], 10m) }
+  _ = settle(edit learner, [gzip], 10m)
+  expect learner.blames(peer).map(blame => blame.wait) == [10m]
+}
+
+test "one caller gets the retest, which is repeated if it's never reported" {
+  var learner = taught([gzip])
+  expect learner.propose(peer, start + 10m).purpose == :retest(gzip)
+  for _ in 0..3 { expect learner.propose(peer, start + 19m).purpose == :best }
+  expect learner.propose(peer, start + 20m).purpose == :retest(gzip)
+}
+
+test "a client that seldom connects gets its best set between retests, which take turns" {
+  faults = [gzip, names(["ranges"])]
+  var learner = taught(faults), time = 0s
+  for fault in faults[..] + faults {
+    time += 2000h
+    expect try_once(edit learner, faults, time).purpose == :retest(fault)
+    expect try_once(edit learner, faults, time + 1000h).purpose == :best
+  }
+}
+
+test "a pair isn't retested while one of its features is blamed alone" {
+  pair = names(["gzip", "ranges"])
+  var learner = taught([pair])
+  _ = settle(edit learner, [gzip], 5m)
+  expect try_once(edit learner, [pair], 10m).purpose == :best
+  expect try_once(edit learner, [pair], 15m).purpose == :retest(gzip)
+  expect dropped(try_once(edit learner, [pair], 15m).features) == names(["ranges"])
+  expect try_once(edit learner, [pair], 15m).purpose == :retest(pair)
+}
+
+test "a fault of three features is retested whole, until the third is ruled out" {
+  triple = names(["gzip", "ranges", "trailers"])
+  var learner = taught([triple])
+  expect try_once(edit learner, [triple], 10m).features.has_all(triple)
+  expect dropped(settle(edit learner, [gzip], 10m)) == names(["gzip", "trailers"])
+  for _ in 0..4 { _ = try_once(edit learner, [gzip], 20m) }
+  expect blamed(learner) == [gzip]
+}
+
+test "a peer that comes to insist on a blamed feature isn't lost" {
+  var learner = taught([gzip])
+  for minute in 0..15 {
+    now = start + 1m * minute
+    attempt = learner.propose(peer, now)
+    learner.report(attempt, if attempt.features.has("gzip") { :worked } else { :failed }, now)
+  }
+
+  expect learner.troubled_peers().is_empty()
+}
+
+test "when a peer's faults change, the best set follows" (
+  sample: Sample,
+  before: List<(Letter, Letter)>,
+  after: List<(Letter, Letter)>,
+) {
+  var learner = Fallback(sample.features())
+  _ = settle(edit learner, sample.faults(before))
+
+  // Six features make at most 21 blames, and each round retests one.
+  faults = sample.faults(after)
+  for _ in 0..21 { _ = settle(edit learner, faults, 10m) }
+  expect is_best(sample.features(), faults, settle(edit learner, faults, 10m))
+}
