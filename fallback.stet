@@ -7,7 +7,7 @@
 pub module
 
 import ./core/catalog { Catalog }
-import ./core/peer as peers { Peer }
+import ./core/peer as peers { Peer, Request }
 
 pub type Feature = catalog.Feature
 pub type InvalidFeatures = catalog.InvalidFeatures
@@ -21,6 +21,7 @@ pub type Blame = peers.Blame
 pub type Fallback {
   catalog: Catalog,
   options: Options,
+  attempt_count: Int = 0,
 
   // A healthy peer has no entry, so it takes no memory.
   troubled: Map<Text, Peer> = Map(),
@@ -33,12 +34,15 @@ pub fn Fallback.new(features: [Feature], options: Options = Options {}) -> Fallb
 
 // Returns the features to try next with a peer.
 pub fn Fallback.propose(edit self, peer: Str, now: MonotonicTime) -> Attempt {
-  if edit @troubled.get(peer) is some(known) { return known.propose(@catalog, peer, now) }
+  @attempt_count += 1
+  request = Request { number: @attempt_count, time: now }
+  if edit @troubled.get(peer) is some(known) { return known.propose(@catalog, peer, request) }
   var healthy = Peer(@catalog)
-  healthy.propose(@catalog, peer, now)
+  healthy.propose(@catalog, peer, request)
 }
 
-// Learns from how an attempt went.
+// Learns from how one of this Fallback's attempts went. Attempts may overlap, and a report may come
+// late, twice or never.
 pub fn Fallback.report(edit self, attempt: Attempt, outcome: Outcome, now: MonotonicTime) {
   var known = @troubled.swap_remove(attempt.peer) else Peer(@catalog)
   known.report(@catalog, @options, attempt, outcome, now)

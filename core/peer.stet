@@ -15,7 +15,11 @@ pub type Attempt {
   pub readonly peer: Text,
   pub readonly features: Names,
   pub readonly purpose: Purpose,
+  number: Int,
 }
+
+// A call for an attempt. Calls are numbered in order, which shows when a report is out of date.
+pub data Request { number: Int, time: MonotonicTime }
 
 pub type Outcome = worked | failed
 
@@ -28,6 +32,9 @@ pub data Options {
   // The wait doubles each time that a retest confirms the blame, until it reaches this. It never
   // shrinks, so a first wait that's longer than this stays as it is.
   longest_wait: Wait = 24h,
+
+  // How long a search waits for an attempt's report, before it trusts the failure of a later one.
+  report_timeout: Wait = 10s,
 }
 
 pub type Blame {
@@ -43,6 +50,9 @@ pub type Blame {
 
   // Its retest has failed, but an outage may be why. The next attempt at the best set will tell.
   has_failed_retest: Bool = false,
+
+  // The number of the last attempt that it has learned from.
+  last_attempt: Int,
 }
 
 pub fn Blame.is_due(self, now: MonotonicTime) -> Bool { now - @waiting_since >= @wait }
@@ -54,6 +64,9 @@ pub type Peer {
   best: Names,
   search: Search? = none,
 
+  // The first request that was given the search's current probe.
+  lead: Request? = none,
+
   // Retests never come twice in a row, or a client that seldom connects would get nothing else.
   was_just_retested: Bool = false,
 }
@@ -63,10 +76,12 @@ pub fn Peer.new(catalog: Catalog) -> Peer { Peer { best: catalog.everything } }
 // Whether there's nothing to remember about it.
 pub fn Peer.is_healthy(self) -> Bool { @blames.is_empty() and @search is none }
 
-pub fn Peer.propose(edit self, catalog: Catalog, name: Str, now: MonotonicTime) -> Attempt {
+pub fn Peer.propose(edit self, catalog: Catalog, name: Str, request: Request) -> Attempt {
+  Request { number, time: now } = request
   if @search is some(search) {
+    if @lead is none { @lead = request }
     purpose: Purpose = if search.is_at_baseline() { :baseline } else { :probe }
-    return Attempt { peer: name, features: search.probe, purpose }
+    return Attempt { peer: name, features: search.probe, purpose, number }
   }
 
   if not @was_just_retested and next_retest(catalog, @blames, now) is some((index, features)) {
@@ -74,11 +89,11 @@ pub fn Peer.propose(edit self, catalog: Catalog, name: Str, now: MonotonicTime) 
 
     // Starting the wait now gives the retest to one caller, and repeats it if it's never reported.
     @blames[index].waiting_since = now
-    return Attempt { peer: name, features, purpose: :retest(@blames[index].features) }
+    return Attempt { peer: name, features, purpose: :retest(@blames[index].features), number }
   }
 
   @was_just_retested = false
-  Attempt { peer: name, features: @best, purpose: :best }
+  Attempt { peer: name, features: @best, purpose: :best, number }
 }
 
 // Picks the blame that's been due for longest, so that each gets its turn. Returns its index, and
@@ -116,8 +131,8 @@ pub fn Peer.report(
 ) {
   match attempt.purpose {
     :best => @report_best(catalog, options, attempt, outcome)
-    :baseline | :probe => @report_probe(catalog, options, outcome, now)
-    :retest(features) => @report_retest(catalog, features, outcome, now)
+    :baseline | :probe => @report_probe(catalog, options, attempt, outcome, now)
+    :retest(_) => @report_retest(catalog, attempt, outcome, now)
   }
 }
 
@@ -145,10 +160,15 @@ fn Peer.report_probe(
   edit self,
   catalog: Catalog,
   options: Options,
+  attempt: Attempt,
   outcome: Outcome,
   now: MonotonicTime,
 ) {
-  var search = @search.take() else return
+  lead = @lead else return
+  if not answers_probe(lead, options, attempt, outcome, now) { return }
+
+  @lead = none
+  var search = @search.take() else panic("only a search has a lead")
   match search.record(catalog, outcome is :worked) {
     :undecided => @search = search
     :no_blame => {}
@@ -158,6 +178,7 @@ fn Peer.report_probe(
         combination: search.failing,
         wait: options.first_wait,
         waiting_since: now,
+        last_attempt: attempt.number,
       })
 
       @best = best_set(catalog, @blames)
@@ -165,14 +186,30 @@ fn Peer.report_probe(
   }
 }
 
+// Whether a report moves the search on, when many callers may hold the same probe. Any success
+// does. But in a crowd some attempt nearly always fails by chance, and often reports first, so only
+// the lead's failure counts, unless its report is overdue.
+fn answers_probe(
+  lead: Request,
+  options: Options,
+  attempt: Attempt,
+  outcome: Outcome,
+  now: MonotonicTime,
+) -> Bool {
+  if attempt.number < lead.number { return false }
+  outcome is :worked or attempt.number == lead.number or now - lead.time >= options.report_timeout
+}
+
 fn Peer.report_retest(
   edit self,
   catalog: Catalog,
-  features: Names,
+  attempt: Attempt,
   outcome: Outcome,
   now: MonotonicTime,
 ) {
-  index = @blames.find_where(blame => blame.features == features) else return
+  index = @blames.find_where(blame => attempt.purpose == :retest(blame.features)) else return
+  if attempt.number <= @blames[index].last_attempt { return }
+
   match outcome {
     :worked => {
       _ = @blames.remove(index)
@@ -181,6 +218,7 @@ fn Peer.report_retest(
     :failed => {
       edit blame = @blames[index]
       blame.has_failed_retest = true
+      blame.last_attempt = attempt.number
       blame.waiting_since = max(blame.waiting_since, now)
     }
   }

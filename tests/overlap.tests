@@ -1,0 +1,104 @@
+// Several attempts are in flight at once, and their reports are late, repeated or lost.
+
+import fallback { Attempt, Fallback }
+import tasks
+import /core/samples { Letter, Sample, allowed_sets, avoids, is_best, names, web_features }
+import ./client { answer, blamed, dropped, peer, settle, start, try_once }
+
+const gzip = names(["gzip"])
+
+test "a stray failure in a crowd doesn't end the search" {
+  var learner = Fallback(web_features())
+  _ = try_once(edit learner, [gzip])
+  crowd = List.filled_by(3, _ => learner.propose(peer, start))
+  learner.report(crowd[2], :failed, start)
+  expect learner.propose(peer, start).purpose == :baseline
+  learner.report(crowd[1], :worked, start)
+  expect learner.propose(peer, start).purpose == :probe
+}
+
+test "a lost report doesn't stall the search" {
+  var learner = Fallback(web_features())
+  for _ in 0..each(0..10) { _ = try_once(edit learner, [gzip]) }
+  _ = learner.propose(peer, start)
+  expect dropped(settle(edit learner, [gzip], 10s)) == gzip
+}
+
+test "an old retest doesn't lift new blame" {
+  var learner = Fallback(web_features())
+  _ = settle(edit learner, [gzip])
+  retest = try_once(edit learner, [], 10m)
+  _ = settle(edit learner, [gzip], 11m)
+  learner.report(retest, :worked, start + 12m)
+  expect blamed(learner) == [gzip]
+}
+
+test "a failed retest counts once, however often it's reported" {
+  var learner = Fallback(web_features())
+  _ = settle(edit learner, [gzip])
+  retest = learner.propose(peer, start + 10m)
+  for _ in 0..3 {
+    learner.report(retest, :failed, start + 10m)
+    _ = try_once(edit learner, [gzip], 10m)
+  }
+
+  expect learner.blames(peer)[0].wait == 20m
+}
+
+test "a probe's report doesn't bring back a forgotten peer" {
+  var learner = Fallback(web_features())
+  _ = try_once(edit learner, [gzip])
+  baseline = learner.propose(peer, start)
+  learner.forget(peer)
+  learner.report(baseline, each(:worked, :failed), start)
+  expect learner.troubled_peers().is_empty()
+}
+
+// A report's number says how many attempts ago its own was.
+type Step = propose | report(u8) | attempts(u8) | wait_minutes(u8)
+
+test "no order of reports blames a set that works" (
+  sample: Sample,
+  pairs: List<(Letter, Letter)>,
+  steps: List<Step>,
+) {
+  faults = sample.faults(pairs)
+  working = allowed_sets(sample.features()).filter(set => avoids(set, faults))
+  var learner = Fallback(sample.features()), time = 0s
+  var attempts: List<Attempt> = [learner.propose(peer, start)]
+  for step in steps {
+    match step {
+      :propose => attempts.push(learner.propose(peer, start + time))
+      :report(age) => {
+        attempt = attempts[attempts.size - 1 - Int(age) % attempts.size]
+        learner.report(attempt, answer(attempt, faults), start + time)
+      }
+      :attempts(count) => for _ in 0..count % 16 {
+        attempts.push(try_once(edit learner, faults, time))
+      }
+      :wait_minutes(minutes) => time += 1m * Int(minutes)
+    }
+
+    expect working.all(set => avoids(set, blamed(learner)))
+  }
+
+  expect is_best(sample.features(), faults, settle(edit learner, faults, time + 10s))
+}
+
+shared port Learner = Fallback { propose, report, blames }
+
+test "tasks that share a Fallback find the fault together" with Learner = Fallback(web_features()) {
+  faults = [names(["gzip", "ranges"])]
+  simulate(() => {
+    _ = tasks.map_index(
+      8,
+      task => for _ in 0..40 {
+        attempt = Learner.propose(peer, Clock.monotonic())
+        _ = tasks.sleep(10ms * (task + 1))
+        Learner.report(attempt, answer(attempt, faults), Clock.monotonic())
+      },
+    )
+  })
+
+  expect Learner.blames(peer).map(blame => blame.features) == faults
+}
