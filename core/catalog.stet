@@ -54,6 +54,11 @@ pub fn Catalog.value_of(self, names: Names) -> Int {
   @features.sum(feature => if names.has(feature.name) { Int(feature.value) } else { 0 })
 }
 
+// Whether some feature of the set has this one as a prerequisite.
+pub fn Catalog.is_needed_in(self, names: Names, name: Str) -> Bool {
+  @needed_by.get(name) is some(dependents) and dependents.any(dependent => names.has(dependent))
+}
+
 // These features, and all that would be lost with them.
 pub fn Catalog.with_dependents(self, names: [Text]) -> Names {
   graph.reachable(names, name => @needed_by.get(name) else [])

@@ -58,7 +58,7 @@ pub fn Search.record(edit self, catalog: Catalog, worked: Bool) -> Verdict {
     }
     (:second_baseline, true) => @go_to(:confirming, @failing)
     (:confirming, false) => @go_to(:last_baseline, catalog.minimum)
-    (:last_baseline, true) => return :blame(@culprits(catalog))
+    (:last_baseline, true) => return :blame(Set.of(@leaves(catalog).first_items(2)))
 
     // The peer is down.
     (:first_baseline | :second_baseline | :last_baseline, false) => return :no_blame
@@ -79,7 +79,9 @@ fn Search.go_to(edit self, stage: Stage, take probe: Names) {
 // feature that's left. The group is all the suspects, or half of the smallest group that it has
 // helped to drop.
 fn Search.smaller_probe(self, catalog: Catalog) -> Names? {
-  suspects = @drop_order.filter(name => @failing.has(name) and not @works_without(catalog, [name]))
+  guilty = @leaves(catalog).filter(name => @works_without(catalog, [name]))
+  needed = catalog.completed(Set.of(guilty))
+  suspects = @drop_order.filter(name => @failing.has(name) and not needed.has(name))
   if suspects.is_empty() { return none }
 
   var group_size = suspects.size
@@ -98,11 +100,9 @@ fn Search.works_without(self, catalog: Catalog, dropped: [Text]) -> Bool {
   @working.any(set => @failing.all(name => set.has(name) or lost.has(name)))
 }
 
-// The feature or pair to blame. It leaves out what's only there as a prerequisite.
-fn Search.culprits(self, catalog: Catalog) -> Names {
-  involved = @drop_order.filter(name => {
-    @failing.has(name) and catalog.with_dependents([name]).intersection(@failing).size == 1
-  })
-
-  Set.of(involved.first_items(2))
+// The optional features of the failing set that aren't there as a prerequisite, cheapest first.
+// Only these can be blamed, since dropping a prerequisite also helps when its dependent is at
+// fault.
+fn Search.leaves(self, catalog: Catalog) -> List<Text> {
+  @drop_order.filter(name => @failing.has(name) and not catalog.is_needed_in(@failing, name))
 }

@@ -59,6 +59,15 @@ test "suspects are dropped in groups" {
   expect attempts <= 9 * fault.size + 5
 }
 
+test "a chain of prerequisites is halved too" {
+  var features = numbered_features(128)
+  for i in 1..128 { features[i].prerequisites = ["f{i - 1}"] }
+  fault = names(["f{each(0, 1, 40, 100, 127)}"])
+  (verdict, attempts) = run(features, (_, probe) => avoids(probe, [fault]))
+  expect verdict == :blame(fault)
+  expect attempts <= 7 + 5
+}
+
 test "the blame rules out just the sets that one fault breaks" (
   sample: Sample,
   pairs: List<(Letter, Letter)>,
