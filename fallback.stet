@@ -8,6 +8,9 @@ pub module
 
 import ./core/catalog { Catalog }
 import ./core/peer as peers { Peer, Request }
+import ./core/search
+
+pub type Confirmations = search.Confirmations
 
 pub type Feature = catalog.Feature
 pub type InvalidFeatures = catalog.InvalidFeatures

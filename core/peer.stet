@@ -2,7 +2,7 @@
 
 import ./catalog { Catalog, Names }
 import ./choice
-import ./search { Search }
+import ./search { Confirmations, Search }
 
 pub type Purpose =
   | best           // The most valuable set that isn't known to be bad.
@@ -35,6 +35,10 @@ pub data Options {
 
   // How long a search waits for an attempt's report, before it trusts the failure of a later one.
   report_timeout: Wait = 10s,
+
+  // How many more times a suspect has to fail, once it's found. Each one costs two attempts, and
+  // makes it less likely that chance failures get a feature blamed.
+  confirmations: Confirmations = 2,
 }
 
 pub type Blame {
@@ -153,7 +157,9 @@ fn Peer.report_best(
     }
   }
 
-  if outcome is :failed and @best != catalog.minimum { @search = Search(catalog, @best) }
+  if outcome is :failed and @best != catalog.minimum {
+    @search = Search(catalog, @best, options.confirmations)
+  }
 }
 
 fn Peer.report_probe(

@@ -2,20 +2,22 @@
 
 import ./catalog { Catalog, Names }
 
-// The stages, in order. A peer that goes down makes innocent features look guilty. So once the
-// suspects are narrowed down, they have to fail again between two working baselines, and no single
-// outage can fake both that and the narrowing.
-table Stage       | is_baseline: Bool {
-  first_baseline  | true
-  repeating       | false
-  narrowing       | false
-  second_baseline | true
-  confirming      | false
-  last_baseline   | true
+// The stages, in order. A peer that goes down makes innocent features look guilty. So the last two
+// stages alternate, and what was narrowed down has to fail again between working baselines. No
+// single outage can fake both that and the narrowing.
+table Stage      | is_baseline: Bool {
+  first_baseline | true
+  repeating      | false
+  narrowing      | false
+  later_baseline | true
+  confirming     | false
 }
+
+pub type Confirmations = Int where it >= 1
 
 pub type Search {
   stage: Stage,
+  confirmations_left: Int,
 
   // The set to attempt next.
   pub readonly probe: Names,
@@ -30,9 +32,10 @@ pub type Search {
 
 pub type Verdict = undecided | no_blame | blame(Names)
 
-pub fn Search.new(catalog: Catalog, failed: Names) -> Search {
+pub fn Search.new(catalog: Catalog, failed: Names, confirmations: Confirmations) -> Search {
   Search {
     stage: :first_baseline,
+    confirmations_left: confirmations,
     probe: catalog.minimum,
     failing: failed,
     working: [],
@@ -53,15 +56,18 @@ pub fn Search.record(edit self, catalog: Catalog, worked: Bool) -> Verdict {
       if not worked { @failing = @probe }
       match @smaller_probe(catalog) {
         some(probe) => @go_to(:narrowing, probe)
-        none => @go_to(:second_baseline, catalog.minimum)
+        none => @go_to(:later_baseline, catalog.minimum)
       }
     }
-    (:second_baseline, true) => @go_to(:confirming, @failing)
-    (:confirming, false) => @go_to(:last_baseline, catalog.minimum)
-    (:last_baseline, true) => return :blame(Set.of(@leaves(catalog).first_items(2)))
+    (:later_baseline, true) if @confirmations_left > 0 => @go_to(:confirming, @failing)
+    (:confirming, false) => {
+      @confirmations_left -= 1
+      @go_to(:later_baseline, catalog.minimum)
+    }
+    (:later_baseline, true) => return :blame(Set.of(@leaves(catalog).first_items(2)))
 
     // The peer is down.
-    (:first_baseline | :second_baseline | :last_baseline, false) => return :no_blame
+    (:first_baseline | :later_baseline, false) => return :no_blame
 
     // The failure has passed.
     (:repeating | :confirming, true) => return :no_blame

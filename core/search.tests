@@ -5,7 +5,7 @@ import ./samples { Letter, Sample, allowed_sets, avoids, names, numbered_feature
 // verdict and the number of attempts.
 fn run(features: [Feature], works: fn(Int, Names) -> Bool) -> (Verdict, Int) {
   catalog = Catalog(features)
-  var search = Search(catalog, catalog.everything), attempts = 0
+  var search = Search(catalog, catalog.everything, 1), attempts = 0
   loop {
     verdict = search.record(catalog, works(attempts, search.probe))
     attempts += 1

@@ -1,4 +1,4 @@
-import fallback { Fallback, Feature }
+import fallback { Fallback, Feature, Options }
 import /core/samples { Letter, Sample, is_best, names, numbered_features, web_features }
 import ./client { blamed, dropped, peer, settle, start, try_once }
 
@@ -34,6 +34,28 @@ test "an outage only delays finding a real fault" {
   for _ in 0..each(1..10) { _ = try_once(edit learner, [names([])]) }
   expect dropped(settle(edit learner, faults)) == names(["ranges"])
   expect blamed(learner) == faults
+}
+
+test "blame waits for as many confirmations as were asked for" {
+  confirmations = each(1, 2, 5)
+  var learner = Fallback([Feature { name: "gzip" }], Options { confirmations }), failures = 0
+  while blamed(learner).is_empty() {
+    if try_once(edit learner, [names(["gzip"])]).features.has("gzip") { failures += 1 }
+  }
+
+  // The first failure and its repeat come before those.
+  expect failures == 2 + confirmations
+}
+
+test "three chance failures never blame a healthy peer" {
+  first = each(1..12)
+  second = first + each(1..16)
+  var learner = Fallback(web_features())
+  for i in 0..60 {
+    attempt = learner.propose(peer, start)
+    learner.report(attempt, if [0, first, second].has(i) { :failed } else { :worked }, start)
+    expect blamed(learner).is_empty()
+  }
 }
 
 test "with nothing optional there's nothing to search for" {
