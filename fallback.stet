@@ -10,12 +10,11 @@ import ./core/catalog { Catalog }
 import ./core/peer as peers { Peer, Request }
 import ./core/search
 
-pub type Confirmations = search.Confirmations
-
 pub type Feature = catalog.Feature
 pub type InvalidFeatures = catalog.InvalidFeatures
 pub type Options = peers.Options
 pub type Wait = peers.Wait
+pub type Confirmations = search.Confirmations
 pub type Attempt = peers.Attempt
 pub type Purpose = peers.Purpose
 pub type Outcome = peers.Outcome
