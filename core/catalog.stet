@@ -38,8 +38,11 @@ pub type Catalog {
   // For each feature, those that list it as a prerequisite.
   needed_by: Map<Text, List<Text>>,
 }
+  claim is_allowed(@features, @everything) and is_allowed(@features, @minimum)
 
 pub fn Catalog.new(listed: [Feature]) -> Catalog fails InvalidFeatures {
+  claim if succeeds { is_permutation(result.features, listed) }
+
   features = prerequisites_first(listed)
   required = Set.of(features.filter(feature => feature.is_required).map(feature => feature.name))
   Catalog {
@@ -77,14 +80,28 @@ pub fn Catalog.cheapest_first(self, names: Names) -> List<Text> {
 
 // The smallest set that may be attempted and has all of these features.
 pub fn Catalog.completed(self, names: Names) -> Names {
+  claim is_allowed(@features, result) and result.has_all(names)
+
   add_prerequisites(@features, @minimum.union(names))
 }
 
 // What's left of a set after dropping some features, and all that need them.
 pub fn Catalog.without(self, names: Names, dropped: [Text]) -> Names {
+  claim names.has_all(result) and every name in dropped { not result.has(name) }
+  spec keeps_minimum = is_allowed(@features, names) and @are_optional(dropped)
+  claim if keeps_minimum { is_allowed(@features, result) }
+
   var rest = names.difference(Set.of(dropped))
   while @features.any(feature => feature.lacks_prerequisite(rest)) {
+    invariant if keeps_minimum {
+      every name in @minimum { rest.has(name) == names.has(name) }
+    }
+
     for feature in @features {
+      invariant if keeps_minimum {
+        every name in @minimum { rest.has(name) == names.has(name) }
+      }
+
       if feature.lacks_prerequisite(rest) { rest.swap_remove(feature.name) }
     }
   }
@@ -93,6 +110,8 @@ pub fn Catalog.without(self, names: Names, dropped: [Text]) -> Names {
 }
 
 fn add_prerequisites(features: [Feature], names: Names) -> Names {
+  claim has_prerequisites(features, result) and result.has_all(names)
+
   var all = copy names
   while features.any(feature => feature.lacks_prerequisite(all)) {
     for feature in reverse features {
@@ -117,25 +136,50 @@ fn direct_dependents(features: [Feature]) -> Map<Text, List<Text>> {
 }
 
 fn prerequisites_first(features: [Feature]) -> List<Feature> fails InvalidFeatures {
-  var by_name = Map<Text, Feature>()
-  for feature in features {
-    if by_name.has(feature.name) { fail :duplicate_name(feature.name) }
-    by_name[feature.name] = feature
-  }
-
-  var edges = List<(Text, Text)>()
-  for feature in features {
-    for prerequisite in feature.prerequisites {
-      if not by_name.has(prerequisite) { fail :unknown_prerequisite(feature.name, prerequisite) }
-      edges.push((feature.name, prerequisite))
+  claim if succeeds { is_permutation(result, features) }
+  claim if succeeds {
+    every feature in features {
+      every name in feature.prerequisites { features.any(other => other.name == name) }
     }
   }
 
-  match graph.dependency_order(by_name.keys(), edges) {
-    :sorted(names) =>
-      names.map(name => by_name.get(name) else panic("only listed names are sorted"))
+  var names = Set<Text>()
+  for feature in features {
+    if not names.add(feature.name) { fail :duplicate_name(feature.name) }
+  }
+
+  for feature in features {
+    if feature.prerequisites.first_where(name => not names.has(name)) is some(unknown) {
+      fail :unknown_prerequisite(feature.name, unknown)
+    }
+  }
+
+  edges = features.flat_map(feature => feature.prerequisites.map(name => (feature.name, name)))
+  order = match graph.dependency_order(names.keys(), edges) {
+    :sorted(sorted) => Set.of(sorted)
 
     // No attempt could tell the features of a cycle apart, so none could be given the blame.
-    :cycle(names) => fail :prerequisite_cycle(names)
+    :cycle(cycle) => fail :prerequisite_cycle(cycle)
   }
+
+  features.sorted_by(feature => order.position(feature.name) else panic("every name is sorted"))
+}
+
+// The rule for every set that's proposed: it has the required features, and all prerequisites.
+pub spec fn is_allowed(features: [Feature], names: Names) -> Bool {
+  has_prerequisites(features, names) and every feature in features {
+    if feature.is_required { names.has(feature.name) }
+  }
+}
+
+spec fn has_prerequisites(features: [Feature], names: Names) -> Bool {
+  every feature in features {
+    if names.has(feature.name) {
+      every name in feature.prerequisites { names.has(name) }
+    }
+  }
+}
+
+pub spec fn Catalog.are_optional(self, names: [Text]) -> Bool {
+  every name in names { not @minimum.has(name) }
 }

@@ -1,9 +1,12 @@
 // Chooses the most valuable set of features that avoids some conflicts. A conflict is a set of
 // features that mustn't all be used at once.
 
-import ./catalog { Catalog, Names }
+import ./catalog { Catalog, Names, is_allowed }
 
 pub fn most_valuable(catalog: Catalog, conflicts: [Names]) -> Names {
+  claim is_allowed(catalog.features, result)
+  claim every conflict in conflicts { not result.has_all(conflict) }
+
   best_part(catalog, catalog.everything, catalog.minimum, conflicts)
     else panic("every conflict has an optional feature")
 }
@@ -14,6 +17,12 @@ pub fn most_valuable(catalog: Catalog, conflicts: [Names]) -> Names {
 // So this tries both dropping and keeping a feature. It settles unrelated conflicts separately,
 // which adds their costs instead of multiplying them.
 fn best_part(catalog: Catalog, offered: Names, kept: Names, conflicts: [Names]) -> Names? {
+  proved require is_allowed(catalog.features, offered) and kept.has_all(catalog.minimum)
+  claim if result is some(part) { is_allowed(catalog.features, part) and offered.has_all(part) }
+  claim if result is some(part) {
+    every conflict in conflicts { not part.has_all(conflict) }
+  }
+
   if conflicts.any(conflict => kept.has_all(conflict)) { return none }
 
   var chosen = copy offered
@@ -23,10 +32,14 @@ fn best_part(catalog: Catalog, offered: Names, kept: Names, conflicts: [Names]) 
     }
   }
 
-  for conflict in conflicts {
+  for at, conflict in conflicts {
+    invariant every settled in conflicts[..at] { not chosen.has_all(settled) }
+
     if not chosen.has_all(conflict) { continue }
     group = related(catalog, chosen, kept, conflict, conflicts)
     name = most_disputed(group, kept)
+
+    // allow(may-not-terminate): each call drops or keeps one more of the features on offer.
     if_dropped = best_part(catalog, catalog.without(chosen, [name]), kept, group)
     if_kept = best_part(catalog, chosen, catalog.completed(Set.of([name]).union(kept)), group)
     chosen = try better(catalog, if_kept, if_dropped)
@@ -44,14 +57,21 @@ fn related(
   first: Names,
   conflicts: [Names],
 ) -> List<Names> {
+  proved require conflicts.has(first) and chosen.has_all(first) and not kept.has_all(first)
+  claim result.has(first)
+
   open = conflicts.filter(conflict => chosen.has_all(conflict))
   stakes = open.map(
     conflict => catalog.with_dependents(conflict.difference(kept).keys()).intersection(chosen)
   )
   var at_stake = first.difference(kept), size_before = 0
   while at_stake.size > size_before {
+    invariant every name in first { kept.has(name) or at_stake.has(name) }
+
     size_before = at_stake.size
     for stake in stakes {
+      invariant every name in first { kept.has(name) or at_stake.has(name) }
+
       if at_stake.has_any(stake) { at_stake.add_all(stake) }
     }
   }
@@ -61,6 +81,8 @@ fn related(
 
 // Deciding on the feature that's in the most conflicts splits a group up soonest.
 fn most_disputed(conflicts: [Names], kept: Names) -> Text {
+  claim not kept.has(result)
+
   var counts = Map<Text, Int>()
   for conflict in conflicts {
     for name in conflict {
