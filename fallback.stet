@@ -6,7 +6,7 @@
 
 pub module
 
-import ./core/catalog { Catalog }
+import ./core/catalog { Catalog, is_allowed }
 import ./core/peer as peers { Peer, Request }
 import ./core/search
 
@@ -28,14 +28,20 @@ pub type Fallback {
   // A healthy peer has no entry, so it takes no memory.
   troubled: Map<Text, Peer> = Map(),
 }
+  claim every _, known in @troubled { known.is_valid(@catalog) }
 
 pub fn Fallback.new(features: [Feature], options: Options = Options {}) -> Fallback
     fails InvalidFeatures {
+  claim if succeeds { is_permutation(result.catalog.features, features) }
+
   Fallback { catalog: Catalog(features), options }
 }
 
 // Returns the features to try next with a peer.
 pub fn Fallback.propose(edit self, peer: Str, now: MonotonicTime) -> Attempt {
+  claim result.peer == peer and is_allowed(@catalog.features, result.features)
+  claim result.respects((old self).blames(peer), now)
+
   @attempt_count += 1
   request = Request { number: @attempt_count, time: now }
   if edit @troubled.get(peer) is some(known) { return known.propose(@catalog, peer, request) }

@@ -39,6 +39,9 @@ pub type Catalog {
   needed_by: Map<Text, List<Text>>,
 }
   claim is_allowed(@features, @everything) and is_allowed(@features, @minimum)
+  claim every names: Names {
+    if is_allowed(@features, names) { names.has_all(@minimum) }
+  }
 
 pub fn Catalog.new(listed: [Feature]) -> Catalog fails InvalidFeatures {
   claim if succeeds { is_permutation(result.features, listed) }
@@ -111,10 +114,15 @@ pub fn Catalog.without(self, names: Names, dropped: [Text]) -> Names {
 
 fn add_prerequisites(features: [Feature], names: Names) -> Names {
   claim has_prerequisites(features, result) and result.has_all(names)
+  claim follows_from(features, names, result)
 
   var all = copy names
   while features.any(feature => feature.lacks_prerequisite(all)) {
+    invariant follows_from(features, names, all)
+
     for feature in reverse features {
+      invariant follows_from(features, names, all)
+
       if all.has(feature.name) { all.extend(feature.prerequisites) }
     }
   }
@@ -177,6 +185,13 @@ spec fn has_prerequisites(features: [Feature], names: Names) -> Bool {
     if names.has(feature.name) {
       every name in feature.prerequisites { names.has(name) }
     }
+  }
+}
+
+// Whether any set that has `names` and its prerequisites must have all of `more`.
+spec fn follows_from(features: [Feature], names: Names, more: Names) -> Bool {
+  every set: Names {
+    if has_prerequisites(features, set) and set.has_all(names) { set.has_all(more) }
   }
 }
 

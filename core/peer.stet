@@ -1,6 +1,6 @@
 // What's known about one peer, and what to attempt with it next.
 
-import ./catalog { Catalog, Names }
+import ./catalog { Catalog, Names, is_allowed }
 import ./choice
 import ./search { Confirmations, Search }
 
@@ -81,6 +81,11 @@ pub fn Peer.new(catalog: Catalog) -> Peer { Peer { best: catalog.everything } }
 pub fn Peer.is_healthy(self) -> Bool { @blames.is_empty() and @search is none }
 
 pub fn Peer.propose(edit self, catalog: Catalog, name: Str, request: Request) -> Attempt {
+  proved require @is_valid(catalog)
+  claim @is_valid(catalog)
+  claim result.peer == name and is_allowed(catalog.features, result.features)
+  claim result.respects(old @blames, request.time)
+
   Request { number, time: now } = request
   if @search is some(search) {
     if @lead is none { @lead = request }
@@ -103,6 +108,12 @@ pub fn Peer.propose(edit self, catalog: Catalog, name: Str, request: Request) ->
 // Picks the blame that's been due for longest, so that each gets its turn. Returns its index, and
 // the set to attempt.
 fn next_retest(catalog: Catalog, blames: [Blame], now: MonotonicTime) -> (Int, Names)? {
+  claim if result is some((index, set)) {
+    0 <= index < blames.size
+      and blames[index].is_due(now)
+      and identical(retest_set(catalog, blames, index), some(set))
+  }
+
   due = List.filled_by(blames.size, index => index).filter(index => blames[index].is_due(now))
   for index in due.sorted_by(each => blames[each].waiting_since + blames[each].wait) {
     if retest_set(catalog, blames, index) is some(features) { return (index, features) }
@@ -133,6 +144,9 @@ pub fn Peer.report(
   outcome: Outcome,
   now: MonotonicTime,
 ) {
+  proved require @is_valid(catalog)
+  claim @is_valid(catalog)
+
   match attempt.purpose {
     :best => @report_best(catalog, options, attempt, outcome)
     :baseline | :probe => @report_probe(catalog, options, attempt, outcome, now)
@@ -147,6 +161,9 @@ fn Peer.report_best(
   attempt: Attempt,
   outcome: Outcome,
 ) {
+  proved require @is_valid(catalog)
+  claim @is_valid(catalog)
+
   if @search is not none or attempt.features != @best { return }
 
   for edit blame in @blames {
@@ -170,6 +187,9 @@ fn Peer.report_probe(
   outcome: Outcome,
   now: MonotonicTime,
 ) {
+  proved require @is_valid(catalog)
+  claim @is_valid(catalog)
+
   lead = @lead else return
   if not answers_probe(lead, options, attempt, outcome, now) { return }
 
@@ -213,6 +233,9 @@ fn Peer.report_retest(
   outcome: Outcome,
   now: MonotonicTime,
 ) {
+  proved require @is_valid(catalog)
+  claim @is_valid(catalog)
+
   index = @blames.find_where(blame => attempt.purpose == :retest(blame.features)) else return
   if attempt.number <= @blames[index].last_attempt { return }
 
@@ -231,5 +254,31 @@ fn Peer.report_retest(
 }
 
 fn best_set(catalog: Catalog, blames: [Blame]) -> Names {
+  claim is_allowed(catalog.features, result) and avoids(result, blames)
+
   choice.most_valuable(catalog, blames.map(blame => blame.features))
+}
+
+// Whether all the blame that an attempt holds has waited its time, and is named as its retest.
+pub spec fn Attempt.respects(self, blames: [Blame], now: MonotonicTime) -> Bool {
+  every blame in blames {
+    if @features.has_all(blame.features) {
+      @purpose == :retest(blame.features) and now - blame.waiting_since >= blame.wait
+    }
+  }
+}
+
+pub spec fn Peer.is_valid(self, catalog: Catalog) -> Bool {
+  is_allowed(catalog.features, @best)
+    and avoids(@best, @blames)
+    and (every blame in @blames { is_allowed(catalog.features, blame.combination) })
+    and if @search is some(search) {
+      search.is_valid(catalog) and avoids(search.failing, @blames)
+    } else {
+      true
+    }
+}
+
+spec fn avoids(set: Names, blames: [Blame]) -> Bool {
+  every blame in blames { not set.has_all(blame.features) }
 }

@@ -1,6 +1,6 @@
 // Finds out what made one set of features fail, an attempt at a time.
 
-import ./catalog { Catalog, Names }
+import ./catalog { Catalog, Names, is_allowed }
 
 // The stages, in order. A peer that goes down makes innocent features look guilty. So the last two
 // stages alternate, and what was narrowed down has to fail again between working baselines. No
@@ -33,6 +33,9 @@ pub type Search {
 pub type Verdict = undecided | no_blame | blame(Names)
 
 pub fn Search.new(catalog: Catalog, failed: Names, confirmations: Confirmations) -> Search {
+  claim if is_allowed(catalog.features, failed) { result.is_valid(catalog) }
+  claim identical(result.failing, failed)
+
   Search {
     stage: :first_baseline,
     confirmations_left: confirmations,
@@ -48,6 +51,9 @@ pub fn Search.is_at_baseline(self) -> Bool { @stage.is_baseline }
 
 // Takes the outcome of attempting the probe. The search is over unless it's still undecided.
 pub fn Search.record(edit self, catalog: Catalog, worked: Bool) -> Verdict {
+  proved require @is_valid(catalog)
+  claim @is_valid(catalog) and (old @failing).has_all(@failing)
+
   if worked { @working.push(@probe) }
 
   match (@stage, worked) {
@@ -111,4 +117,11 @@ fn Search.works_without(self, catalog: Catalog, dropped: [Text]) -> Bool {
 // fault.
 fn Search.leaves(self, catalog: Catalog) -> List<Text> {
   @drop_order.filter(name => @failing.has(name) and not catalog.is_needed_in(@failing, name))
+}
+
+pub spec fn Search.is_valid(self, catalog: Catalog) -> Bool {
+  is_allowed(catalog.features, @failing)
+    and is_allowed(catalog.features, @probe)
+    and @failing.has_all(@probe)
+    and (not @is_at_baseline() or identical(@probe, catalog.minimum))
 }
