@@ -29,6 +29,7 @@ pub type Fallback {
   troubled: Map<Text, Peer> = Map(),
 }
   claim every _, known in @troubled { known.is_valid(@catalog) }
+  claim every pub method { identical(@catalog, old @catalog) }
 
 pub fn Fallback.new(features: [Feature], options: Options = Options {}) -> Fallback
     fails InvalidFeatures {
@@ -41,6 +42,9 @@ pub fn Fallback.new(features: [Feature], options: Options = Options {}) -> Fallb
 pub fn Fallback.propose(edit self, peer: Str, now: MonotonicTime) -> Attempt {
   claim result.peer == peer and is_allowed(@catalog.features, result.features)
   claim result.respects((old self).blames(peer), now)
+  claim @blames(peer).size == (old self).blames(peer).size
+  claim every i, blame in (old self).blames(peer) { @blames(peer)[i].continues(blame) }
+  claim @differs_only_for(peer, old self)
 
   @attempt_count += 1
   request = Request { number: @attempt_count, time: now }
@@ -52,6 +56,11 @@ pub fn Fallback.propose(edit self, peer: Str, now: MonotonicTime) -> Attempt {
 // Learns from how one of this Fallback's attempts went. Attempts may overlap, and a report may come
 // late, twice or never.
 pub fn Fallback.report(edit self, attempt: Attempt, outcome: Outcome, now: MonotonicTime) {
+  spec before = (old self).blames(attempt.peer)
+  claim peers.keeps_blame(before, @blames(attempt.peer), attempt, outcome)
+  claim peers.blames_fairly(before, @blames(attempt.peer), @catalog, attempt, outcome)
+  claim @differs_only_for(attempt.peer, old self)
+
   var known = @troubled.swap_remove(attempt.peer) else Peer(@catalog)
   known.report(@catalog, @options, attempt, outcome, now)
   if not known.is_healthy() { @troubled[attempt.peer] = known }
@@ -64,4 +73,14 @@ pub fn Fallback.blames(self, peer: Str) -> List<Blame> { @troubled.get(peer)?.bl
 pub fn Fallback.troubled_peers(self) -> List<Text> { @troubled.keys() }
 
 // Drops all that's known about a peer, as when it has been upgraded or has gone for good.
-pub fn Fallback.forget(edit self, peer: Str) { _ = @troubled.swap_remove(peer) }
+pub fn Fallback.forget(edit self, peer: Str) {
+  claim not @troubled.has(peer) and @differs_only_for(peer, old self)
+
+  _ = @troubled.swap_remove(peer)
+}
+
+spec fn Fallback.differs_only_for(self, peer: Str, before: Fallback) -> Bool {
+  every other: Text {
+    other == peer or identical(@troubled.get(other), before.troubled.get(other))
+  }
+}

@@ -49,7 +49,7 @@ pub type Blame {
   pub readonly combination: Names,
 
   // The waiting period, which starts when the blame is placed, and again with each retest.
-  pub readonly wait: Duration,
+  pub readonly wait: Wait,
   pub readonly waiting_since: MonotonicTime,
 
   // Its retest has failed, but an outage may be why. The next attempt at the best set will tell.
@@ -85,6 +85,8 @@ pub fn Peer.propose(edit self, catalog: Catalog, name: Str, request: Request) ->
   claim @is_valid(catalog)
   claim result.peer == name and is_allowed(catalog.features, result.features)
   claim result.respects(old @blames, request.time)
+  claim @blames.size == old @blames.size
+  claim every i, blame in old @blames { @blames[i].continues(blame) }
 
   Request { number, time: now } = request
   if @search is some(search) {
@@ -146,6 +148,8 @@ pub fn Peer.report(
 ) {
   proved require @is_valid(catalog)
   claim @is_valid(catalog)
+  claim keeps_blame(old @blames, @blames, attempt, outcome)
+  claim blames_fairly(old @blames, @blames, catalog, attempt, outcome)
 
   match attempt.purpose {
     :best => @report_best(catalog, options, attempt, outcome)
@@ -163,6 +167,8 @@ fn Peer.report_best(
 ) {
   proved require @is_valid(catalog)
   claim @is_valid(catalog)
+  claim @blames.size == old @blames.size
+  claim every i, blame in old @blames { @blames[i].continues(blame) }
 
   if @search is not none or attempt.features != @best { return }
 
@@ -189,8 +195,11 @@ fn Peer.report_probe(
 ) {
   proved require @is_valid(catalog)
   claim @is_valid(catalog)
+  claim keeps_blame(old @blames, @blames, attempt, outcome)
+  claim blames_fairly(old @blames, @blames, catalog, attempt, outcome)
 
   lead = @lead else return
+  if @search?.probe != attempt.features { return }
   if not answers_probe(lead, options, attempt, outcome, now) { return }
 
   @lead = none
@@ -235,6 +244,8 @@ fn Peer.report_retest(
 ) {
   proved require @is_valid(catalog)
   claim @is_valid(catalog)
+  claim keeps_blame(old @blames, @blames, attempt, outcome)
+  claim blames_fairly(old @blames, @blames, catalog, attempt, outcome)
 
   index = @blames.find_where(blame => attempt.purpose == :retest(blame.features)) else return
   if attempt.number <= @blames[index].last_attempt { return }
@@ -266,6 +277,39 @@ pub spec fn Attempt.respects(self, blames: [Blame], now: MonotonicTime) -> Bool 
       @purpose == :retest(blame.features) and now - blame.waiting_since >= blame.wait
     }
   }
+}
+
+// Only its own retest, by working, lifts a blame or cuts its wait short.
+pub spec fn keeps_blame(
+  before: [Blame],
+  after: [Blame],
+  attempt: Attempt,
+  outcome: Outcome,
+) -> Bool {
+  every blame in before {
+    (outcome is :worked and attempt.purpose == :retest(blame.features))
+      or any later in after { later.continues(blame) }
+  }
+}
+
+// Only a report that the bare minimum worked can add blame.
+pub spec fn blames_fairly(
+  before: [Blame],
+  after: [Blame],
+  catalog: Catalog,
+  attempt: Attempt,
+  outcome: Outcome,
+) -> Bool {
+  (outcome is :worked and attempt.features == catalog.minimum) or every blame in after {
+    any earlier in before { blame.continues(earlier) }
+  }
+}
+
+// Whether this is the same blame as an earlier one, and is due no sooner.
+pub spec fn Blame.continues(self, earlier: Blame) -> Bool {
+  identical(@features, earlier.features)
+    and @wait >= earlier.wait
+    and @waiting_since >= earlier.waiting_since
 }
 
 pub spec fn Peer.is_valid(self, catalog: Catalog) -> Bool {

@@ -54,6 +54,10 @@ pub fn Search.record(edit self, catalog: Catalog, worked: Bool) -> Verdict {
   proved require @is_valid(catalog)
   claim @is_valid(catalog) and (old @failing).has_all(@failing)
 
+  // Nothing is blamed unless the bare minimum works after the last failure.
+  claim if result is :blame(_) { worked and identical(old @probe, catalog.minimum) }
+  claim if (old self).is_at_baseline() and not worked { result is :no_blame }
+
   if worked { @working.push(@probe) }
 
   match (@stage, worked) {
