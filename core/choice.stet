@@ -1,6 +1,7 @@
 // Chooses the most valuable set of features that avoids some conflicts. A conflict is a set of
 // features that mustn't all be used at once.
 
+import xxh
 import ./catalog { Catalog, Names, is_allowed }
 
 pub fn most_valuable(catalog: Catalog, conflicts: [Names]) -> Names {
@@ -79,7 +80,8 @@ fn related(
   open.filter(conflict => at_stake.has_any(conflict))
 }
 
-// Deciding on the feature that's in the most conflicts splits a group up soonest.
+// Deciding on the feature that's in the most conflicts splits a group up soonest. A hash breaks
+// ties, since always starting at one end of a row of conflicts would take exponential time.
 fn most_disputed(conflicts: [Names], kept: Names) -> Text {
   claim not kept.has(result)
 
@@ -90,7 +92,8 @@ fn most_disputed(conflicts: [Names], kept: Names) -> Text {
     }
   }
 
-  counts.entry_list().max_by(entry => entry.value)?.key else panic("no conflict is wholly kept")
+  counts.entry_list().max_by(entry => (entry.value, xxh.xxh32(entry.key)))?.key
+    else panic("no conflict is wholly kept")
 }
 
 // Size breaks a tie, so that a feature worth 0 isn't dropped for nothing.

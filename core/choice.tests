@@ -19,6 +19,12 @@ test "many unrelated conflicts don't multiply the work" {
   expect chosen == Set.of(List.filled_by(100, i => "f{i + 100}"))
 }
 
+test "a long row of conflicts is settled quickly" {
+  conflicts = List.filled_by(99, i => names(["f{i}", "f{i + 1}"]))
+  chosen = most_valuable(Catalog(numbered_features(100)), conflicts)
+  expect chosen == Set.of(List.filled_by(50, i => "f{2 * i + 1}"))
+}
+
 test "no allowed set is better" (sample: Sample, pairs: List<(Letter, Letter)>) {
   conflicts = sample.faults(pairs)
   expect is_best(sample.features(), conflicts, most_valuable(Catalog(sample.features()), conflicts))
