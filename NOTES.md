@@ -7,6 +7,8 @@
   that takes any five features and no six could then cause thousands of failures.
 - **Does old blame lapse by itself?** SPEC.md lets it expire, but also allows a bad combination only
   as a marked retest. So expiry makes a retest due, and only a retest that works lifts the blame.
+- **When is a combination "known to be bad"?** Once it's blamed. Until then a set that has failed is
+  tried again, marked as a probe, to tell a broken feature from a passing failure.
 - **Should blame outlive the process?** SPEC.md doesn't ask for that, so it's kept in memory only.
 
 ## Rules that must always hold
@@ -17,3 +19,17 @@
 5. Once the blame is placed, I get the most valuable set that avoids it.
 6. A peer that's repaired gets its features back.
 7. One peer's trouble never costs me a feature with another.
+
+## Other rules
+- The bare minimum is the required features and all that they need, and none of those is blamed.
+- While a peer is down, attempts alternate between the best set and the bare minimum, and retests
+  still come due. So a peer that starts to insist on an optional feature isn't lost.
+- A retest is the bare minimum, the blamed combination and its prerequisites, and no other blame. So
+  a pair's retest waits while one of its features is blamed alone.
+- If a pair only failed with a third feature, and other blame now rules that combination out, the
+  pair is retested alone.
+- Retests never come twice in a row, or during a search. The one that's been due longest goes first.
+- A retest restarts its wait when it's proposed, and again when it's reported to have failed.
+- Of two sets with the same value, the one with more features is the better.
+- When callers share a step of a search, any success counts, but only the first caller's failure
+  does, until `report_timeout` has passed.

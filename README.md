@@ -1,3 +1,92 @@
 # fallback
-Learns which optional features break with each peer, keeps the most valuable set that works, and
-tries the dropped features again later.
+Some peers claim to support a feature, such as compression or pipelining, and then mishandle it.
+This package learns which optional features break with each peer, keeps the most valuable set that
+works, and tries the dropped features again later. You make the attempts and pass in the time, so it
+needs no network, files or clock.
+
+Add it with `stet add DIR local/fallback`, where DIR is this folder.
+
+```stet
+import local/fallback { Fallback, Feature, Outcome }
+
+// Your own request goes here. This peer mishandles gzip.
+fn fetch(features: Set<Text>) -> Outcome { if features.has("gzip") { :failed } else { :worked } }
+
+fn main() {
+  var learner = Fallback([
+    Feature { name: "tls", is_required: true },
+    Feature { name: "gzip", value: 40 },
+    Feature { name: "keep-alive", value: 20 },
+    Feature { name: "pipelining", value: 30, prerequisites: ["keep-alive"] },
+  ])
+
+  for _ in 0..20 {
+    attempt = learner.propose("mirror", Clock.monotonic())
+    outcome = fetch(attempt.features)
+    learner.report(attempt, outcome, Clock.monotonic())
+  }
+
+  // This prints "gzip".
+  for blame in learner.blames("mirror") { Console.print(blame.features.keys().join(" with ")) }
+}
+```
+
+demo/main.stet prints a longer story, with a bad pair, a repair and an outage. Build it with
+`stet build demo/main.stet -o tmp/demo`, and run `tmp/demo`.
+
+| Call | What it does |
+|-|-|
+| `Fallback(features, options)` | Fails on a repeated name, an unknown prerequisite or a cycle of them. |
+| `propose(peer, now)` | Returns an attempt, with the `features` to use and its `purpose`. |
+| `report(attempt, outcome, now)` | Learns whether the attempt `:worked` or `:failed`. |
+| `blames(peer)` | Lists the features and pairs that are known to be bad, and their waits. |
+| `troubled_peers()` | Lists the peers with blame or an open search. Others take no memory. |
+| `forget(peer)` | Drops all that's known about a peer. Call it for one that has gone for good. |
+
+Attempts may overlap, and a report may come late, twice or never. Tasks can share one learner with
+`shared port Learner = Fallback { propose, report }`. Names are compared exactly, so spell each peer
+one way. What's learned is kept in memory only.
+
+## How it learns
+An attempt's purpose is `:best` until that set fails. Then:
+
+1. A `:baseline` tries the bare minimum. If any baseline fails, the peer is down, and the search ends
+   with nothing blamed.
+2. A `:probe` repeats the failed set, and more of them drop groups of features, cheapest first.
+3. What's left has to fail again, between baselines that work. Then the feature or pair is blamed,
+   and `:best` becomes the most valuable set that avoids all of the peer's blame.
+4. After a wait, one attempt is marked `:retest(features)`. If it works, the blame is lifted. If it
+   fails and the best set then works, the wait doubles.
+
+| Option | Default | Meaning |
+|-|-|-|
+| `first_wait` | 10m | How long new blame waits for its retest. |
+| `longest_wait` | 24h | Where the doubling stops. |
+| `confirmations` | 2 | How many times step 3 has to fail. Raise it for a lossy link. |
+| `report_timeout` | 10s | How long a lost report can hold up a search. |
+
+Finding a bad pair among 10 features takes about 14 attempts, and among 1,000 about 30. Chance
+failures can get a feature blamed until its retest. With a healthy peer that failed 5% of the time
+at random, that happened 4 times in a million attempts.
+
+The best set is exact, and is worked out again in the report that changes the blame. That can take
+exponential time if many bad pairs overlap. The worst that we measured was 3 ms for 30 features,
+0.3 s for 64, and 15 s for 100 features with 390 bad pairs.
+
+## What's proved
+These hold for any calls in any order, provided that the calls return:
+- Every proposal has all the required features, and the prerequisites of each of its features.
+- A proposal holds a blamed feature or pair only if it's marked as that blame's retest, and the
+  blame's wait is over.
+- Only a report that the bare minimum worked can add blame.
+- Only its own retest working, or `forget`, can lift a blame or shorten its wait.
+- A call about one peer changes nothing that's known about another.
+
+## What's only tested
+- The blame falls on the right feature or pair, in few attempts, even with an outage in the search or
+  reports out of order.
+- The best set is the most valuable one, which is compared with trying every set.
+- Waits have the lengths given above, retests do come, and repaired peers recover.
+- Calls end and don't panic, and a list of features is refused only for the reasons above.
+
+That each option is above zero is checked at run time.
