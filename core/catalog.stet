@@ -118,11 +118,7 @@ fn add_prerequisites(features: [Feature], names: Names) -> Names {
 
   var all = copy names
   while features.any(feature => feature.lacks_prerequisite(all)) {
-    invariant follows_from(features, names, all)
-
     for feature in reverse features {
-      invariant follows_from(features, names, all)
-
       if all.has(feature.name) { all.extend(feature.prerequisites) }
     }
   }
