@@ -7,6 +7,26 @@ import ./client { answer, blamed, dropped, peer, settle, start, try_once }
 
 const gzip = names(["gzip"])
 
+// Makes attempts with a peer that mishandles gzip, up to a baseline, which is left unreported.
+fn next_baseline(edit learner: Fallback) -> Attempt {
+  for _ in 0..100 {
+    attempt = learner.propose(peer, start)
+    if attempt.purpose is :baseline { return attempt }
+    learner.report(attempt, answer(attempt, [gzip]), start)
+  }
+
+  panic("no baseline came")
+}
+
+// By default a search has four baselines, and the last places the blame.
+fn pass_baselines(edit learner: Fallback, count: Size) -> List<Attempt> {
+  List.filled_by(count, _ => {
+    baseline = next_baseline(edit learner)
+    learner.report(baseline, :worked, start)
+    baseline
+  })
+}
+
 test "a stray failure in a crowd doesn't end the search" {
   var learner = Fallback(web_features())
   _ = try_once(edit learner, [gzip])
@@ -22,6 +42,45 @@ test "a lost report doesn't stall the search" {
   for _ in 0..each(0..10) { _ = try_once(edit learner, [gzip]) }
   _ = learner.propose(peer, start)
   expect dropped(settle(edit learner, [gzip], 10s)) == gzip
+}
+
+test "a success from an earlier step isn't the baseline that places blame" {
+  var learner = Fallback(web_features())
+  earlier = pass_baselines(edit learner, 3)
+  last = next_baseline(edit learner)
+
+  // The peer has gone down since that success, which is reported again.
+  learner.report(earlier[each(0..3)], :worked, start)
+  expect blamed(learner).is_empty()
+  learner.report(last, :failed, start)
+  expect learner.troubled_peers().is_empty()
+}
+
+test "the failure of a set that's no longer the best starts no search" {
+  var learner = Fallback(web_features())
+  slow = learner.propose(peer, start)
+  _ = settle(edit learner, [gzip])
+  learner.report(slow, :failed, start)
+  expect learner.propose(peer, start).purpose == :best
+}
+
+test "new blame waits from the report that places it" {
+  var learner = Fallback(web_features())
+  _ = pass_baselines(edit learner, 3)
+  learner.report(next_baseline(edit learner), :worked, start + 3m)
+  expect learner.propose(peer, start + 13m - 1us).purpose == :best
+  expect learner.propose(peer, start + 13m).purpose == :retest(gzip)
+}
+
+test "a retest that's slow to fail restarts the wait" {
+  var learner = Fallback(web_features())
+  _ = settle(edit learner, [gzip])
+  learner.report(learner.propose(peer, start + 10m), :failed, start + 13m)
+  for _ in 0..2 {
+    expect learner.propose(peer, start + 23m - 1us).purpose == :best
+  }
+
+  expect learner.propose(peer, start + 23m).purpose == :retest(gzip)
 }
 
 test "an old retest doesn't lift new blame" {
