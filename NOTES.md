@@ -9,6 +9,9 @@
   as a marked retest. So expiry makes a retest due, and only a retest that works lifts the blame.
 - **When is a combination "known to be bad"?** Once it's blamed. Until then a set that has failed is
   tried again, marked as a probe, to tell a broken feature from a passing failure.
+- **What if the bare minimum fails for one caller, and works for another?** SPEC.md blames no
+  feature when it fails. It's taken to have worked, unless the first caller's failure is reported
+  first. If every failure counted, a busy client on a lossy link would seldom finish a search.
 - **Should blame outlive the process?** SPEC.md doesn't ask for that, so it's kept in memory only.
 
 ## Rules that must always hold

@@ -50,13 +50,18 @@ one way. What's learned is kept in memory only.
 ## How it learns
 An attempt's purpose is `:best` until that set fails. Then:
 
-1. A `:baseline` tries the bare minimum. If any baseline fails, the peer is down, and the search ends
-   with nothing blamed.
+1. A `:baseline` tries the bare minimum. If it fails, here or in step 3, the peer is down, and the
+   search ends with nothing blamed.
 2. A `:probe` repeats the failed set, and more of them drop groups of features, cheapest first.
 3. What's left has to fail again, between baselines that work. Then the feature or pair is blamed,
    and `:best` becomes the most valuable set that avoids all of the peer's blame.
 4. After a wait, one attempt is marked `:retest(features)`. If it works, the blame is lifted. If it
    fails and the best set then works, the wait doubles.
+
+Callers that overlap during a search are given the same set, and the first report that counts
+decides for all of them. Any success counts. But in a crowd some attempt nearly always fails by
+chance, so only the first caller's failure counts, until `report_timeout` has passed. A feature can
+therefore be blamed although a baseline failed for one caller, if it worked for another.
 
 | Option | Default | Meaning |
 |-|-|-|

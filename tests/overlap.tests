@@ -1,6 +1,6 @@
 // Several attempts are in flight at once, and their reports are late, repeated or lost.
 
-import fallback { Attempt, Fallback }
+import fallback { Attempt, Fallback, Options }
 import tasks
 import /core/samples { Letter, Sample, allowed_sets, avoids, is_best, names, web_features }
 import ./client { answer, blamed, dropped, peer, settle, start, try_once }
@@ -35,6 +35,39 @@ test "a stray failure in a crowd doesn't end the search" {
   expect learner.propose(peer, start).purpose == :baseline
   learner.report(crowd[1], :worked, start)
   expect learner.propose(peer, start).purpose == :probe
+}
+
+test "the first caller's failure of any baseline ends the search, with nothing blamed" {
+  var learner = Fallback(web_features())
+  _ = pass_baselines(edit learner, each(0..4))
+  first = next_baseline(edit learner)
+  second = learner.propose(peer, start)
+  learner.report(first, :failed, start)
+  learner.report(second, :worked, start)
+  expect learner.troubled_peers().is_empty()
+}
+
+test "a second caller's failures don't outweigh baselines that work" {
+  var learner = Fallback(web_features())
+  for _ in 0..4 {
+    first = next_baseline(edit learner)
+    learner.report(learner.propose(peer, start), :failed, start)
+    learner.report(first, :worked, start)
+  }
+
+  expect blamed(learner) == [gzip]
+}
+
+test "a second caller's failure counts once the first's report is overdue" {
+  report_timeout = each(1s, 10s, 5m)
+  var learner = Fallback(web_features(), Options { report_timeout })
+  _ = pass_baselines(edit learner, each(0..4))
+  _ = next_baseline(edit learner)
+  second = learner.propose(peer, start + 500ms)
+  learner.report(second, :failed, start + report_timeout - 1us)
+  expect learner.troubled_peers() == [peer]
+  learner.report(second, :failed, start + report_timeout)
+  expect learner.troubled_peers().is_empty()
 }
 
 test "a lost report doesn't stall the search" {
