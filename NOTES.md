@@ -33,6 +33,8 @@
   pair is retested alone.
 - Retests never come twice in a row, or during a search. The one that's been due longest goes first.
 - A retest restarts its wait when it's proposed, and again when it's reported to have failed.
+- Only an attempt at the best set that's proposed after a failed retest decides whether its wait
+  doubles.
 - Of two sets with the same value, the one with more features is the better.
 - When callers share a step of a search, any success counts, but only the first caller's failure
   does, until `report_timeout` has passed.

@@ -173,7 +173,8 @@ fn Peer.report_best(
   if @search is not none or attempt.features != @best { return }
 
   for edit blame in @blames {
-    if not blame.has_failed_retest { continue }
+    // An attempt from before the retest can't tell whether the peer was down for it.
+    if not blame.has_failed_retest or attempt.number < blame.last_attempt { continue }
     blame.has_failed_retest = false
     if outcome is :worked {
       blame.wait = max(blame.wait, min(blame.wait * 2, options.longest_wait))

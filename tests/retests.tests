@@ -45,6 +45,23 @@ test "a retest that fails in an outage doesn't lengthen the wait" {
   expect learner.blames(peer).map(blame => blame.wait) == [10m]
 }
 
+test "a success from before a failed retest doesn't lengthen the wait" {
+  var learner = taught([gzip])
+  slow = learner.propose(peer, start + 10m - 1s)
+  expect try_once(edit learner, [outage], 10m).purpose == :retest(gzip)
+  learner.report(slow, :worked, start + 10m)
+  expect learner.blames(peer)[0].wait == 10m
+}
+
+test "a failure from before a failed retest doesn't keep the wait from doubling" {
+  var learner = taught([gzip])
+  slow = learner.propose(peer, start + 10m - 1s)
+  expect try_once(edit learner, [gzip], 10m).purpose == :retest(gzip)
+  learner.report(slow, :failed, start + 10m)
+  _ = settle(edit learner, [gzip], 10m)
+  expect learner.blames(peer)[0].wait == 20m
+}
+
 test "one caller gets the retest, which is repeated if it's never reported" {
   var learner = taught([gzip])
   expect learner.propose(peer, start + 10m).purpose == :retest(gzip)
