@@ -29,3 +29,24 @@ test "dropping a feature loses no more than it has to" (sample: Sample, dropped:
     expect catalog.without(catalog.everything, [dropped.name]) == largest
   }
 }
+
+test "a refusal says what's wrong" {
+  expect "{InvalidFeatures.duplicate_name("gzip")}" == "gzip is listed twice"
+  expect "{InvalidFeatures.unknown_prerequisite("hen", "egg")}"
+    == "hen needs egg, which isn't listed"
+  expect "{InvalidFeatures.prerequisite_cycle(["hen", "egg"])}"
+    == "prerequisites form a cycle: hen, egg"
+}
+
+test "a feature is dropped before its prerequisite, even if that's worth nothing" {
+  catalog = Catalog([Feature { name: "a", value: 0 }, Feature { name: "b", prerequisites: ["a"] }])
+
+  expect catalog.cheapest_first(catalog.everything) == ["b", "a"]
+}
+
+test "a dependent that's already dropped doesn't make a feature dearer" {
+  catalog = Catalog(web_features())
+  expect catalog.cheapest_first(catalog.everything).last() == "keep-alive"
+  expect catalog.cheapest_first(catalog.without(catalog.everything, ["pipelining"]))
+    == ["trailers", "ranges", "keep-alive", "gzip"]
+}

@@ -68,6 +68,29 @@ test "a chain of prerequisites is halved too" {
   expect attempts <= 7 + 5
 }
 
+fn follow_every_answer(catalog: Catalog, search: Search, attempts_left: Int) {
+  expect attempts_left > 0
+  for worked in [true, false] {
+    var next = copy search
+    match next.record(catalog, worked) {
+      :undecided => follow_every_answer(catalog, next, attempts_left - 1)
+      :no_blame => {}
+      :blame(blamed) => {
+        expect 1 <= blamed.size <= 2 and next.failing.has_all(blamed)
+        expect not blamed.has_any(catalog.minimum)
+      }
+    }
+  }
+}
+
+test "whatever the peer answers, a search ends, and blames one or two optional features" (
+  sample: Sample,
+) {
+  catalog = Catalog(sample.features())
+  if catalog.everything == catalog.minimum { return }
+  follow_every_answer(catalog, Search(catalog, catalog.everything, 1), 20)
+}
+
 test "the blame rules out just the sets that one fault breaks" (
   sample: Sample,
   pairs: List<(Letter, Letter)>,

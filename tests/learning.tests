@@ -37,7 +37,7 @@ test "an outage only delays finding a real fault" {
 }
 
 test "blame waits for as many confirmations as were asked for" {
-  confirmations = each(1, 2, 5)
+  confirmations = each(1, 2, 5, 20)
   var learner = Fallback([Feature { name: "gzip" }], Options { confirmations }), failures = 0
   while blamed(learner).is_empty() {
     if try_once(edit learner, [names(["gzip"])]).features.has("gzip") { failures += 1 }

@@ -97,6 +97,15 @@ test "the failure of a set that's no longer the best starts no search" {
   expect learner.propose(peer, start).purpose == :best
 }
 
+test "a crowd's late failures of the best set don't restart the search" {
+  var learner = Fallback(web_features())
+  slow = learner.propose(peer, start)
+  _ = pass_baselines(edit learner, 3)
+  learner.report(slow, each(:worked, :failed), start)
+  _ = pass_baselines(edit learner, 1)
+  expect blamed(learner) == [gzip]
+}
+
 test "new blame waits from the report that places it" {
   var learner = Fallback(web_features())
   _ = pass_baselines(edit learner, 3)
@@ -114,6 +123,15 @@ test "a retest that's slow to fail restarts the wait" {
   }
 
   expect learner.propose(peer, start + 23m).purpose == :retest(gzip)
+}
+
+test "a report with an earlier time doesn't bring a retest forward" {
+  var learner = Fallback(web_features())
+  _ = settle(edit learner, [gzip])
+  learner.report(learner.propose(peer, start + 10m), :failed, start + 9m)
+  for _ in 0..2 {
+    expect learner.propose(peer, start + 20m - 1us).purpose == :best
+  }
 }
 
 test "an old retest doesn't lift new blame" {

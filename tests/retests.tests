@@ -79,6 +79,30 @@ test "a client that seldom connects gets its best set between retests, which tak
   }
 }
 
+test "the retest that's been due for longest goes first" {
+  ranges = names(["ranges"])
+  var learner = taught([gzip])
+  _ = settle(edit learner, [gzip], 10m)
+
+  // Now gzip is due at 30m, and ranges will be due 10m after it's blamed.
+  (blamed_at, first) = each((19m, ranges), (21m, gzip))
+  _ = settle(edit learner, [gzip, ranges], blamed_at)
+  expect learner.propose(peer, start + 1h).purpose == :retest(first)
+}
+
+test "waits of thousands of years still double exactly" {
+  forever = Duration.from_ms(Int.max_value())
+  var wait = 24h * 365 * 100, time = 0s
+  var learner = taught([gzip], Options { first_wait: wait, longest_wait: forever })
+  for _ in 0..8 {
+    time += wait
+    expect try_once(edit learner, [gzip], time - 1us).purpose == :best
+    expect try_once(edit learner, [gzip], time).purpose == :retest(gzip)
+    _ = try_once(edit learner, [gzip], time)
+    wait = wait * 2
+  }
+}
+
 test "a pair isn't retested while one of its features is blamed alone" {
   pair = names(["gzip", "ranges"])
   var learner = taught([pair])
