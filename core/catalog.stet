@@ -39,6 +39,7 @@ pub type Catalog {
   needed_by: Map<Text, List<Text>>,
 }
   claim is_allowed(@features, @everything) and is_allowed(@features, @minimum)
+  claim every feature in @features { @everything.has(feature.name) }
   claim every names: Names {
     if is_allowed(@features, names) { names.has_all(@minimum) }
   }
@@ -83,7 +84,8 @@ pub fn Catalog.cheapest_first(self, names: Names) -> List<Text> {
 
 // The smallest set that may be attempted and has all of these features.
 pub fn Catalog.completed(self, names: Names) -> Names {
-  claim is_allowed(@features, result) and result.has_all(names)
+  claim result.has_all(names) and result.has_all(@minimum)
+  claim if @everything.has_all(names) { is_allowed(@features, result) }
 
   add_prerequisites(@features, @minimum.union(names))
 }
@@ -169,11 +171,18 @@ fn prerequisites_first(features: [Feature]) -> List<Feature> fails InvalidFeatur
   features.sorted_by(feature => order.position(feature.name) else panic("every name is sorted"))
 }
 
-// The rule for every set that's proposed: it has the required features, and all prerequisites.
+// The rule for every set that's proposed: it has the required features and all prerequisites, and
+// nothing that isn't listed.
 pub spec fn is_allowed(features: [Feature], names: Names) -> Bool {
-  has_prerequisites(features, names) and every feature in features {
-    if feature.is_required { names.has(feature.name) }
-  }
+  has_prerequisites(features, names)
+    and (every feature in features {
+      if feature.is_required { names.has(feature.name) }
+    })
+    and every name in names { is_listed(features, name) }
+}
+
+spec fn is_listed(features: [Feature], name: Text) -> Bool {
+  any feature in features { feature.name == name }
 }
 
 spec fn has_prerequisites(features: [Feature], names: Names) -> Bool {

@@ -316,7 +316,9 @@ pub spec fn Blame.continues(self, earlier: Blame) -> Bool {
 pub spec fn Peer.is_valid(self, catalog: Catalog) -> Bool {
   is_allowed(catalog.features, @best)
     and avoids(@best, @blames)
-    and (every blame in @blames { is_allowed(catalog.features, blame.combination) })
+    and (every blame in @blames {
+      is_allowed(catalog.features, blame.combination) and blame.combination.has_all(blame.features)
+    })
     and if @search is some(search) {
       search.is_valid(catalog) and avoids(search.failing, @blames)
     } else {

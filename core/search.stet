@@ -56,6 +56,7 @@ pub fn Search.record(edit self, catalog: Catalog, worked: Bool) -> Verdict {
 
   // Nothing is blamed unless the bare minimum works after the last failure.
   claim if result is :blame(_) { worked and identical(old @probe, catalog.minimum) }
+  claim if result is :blame(features) { @failing.has_all(features) }
   claim if (old self).is_at_baseline() and not worked { result is :no_blame }
 
   if worked { @working.push(@probe) }
