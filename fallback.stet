@@ -7,7 +7,7 @@
 pub module
 
 import ./core/catalog { Catalog, is_allowed }
-import ./core/peer as peers { Peer, Request }
+import ./core/peer as peers { Peer, Report, Request }
 import ./core/search
 
 pub type Feature = catalog.Feature
@@ -29,11 +29,14 @@ pub type Fallback {
   troubled: Map<Text, Peer> = Map(),
 }
   claim every _, known in @troubled { known.is_valid(@catalog) }
-  claim every pub method { identical(@catalog, old @catalog) }
+  claim every pub method {
+    identical(@catalog, old @catalog) and @options == old @options
+  }
 
 pub fn Fallback.new(features: [Feature], options: Options = Options {}) -> Fallback
     fails InvalidFeatures {
   claim if succeeds { is_permutation(result.catalog.features, features) }
+  claim if succeeds { result.options == options and result.troubled.is_empty() }
 
   Fallback { catalog: Catalog(features), options }
 }
@@ -44,6 +47,7 @@ pub fn Fallback.propose(edit self, peer: Str, now: MonotonicTime) -> Attempt {
   claim result.respects((old self).blames(peer), now)
   claim @blames(peer).size == (old self).blames(peer).size
   claim every i, blame in (old self).blames(peer) { @blames(peer)[i].continues(blame) }
+  claim result.restarts_its_wait((old self).blames(peer), @blames(peer), now)
   claim @differs_only_for(peer, old self)
 
   @attempt_count += 1
@@ -60,6 +64,18 @@ pub fn Fallback.report(edit self, attempt: Attempt, outcome: Outcome, now: Monot
   claim peers.keeps_blame(before, @blames(attempt.peer), attempt, outcome)
   claim peers.blames_fairly(before, @blames(attempt.peer), @catalog, attempt, outcome)
   claim @differs_only_for(attempt.peer, old self)
+
+  spec report = Report {
+    before: (old self).known(attempt.peer),
+    options: old @options,
+    attempt,
+    outcome,
+    now,
+  }
+
+  claim report.times_new_blame(@known(attempt.peer))
+  claim report.settles_retest(@known(attempt.peer))
+  claim report.doubles_waits(@known(attempt.peer))
 
   var known = @troubled.swap_remove(attempt.peer) else Peer(@catalog)
   known.report(@catalog, @options, attempt, outcome, now)
@@ -78,6 +94,8 @@ pub fn Fallback.forget(edit self, peer: Str) {
 
   _ = @troubled.swap_remove(peer)
 }
+
+spec fn Fallback.known(self, peer: Str) -> Peer { @troubled.get(peer) else Peer(@catalog) }
 
 spec fn Fallback.differs_only_for(self, peer: Str, before: Fallback) -> Bool {
   every other: Text {

@@ -89,6 +89,7 @@ pub fn Peer.propose(edit self, catalog: Catalog, name: Str, request: Request) ->
   claim result.respects(old @blames, request.time)
   claim @blames.size == old @blames.size
   claim every i, blame in old @blames { @blames[i].continues(blame) }
+  claim result.restarts_its_wait(old @blames, @blames, request.time)
 
   Request { number, time: now } = request
   if @search is some(search) {
@@ -152,6 +153,11 @@ pub fn Peer.report(
   claim @is_valid(catalog)
   claim keeps_blame(old @blames, @blames, attempt, outcome)
   claim blames_fairly(old @blames, @blames, catalog, attempt, outcome)
+
+  spec report = Report { before: old self, options, attempt, outcome, now }
+  claim report.times_new_blame(self)
+  claim report.settles_retest(self)
+  claim report.doubles_waits(self)
 
   match attempt.purpose {
     :best => @report_best(catalog, options, attempt, outcome)
