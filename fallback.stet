@@ -7,7 +7,7 @@
 pub module
 
 import ./core/catalog { Catalog, is_allowed }
-import ./core/peer as peers { Peer, Report, Request }
+import ./core/peer as peers { Peer, Proposal, Report, Request }
 import ./core/search
 
 pub type Feature = catalog.Feature
@@ -47,8 +47,13 @@ pub fn Fallback.propose(edit self, peer: Str, now: MonotonicTime) -> Attempt {
   claim result.respects((old self).blames(peer), now)
   claim @blames(peer).size == (old self).blames(peer).size
   claim every i, blame in (old self).blames(peer) { @blames(peer)[i].continues(blame) }
-  claim result.restarts_its_wait((old self).blames(peer), @blames(peer), now)
+  claim @attempt_count == old @attempt_count + 1
+  claim if result.purpose is :baseline { result.features == @catalog.minimum }
   claim @differs_only_for(peer, old self)
+
+  spec proposal = Proposal { before: (old self).known(peer), number: old @attempt_count + 1, now }
+  claim proposal.follows_search(result, @known(peer))
+  claim proposal.restarts_wait(result, @known(peer))
 
   @attempt_count += 1
   request = Request { number: @attempt_count, time: now }
@@ -73,6 +78,11 @@ pub fn Fallback.report(edit self, attempt: Attempt, outcome: Outcome, now: Monot
     now,
   }
 
+  claim report.opens_search(@known(attempt.peer), @catalog)
+  claim report.closes_step(@known(attempt.peer))
+  claim report.ends_search_if_down(@known(attempt.peer))
+  claim report.blames_by_current_baseline(@known(attempt.peer))
+  claim report.blames_what_failed(@known(attempt.peer))
   claim report.times_new_blame(@known(attempt.peer))
   claim report.settles_retest(@known(attempt.peer))
   claim report.doubles_waits(@known(attempt.peer))

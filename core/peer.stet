@@ -89,7 +89,10 @@ pub fn Peer.propose(edit self, catalog: Catalog, name: Str, request: Request) ->
   claim result.respects(old @blames, request.time)
   claim @blames.size == old @blames.size
   claim every i, blame in old @blames { @blames[i].continues(blame) }
-  claim result.restarts_its_wait(old @blames, @blames, request.time)
+
+  spec proposal = Proposal { before: old self, number: request.number, now: request.time }
+  claim proposal.follows_search(result, self)
+  claim proposal.restarts_wait(result, self)
 
   Request { number, time: now } = request
   if @search is some(search) {
@@ -155,6 +158,11 @@ pub fn Peer.report(
   claim blames_fairly(old @blames, @blames, catalog, attempt, outcome)
 
   spec report = Report { before: old self, options, attempt, outcome, now }
+  claim report.opens_search(self, catalog)
+  claim report.closes_step(self)
+  claim report.ends_search_if_down(self)
+  claim report.blames_by_current_baseline(self)
+  claim report.blames_what_failed(self)
   claim report.times_new_blame(self)
   claim report.settles_retest(self)
   claim report.doubles_waits(self)

@@ -105,18 +105,91 @@ spec fn Report.is_about_best(self) -> Bool {
   @attempt.purpose is :best and @attempt.features == @before.best and @before.search is none
 }
 
-// Proposing a retest restarts its wait. Nothing else about any blame changes.
-pub spec fn Attempt.restarts_its_wait(
-  self,
-  before: [Blame],
-  after: [Blame],
-  now: MonotonicTime,
-) -> Bool {
-  after.size == before.size and every i, blame in before {
-    is_retested = @purpose == :retest(blame.features)
-    identical(after[i], if is_retested { Blame { ..blame, waiting_since: now } } else { blame })
+// A search opens when the best set fails, unless there's nothing to drop, and at no other time.
+pub spec fn Report.opens_search(self, after: Peer, catalog: Catalog) -> Bool {
+  if @is_about_best() and @outcome is :failed and @before.best != catalog.minimum {
+    after.search is some(search) and search.is_at_baseline() and search.failing == @before.best
+  } else {
+    @counts_in_search() or identical(after.search, @before.search)
   }
 }
+
+// A report that counts closes the search's step, and any other leaves it open.
+pub spec fn Report.closes_step(self, after: Peer) -> Bool {
+  after.lead == if @counts_in_search() { none } else { @before.lead }
+}
+
+// A baseline that fails ends the search, with nothing blamed.
+pub spec fn Report.ends_search_if_down(self, after: Peer) -> Bool {
+  if @counts_in_search() and @before.is_at_baseline() and @outcome is :failed {
+    after.search is none and identical(after.blames, @before.blames)
+  }
+}
+
+// Blame is only placed by a working baseline of the search's current step, which ends the search.
+pub spec fn Report.blames_by_current_baseline(self, after: Peer) -> Bool {
+  if after.blames.size > @before.blames.size {
+    @counts_in_search()
+      and @before.is_at_baseline()
+      and @outcome is :worked
+      and after.search is none
+  }
+}
+
+// A search only suspects a set that has failed, and only blames up to two of its features.
+pub spec fn Report.blames_what_failed(self, after: Peer) -> Bool {
+  search = @before.search else return true
+  if after.search is some(later) {
+    later.failing == search.failing or (@outcome is :failed and later.failing == @attempt.features)
+  } else {
+    every i in @before.blames.size..after.blames.size {
+      after.blames[i].combination == search.failing
+        and search.failing.has_all(after.blames[i].features)
+        and after.blames[i].features.size <= 2
+    }
+  }
+}
+
+// Of the attempts at a search's current step, any success counts. A failure counts if it's the
+// first caller's, or if that caller's report is overdue.
+spec fn Report.counts_in_search(self) -> Bool {
+  lead = @before.lead else return false
+  search = @before.search else return false
+  is_current = @attempt.number >= lead.number and @attempt.features == search.probe
+  is_trusted = @attempt.number == lead.number or @now - lead.time >= @options.report_timeout
+  @attempt.purpose is :baseline | :probe and is_current and (@outcome is :worked or is_trusted)
+}
+
+// A call for an attempt, and what was known about its peer before it.
+pub spec data Proposal { before: Peer, number: Int, now: MonotonicTime }
+
+// During a search, and only then, each caller is given its current step, and the first is its lead.
+pub spec fn Proposal.follows_search(self, attempt: Attempt, after: Peer) -> Bool {
+  if attempt.number != @number or not identical(after.search, @before.search) { return false }
+  search = @before.search else return attempt.purpose is :best | :retest(_)
+
+  attempt.features == search.probe
+    and attempt.purpose == (if search.is_at_baseline() { :baseline } else { :probe })
+    and after.lead is some(lead)
+    and if @before.lead is some(first) {
+      lead == first
+    } else {
+      lead.number == @number and lead.time == @now
+    }
+}
+
+// Proposing a retest restarts its wait. Nothing else about any blame changes.
+pub spec fn Proposal.restarts_wait(self, attempt: Attempt, after: Peer) -> Bool {
+  after.blames.size == @before.blames.size and every i, blame in @before.blames {
+    is_retested = attempt.purpose == :retest(blame.features)
+    identical(
+      after.blames[i],
+      if is_retested { Blame { ..blame, waiting_since: @now } } else { blame },
+    )
+  }
+}
+
+spec fn Peer.is_at_baseline(self) -> Bool { @search is some(search) and search.is_at_baseline() }
 
 // Whether this is the same blame as an earlier one, and is due no sooner.
 pub spec fn Blame.continues(self, earlier: Blame) -> Bool {
@@ -128,6 +201,7 @@ pub spec fn Blame.continues(self, earlier: Blame) -> Bool {
 pub spec fn Peer.is_valid(self, catalog: Catalog) -> Bool {
   is_allowed(catalog.features, @best)
     and avoids(@best, @blames)
+    and (@lead is none or @search is not none)
     and (every blame in @blames {
       is_allowed(catalog.features, blame.combination) and blame.combination.has_all(blame.features)
     })

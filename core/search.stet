@@ -34,7 +34,7 @@ pub type Verdict = undecided | no_blame | blame(Names)
 
 pub fn Search.new(catalog: Catalog, failed: Names, confirmations: Confirmations) -> Search {
   claim if is_allowed(catalog.features, failed) { result.is_valid(catalog) }
-  claim identical(result.failing, failed)
+  claim identical(result.failing, failed) and result.is_at_baseline()
 
   Search {
     stage: :first_baseline,
