@@ -35,6 +35,8 @@
 - A retest restarts its wait when it's proposed, and again when it's reported to have failed.
 - Only an attempt at the best set that's proposed after a failed retest decides whether its wait
   doubles.
+- An attempt should be reported to the Fallback that proposed it. Another's is ignored if its number
+  gives it away, and is otherwise taken for one of this Fallback's own.
 - Of two sets with the same value, the one with more features is the better.
 - When callers share a step of a search, any success counts, but only the first caller's failure
   does, until `report_timeout` has passed.

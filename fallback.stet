@@ -78,14 +78,13 @@ pub fn Fallback.report(edit self, attempt: Attempt, outcome: Outcome, now: Monot
     now,
   }
 
-  claim report.opens_search(@known(attempt.peer), @catalog)
-  claim report.closes_step(@known(attempt.peer))
-  claim report.ends_search_if_down(@known(attempt.peer))
-  claim report.blames_by_current_baseline(@known(attempt.peer))
-  claim report.blames_what_failed(@known(attempt.peer))
-  claim report.times_new_blame(@known(attempt.peer))
-  claim report.settles_retest(@known(attempt.peer))
-  claim report.doubles_waits(@known(attempt.peer))
+  claim if peers.is_foreign(attempt, old @attempt_count) {
+    identical(self, old self)
+  } else {
+    report.keeps_rules(@known(attempt.peer), @catalog)
+  }
+
+  if peers.is_foreign(attempt, @attempt_count) { return }
 
   var known = @troubled.swap_remove(attempt.peer) else Peer(@catalog)
   known.report(@catalog, @options, attempt, outcome, now)

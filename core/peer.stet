@@ -23,6 +23,10 @@ pub type Attempt {
 // A call for an attempt. Calls are numbered in order, which shows when a report is out of date.
 pub data Request { number: Int, time: MonotonicTime }
 
+// Whether an attempt can only have come from another Fallback. If its number were remembered, this
+// one's retests would look out of date, and blame would outlast a repair.
+pub fn is_foreign(attempt: Attempt, attempt_count: Int) -> Bool { attempt.number > attempt_count }
+
 pub type Outcome = worked | failed
 
 pub type Wait = Duration where it > 0s
@@ -158,14 +162,7 @@ pub fn Peer.report(
   claim blames_fairly(old @blames, @blames, catalog, attempt, outcome)
 
   spec report = Report { before: old self, options, attempt, outcome, now }
-  claim report.opens_search(self, catalog)
-  claim report.closes_step(self)
-  claim report.ends_search_if_down(self)
-  claim report.blames_by_current_baseline(self)
-  claim report.blames_what_failed(self)
-  claim report.times_new_blame(self)
-  claim report.settles_retest(self)
-  claim report.doubles_waits(self)
+  claim report.keeps_rules(self, catalog)
 
   match attempt.purpose {
     :best => @report_best(catalog, options, attempt, outcome)

@@ -46,8 +46,19 @@ pub spec data Report {
   now: MonotonicTime,
 }
 
+pub spec fn Report.keeps_rules(self, after: Peer, catalog: Catalog) -> Bool {
+  @times_new_blame(after)
+    and @settles_retest(after)
+    and @doubles_waits(after)
+    and @opens_search(after, catalog)
+    and @closes_step(after)
+    and @ends_search_if_down(after)
+    and @blames_by_current_baseline(after)
+    and @blames_what_failed(after)
+}
+
 // A search leaves old blame alone. New blame waits `first_wait`, from the report that places it.
-pub spec fn Report.times_new_blame(self, after: Peer) -> Bool {
+spec fn Report.times_new_blame(self, after: Peer) -> Bool {
   if @attempt.purpose is :baseline | :probe {
     @before.blames.size <= after.blames.size <= @before.blames.size + 1
       and every i, blame in after.blames {
@@ -64,7 +75,7 @@ pub spec fn Report.times_new_blame(self, after: Peer) -> Bool {
 
 // A retest that works lifts its blame, and one that fails restarts its wait. Other blame is left
 // alone, and so is blame that has already learned from this attempt or a later one.
-pub spec fn Report.settles_retest(self, after: Peer) -> Bool {
+spec fn Report.settles_retest(self, after: Peer) -> Bool {
   :retest(features) = @attempt.purpose else return true
   index = @before.blames.find_where(blame => blame.features == features)
     else return identical(after.blames, @before.blames)
@@ -85,7 +96,7 @@ pub spec fn Report.settles_retest(self, after: Peer) -> Bool {
 }
 
 // After a retest has failed, the next attempt at the best set decides whether its wait doubles.
-pub spec fn Report.doubles_waits(self, after: Peer) -> Bool {
+spec fn Report.doubles_waits(self, after: Peer) -> Bool {
   if @attempt.purpose is :best {
     after.blames.size == @before.blames.size and every i, blame in @before.blames {
       decides =
@@ -106,7 +117,7 @@ spec fn Report.is_about_best(self) -> Bool {
 }
 
 // A search opens when the best set fails, unless there's nothing to drop, and at no other time.
-pub spec fn Report.opens_search(self, after: Peer, catalog: Catalog) -> Bool {
+spec fn Report.opens_search(self, after: Peer, catalog: Catalog) -> Bool {
   if @is_about_best() and @outcome is :failed and @before.best != catalog.minimum {
     after.search is some(search) and search.is_at_baseline() and search.failing == @before.best
   } else {
@@ -115,19 +126,19 @@ pub spec fn Report.opens_search(self, after: Peer, catalog: Catalog) -> Bool {
 }
 
 // A report that counts closes the search's step, and any other leaves it open.
-pub spec fn Report.closes_step(self, after: Peer) -> Bool {
+spec fn Report.closes_step(self, after: Peer) -> Bool {
   after.lead == if @counts_in_search() { none } else { @before.lead }
 }
 
 // A baseline that fails ends the search, with nothing blamed.
-pub spec fn Report.ends_search_if_down(self, after: Peer) -> Bool {
+spec fn Report.ends_search_if_down(self, after: Peer) -> Bool {
   if @counts_in_search() and @before.is_at_baseline() and @outcome is :failed {
     after.search is none and identical(after.blames, @before.blames)
   }
 }
 
 // Blame is only placed by a working baseline of the search's current step, which ends the search.
-pub spec fn Report.blames_by_current_baseline(self, after: Peer) -> Bool {
+spec fn Report.blames_by_current_baseline(self, after: Peer) -> Bool {
   if after.blames.size > @before.blames.size {
     @counts_in_search()
       and @before.is_at_baseline()
@@ -137,7 +148,7 @@ pub spec fn Report.blames_by_current_baseline(self, after: Peer) -> Bool {
 }
 
 // A search only suspects a set that has failed, and only blames up to two of its features.
-pub spec fn Report.blames_what_failed(self, after: Peer) -> Bool {
+spec fn Report.blames_what_failed(self, after: Peer) -> Bool {
   search = @before.search else return true
   if after.search is some(later) {
     later.failing == search.failing or (@outcome is :failed and later.failing == @attempt.features)

@@ -155,6 +155,16 @@ test "a failed retest counts once, however often it's reported" {
   expect learner.blames(peer)[0].wait == 20m
 }
 
+test "a retest from a busier Fallback doesn't make the blame outlast a repair" {
+  var learner = Fallback(web_features()), busier = Fallback(web_features())
+  for _ in 0..1000 { _ = busier.propose("other", start) }
+  _ = settle(edit busier, [gzip])
+  _ = settle(edit learner, [gzip])
+  learner.report(busier.propose(peer, start + 10m), :failed, start + 10m)
+  expect try_once(edit learner, [], 20m).purpose == :retest(gzip)
+  expect learner.troubled_peers().is_empty()
+}
+
 test "a probe's report doesn't bring back a forgotten peer" {
   var learner = Fallback(web_features())
   _ = try_once(edit learner, [gzip])
