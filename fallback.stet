@@ -52,8 +52,7 @@ pub fn Fallback.propose(edit self, peer: Str, now: MonotonicTime) -> Attempt {
   claim @differs_only_for(peer, old self)
 
   spec proposal = Proposal { before: (old self).known(peer), number: old @attempt_count + 1, now }
-  claim proposal.follows_search(result, @known(peer))
-  claim proposal.restarts_wait(result, @known(peer))
+  claim proposal.keeps_rules(result, @known(peer), @catalog)
 
   @attempt_count += 1
   request = Request { number: @attempt_count, time: now }

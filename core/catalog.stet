@@ -86,6 +86,9 @@ pub fn Catalog.cheapest_first(self, names: Names) -> List<Text> {
 pub fn Catalog.completed(self, names: Names) -> Names {
   claim result.has_all(names) and result.has_all(@minimum)
   claim if @everything.has_all(names) { is_allowed(@features, result) }
+  claim every set: Names {
+    if is_allowed(@features, set) and set.has_all(names) { set.has_all(result) }
+  }
 
   add_prerequisites(@features, @minimum.union(names))
 }

@@ -95,8 +95,7 @@ pub fn Peer.propose(edit self, catalog: Catalog, name: Str, request: Request) ->
   claim every i, blame in old @blames { @blames[i].continues(blame) }
 
   spec proposal = Proposal { before: old self, number: request.number, now: request.time }
-  claim proposal.follows_search(result, self)
-  claim proposal.restarts_wait(result, self)
+  claim proposal.keeps_rules(result, self, catalog)
 
   Request { number, time: now } = request
   if @search is some(search) {
@@ -120,10 +119,14 @@ pub fn Peer.propose(edit self, catalog: Catalog, name: Str, request: Request) ->
 // Picks the blame that's been due for longest, so that each gets its turn. Returns its index, and
 // the set to attempt.
 fn next_retest(catalog: Catalog, blames: [Blame], now: MonotonicTime) -> (Int, Names)? {
+  proved require are_valid(catalog, blames)
   claim if result is some((index, set)) {
     0 <= index < blames.size
       and blames[index].is_due(now)
-      and identical(retest_set(catalog, blames, index), some(set))
+      and isolates(catalog, set, blames, index)
+      and is_first_due(catalog, blames, index, now)
+  } else {
+    none_is_ready(catalog, blames, now)
   }
 
   due = List.filled_by(blames.size, index => index).filter(index => blames[index].is_due(now))
@@ -136,6 +139,13 @@ fn next_retest(catalog: Catalog, blames: [Blame], now: MonotonicTime) -> (Int, N
 
 // A retest holds no other blame, which would get past its own wait and spoil the answer.
 fn retest_set(catalog: Catalog, blames: [Blame], index: Int) -> Names? {
+  proved require are_valid(catalog, blames)
+  claim if result is some(set) {
+    isolates(catalog, set, blames, index)
+  } else {
+    every set: Names { not isolates(catalog, set, blames, index) }
+  }
+
   blame = blames[index]
   if avoids_others(blame.combination, blames, index) { return blame.combination }
 

@@ -174,8 +174,65 @@ spec fn Report.counts_in_search(self) -> Bool {
 // A call for an attempt, and what was known about its peer before it.
 pub spec data Proposal { before: Peer, number: Int, now: MonotonicTime }
 
+pub spec fn Proposal.keeps_rules(self, attempt: Attempt, after: Peer, catalog: Catalog) -> Bool {
+  @follows_search(attempt, after)
+    and @restarts_wait(attempt, after)
+    and @offers_retest(attempt, catalog)
+    and @takes_turns(attempt, after)
+}
+
+// Outside a search, a retest that's ready is offered, unless one just was. Otherwise the best set
+// is.
+spec fn Proposal.offers_retest(self, attempt: Attempt, catalog: Catalog) -> Bool {
+  blames = @before.blames
+  match attempt.purpose {
+    :retest(features) => any index, blame in blames {
+      blame.features == features
+        and attempt.features.has_all(features)
+        and is_first_due(catalog, blames, index, @now)
+    }
+    :best => attempt.features == @before.best
+      and (@before.was_just_retested or none_is_ready(catalog, blames, @now))
+    :baseline | :probe => true
+  }
+}
+
+// Retests never come twice in a row.
+spec fn Proposal.takes_turns(self, attempt: Attempt, after: Peer) -> Bool {
+  match attempt.purpose {
+    :retest(_) => after.was_just_retested and not @before.was_just_retested
+    :best => not after.was_just_retested
+    :baseline | :probe => after.was_just_retested == @before.was_just_retested
+  }
+}
+
+// Whether a blame's wait is over, and some set could try it without any other blame.
+spec fn is_ready(catalog: Catalog, blames: [Blame], index: Int, now: MonotonicTime) -> Bool {
+  blame = blames.get(index) else return false
+  now - blame.waiting_since >= blame.wait
+    and any set: Names { isolates(catalog, set, blames, index) }
+}
+
+spec fn isolates(catalog: Catalog, set: Names, blames: [Blame], index: Int) -> Bool {
+  is_allowed(catalog.features, set)
+    and every at, blame in blames { set.has_all(blame.features) == (at == index) }
+}
+
+spec fn none_is_ready(catalog: Catalog, blames: [Blame], now: MonotonicTime) -> Bool {
+  every index in 0..blames.size { not is_ready(catalog, blames, index, now) }
+}
+
+spec fn is_first_due(catalog: Catalog, blames: [Blame], index: Int, now: MonotonicTime) -> Bool {
+  first = blames.get(index) else return false
+  every at, blame in blames {
+    if is_ready(catalog, blames, at, now) {
+      first.waiting_since + first.wait <= blame.waiting_since + blame.wait
+    }
+  }
+}
+
 // During a search, and only then, each caller is given its current step, and the first is its lead.
-pub spec fn Proposal.follows_search(self, attempt: Attempt, after: Peer) -> Bool {
+spec fn Proposal.follows_search(self, attempt: Attempt, after: Peer) -> Bool {
   if attempt.number != @number or not identical(after.search, @before.search) { return false }
   search = @before.search else return attempt.purpose is :best | :retest(_)
 
@@ -190,7 +247,7 @@ pub spec fn Proposal.follows_search(self, attempt: Attempt, after: Peer) -> Bool
 }
 
 // Proposing a retest restarts its wait. Nothing else about any blame changes.
-pub spec fn Proposal.restarts_wait(self, attempt: Attempt, after: Peer) -> Bool {
+spec fn Proposal.restarts_wait(self, attempt: Attempt, after: Peer) -> Bool {
   after.blames.size == @before.blames.size and every i, blame in @before.blames {
     is_retested = attempt.purpose == :retest(blame.features)
     identical(
@@ -213,14 +270,18 @@ pub spec fn Peer.is_valid(self, catalog: Catalog) -> Bool {
   is_allowed(catalog.features, @best)
     and avoids(@best, @blames)
     and (@lead is none or @search is not none)
-    and (every blame in @blames {
-      is_allowed(catalog.features, blame.combination) and blame.combination.has_all(blame.features)
-    })
+    and are_valid(catalog, @blames)
     and if @search is some(search) {
       search.is_valid(catalog) and avoids(search.failing, @blames)
     } else {
       true
     }
+}
+
+spec fn are_valid(catalog: Catalog, blames: [Blame]) -> Bool {
+  every blame in blames {
+    is_allowed(catalog.features, blame.combination) and blame.combination.has_all(blame.features)
+  }
 }
 
 spec fn avoids(set: Names, blames: [Blame]) -> Bool {
