@@ -28,7 +28,8 @@ pub type Fallback {
   // A healthy peer has no entry, so it takes no memory.
   troubled: Map<Text, Peer> = Map(),
 }
-  claim every _, known in @troubled { known.is_valid(@catalog) }
+  claim every _, known in @troubled { known.is_valid(@catalog) and not known.is_healthy() }
+  claim every _, known in @troubled { known.is_within(@options, @attempt_count) }
   claim every pub method {
     identical(@catalog, old @catalog) and @options == old @options
   }
@@ -91,7 +92,13 @@ pub fn Fallback.report(edit self, attempt: Attempt, outcome: Outcome, now: Monot
 }
 
 // What's known to break with a peer, oldest first.
-pub fn Fallback.blames(self, peer: Str) -> List<Blame> { @troubled.get(peer)?.blames else [] }
+pub fn Fallback.blames(self, peer: Str) -> List<Blame> {
+  claim every i, blame in result {
+    every older in result[..i] { not blame.features.has_all(older.features) }
+  }
+
+  @troubled.get(peer)?.blames else []
+}
 
 // The peers that have some blame, or a failure that's still being looked into.
 pub fn Fallback.troubled_peers(self) -> List<Text> { @troubled.keys() }
@@ -102,6 +109,18 @@ pub fn Fallback.forget(edit self, peer: Str) {
 
   _ = @troubled.swap_remove(peer)
 }
+
+internal spec fn Fallback.is_searching(self, peer: Str) -> Bool { @known(peer).is_searching() }
+
+internal spec fn Fallback.was_just_retested(self, peer: Str) -> Bool {
+  @known(peer).has_had_retest()
+}
+
+internal spec fn Fallback.longest_wait(self) -> Duration {
+  max(@options.first_wait, @options.longest_wait)
+}
+
+internal spec fn Fallback.listed(self) -> [Feature] { @catalog.features }
 
 spec fn Fallback.known(self, peer: Str) -> Peer { @troubled.get(peer) else Peer(@catalog) }
 

@@ -55,6 +55,7 @@ pub spec fn Report.keeps_rules(self, after: Peer, catalog: Catalog) -> Bool {
     and @ends_search_if_down(after)
     and @blames_by_current_baseline(after)
     and @blames_what_failed(after)
+    and (after.was_just_retested == @before.was_just_retested or after.is_healthy())
 }
 
 // A search leaves old blame alone. New blame waits `first_wait`, from the report that places it.
@@ -178,6 +179,7 @@ pub spec fn Proposal.keeps_rules(self, attempt: Attempt, after: Peer, catalog: C
   @follows_search(attempt, after)
     and @restarts_wait(attempt, after)
     and @offers_retest(attempt, catalog)
+    and @never_stalls(attempt)
     and @takes_turns(attempt, after)
 }
 
@@ -194,6 +196,14 @@ spec fn Proposal.offers_retest(self, attempt: Attempt, catalog: Catalog) -> Bool
     :best => attempt.features == @before.best
       and (@before.was_just_retested or none_is_ready(catalog, blames, @now))
     :baseline | :probe => true
+  }
+}
+
+// One blame can hold up another's retest, but nothing holds up the newest.
+spec fn Proposal.never_stalls(self, attempt: Attempt) -> Bool {
+  newest = @before.blames.last() else return true
+  if attempt.purpose is :best {
+    @before.was_just_retested or @now - newest.waiting_since < newest.wait
   }
 }
 
@@ -278,9 +288,24 @@ pub spec fn Peer.is_valid(self, catalog: Catalog) -> Bool {
     }
 }
 
+// Each wait is within the options' limits, and each number is of an attempt that has been made.
+pub spec fn Peer.is_within(self, options: Options, attempt_count: Int) -> Bool {
+  (@lead?.number else attempt_count) <= attempt_count and every blame in @blames {
+    options.first_wait <= blame.wait <= max(options.first_wait, options.longest_wait)
+      and blame.last_attempt <= attempt_count
+  }
+}
+
+pub spec fn Peer.is_searching(self) -> Bool { @search is not none }
+
+pub spec fn Peer.has_had_retest(self) -> Bool { @was_just_retested }
+
+// No combination holds an older blame, so blames can't all be in the way of each other's retests.
 spec fn are_valid(catalog: Catalog, blames: [Blame]) -> Bool {
-  every blame in blames {
-    is_allowed(catalog.features, blame.combination) and blame.combination.has_all(blame.features)
+  every index, blame in blames {
+    is_allowed(catalog.features, blame.combination)
+      and blame.combination.has_all(blame.features)
+      and every older in 0..index { not blame.combination.has_all(blames[older].features) }
   }
 }
 
