@@ -122,6 +122,18 @@ internal spec fn Fallback.longest_wait(self) -> Duration {
 
 internal spec fn Fallback.listed(self) -> [Feature] { @catalog.features }
 
+internal spec fn Fallback.has_proposed(self, attempt: Attempt) -> Bool {
+  not peers.is_foreign(attempt, @attempt_count)
+}
+
+internal spec fn Fallback.has_same_search(self, peer: Str, before: Fallback) -> Bool {
+  @known(peer).has_same_search(before.known(peer))
+}
+
+internal spec fn Fallback.is_out_of_date(self, attempt: Attempt) -> Bool {
+  @has_proposed(attempt) and @known(attempt.peer).has_moved_past(attempt)
+}
+
 spec fn Fallback.known(self, peer: Str) -> Peer { @troubled.get(peer) else Peer(@catalog) }
 
 spec fn Fallback.differs_only_for(self, peer: Str, before: Fallback) -> Bool {

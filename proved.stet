@@ -1,6 +1,42 @@
 // Laws about several calls. Each is a function that makes them, and is only here to be proved.
 
-import ./fallback { Attempt, Blame, Fallback }
+import ./fallback { Attempt, Blame, Fallback, Outcome }
+
+pub type Call =
+  | propose(Text, MonotonicTime)
+  | report(Attempt, Outcome, MonotonicTime)
+  | forget(Text)
+
+// A peer may have gone down since an attempt was made. So once a failure has moved a search on, no
+// attempt from before that report can place blame, whatever calls come between.
+pub fn report_late(
+  edit learner: Fallback,
+  earlier: Attempt,
+  failure: Attempt,
+  failed_at: MonotonicTime,
+  calls: [Call],
+  now: MonotonicTime,
+) -> ProofOnly<Bool> {
+  proved require learner.has_proposed(earlier) and earlier.peer == failure.peer
+  claim result
+
+  spec before = learner
+  learner.report(failure, :failed, failed_at)
+  spec has_moved_on = not learner.has_same_search(failure.peer, before)
+  for call in calls {
+    invariant if has_moved_on { learner.is_out_of_date(earlier) }
+
+    match call {
+      :propose(peer, time) => _ = learner.propose(peer, time)
+      :report(attempt, outcome, time) => learner.report(attempt, outcome, time)
+      :forget(peer) => learner.forget(peer)
+    }
+  }
+
+  spec blame_count = learner.blames(earlier.peer).size
+  learner.report(earlier, :worked, now)
+  proof_only(not has_moved_on or learner.blames(earlier.peer).size <= blame_count)
+}
 
 // A repaired peer gets all its features back. Once the longest wait has passed, that takes at most
 // two attempts for each blame.

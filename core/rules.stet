@@ -298,6 +298,13 @@ pub spec fn Peer.is_within(self, options: Options, attempt_count: Int) -> Bool {
 
 pub spec fn Peer.is_searching(self) -> Bool { @search is not none }
 
+pub spec fn Peer.has_same_search(self, other: Peer) -> Bool { identical(@search, other.search) }
+
+// Whether an attempt is from before the search's current step, or no step has been given out.
+pub spec fn Peer.has_moved_past(self, attempt: Attempt) -> Bool {
+  if @lead is some(lead) { attempt.number < lead.number }
+}
+
 pub spec fn Peer.has_had_retest(self) -> Bool { @was_just_retested }
 
 // No combination holds an older blame, so blames can't all be in the way of each other's retests.
