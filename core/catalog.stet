@@ -43,6 +43,7 @@ pub type Catalog {
   claim every names: Names {
     if is_allowed(@features, names) { names.has_all(@minimum) }
   }
+  claim lists_dependents(@needed_by, @features)
 
 pub fn Catalog.new(listed: [Feature]) -> Catalog fails InvalidFeatures {
   claim if succeeds { is_permutation(result.features, listed) }
@@ -58,6 +59,8 @@ pub fn Catalog.new(listed: [Feature]) -> Catalog fails InvalidFeatures {
 }
 
 pub fn Catalog.value_of(self, names: Names) -> Int {
+  claim result == worth(@features, names)
+
   @features.sum(feature => if names.has(feature.name) { Int(feature.value) } else { 0 })
 }
 
@@ -68,7 +71,23 @@ pub fn Catalog.is_needed_in(self, names: Names, name: Str) -> Bool {
 
 // These features, and all that would be lost with them.
 pub fn Catalog.with_dependents(self, names: [Text]) -> Names {
-  graph.reachable(names, name => @needed_by.get(name) else [])
+  claim has_dependents(@features, result) and every name in names { result.has(name) }
+  claim every set: Names {
+    if has_prerequisites(@features, set) and not names.any(name => set.has(name)) {
+      not set.has_any(result)
+    }
+  }
+
+  lost = graph.reachable(names, name => @needed_by.get(name) else [])
+  prove every set: Names {
+    if has_prerequisites(@features, set) and not names.any(name => set.has(name)) {
+      not set.has_any(lost)
+    }
+  } by {
+    prove every at in 0..lost.size { not set.has(lost.keys()[at]) }
+  }
+
+  lost
 }
 
 // The optional features of a set, in order of the value that's lost by dropping each. So a feature
@@ -98,6 +117,15 @@ pub fn Catalog.without(self, names: Names, dropped: [Text]) -> Names {
   claim names.has_all(result) and every name in dropped { not result.has(name) }
   spec keeps_minimum = is_allowed(@features, names) and @are_optional(dropped)
   claim if keeps_minimum { is_allowed(@features, result) }
+
+  // No more is lost than has to be.
+  claim every set: Names {
+    if is_allowed(@features, set)
+        and names.has_all(set)
+        and not dropped.any(name => set.has(name)) {
+      result.has_all(set)
+    }
+  }
 
   var rest = names.difference(Set.of(dropped))
   while @features.any(feature => feature.lacks_prerequisite(rest)) {
@@ -136,6 +164,8 @@ fn Feature.lacks_prerequisite(self, names: Names) -> Bool {
 }
 
 fn direct_dependents(features: [Feature]) -> Map<Text, List<Text>> {
+  claim lists_dependents(result, features)
+
   var needed_by = Map<Text, List<Text>>()
   for feature in features {
     for name in feature.prerequisites { needed_by.get_or_insert(name, []).push(feature.name) }
@@ -184,6 +214,11 @@ pub spec fn is_allowed(features: [Feature], names: Names) -> Bool {
     and every name in names { is_listed(features, name) }
 }
 
+// What a set is worth.
+pub spec fn worth(features: [Feature], names: Names) -> Int {
+  features.sum(feature => if names.has(feature.name) { Int(feature.value) } else { 0 })
+}
+
 spec fn is_listed(features: [Feature], name: Text) -> Bool {
   any feature in features { feature.name == name }
 }
@@ -194,6 +229,29 @@ spec fn has_prerequisites(features: [Feature], names: Names) -> Bool {
       every name in feature.prerequisites { names.has(name) }
     }
   }
+}
+
+pub spec fn has_dependents(features: [Feature], names: Names) -> Bool {
+  every feature in features {
+    every name in feature.prerequisites {
+      if names.has(name) { names.has(feature.name) }
+    }
+  }
+}
+
+spec fn lists_dependents(needed_by: Map<Text, List<Text>>, features: [Feature]) -> Bool {
+  (every feature in features {
+    every name in feature.prerequisites {
+      needed_by.get(name) is some(dependents) and dependents.has(feature.name)
+    }
+  })
+    and every name, dependents in needed_by {
+      every dependent in dependents {
+        any feature in features {
+          feature.name == dependent and feature.prerequisites.has(name)
+        }
+      }
+    }
 }
 
 // Whether any set that has `names` and its prerequisites must have all of `more`.
