@@ -109,6 +109,12 @@ pub fn Catalog.completed(self, names: Names) -> Names {
     if is_allowed(@features, set) and set.has_all(names) { set.has_all(result) }
   }
 
+  claim every set: SpecNames {
+    if is_closed(@features, set) and holds(set, @minimum) and holds(set, names) {
+      holds(set, result)
+    }
+  }
+
   add_prerequisites(@features, @minimum.union(names))
 }
 
@@ -124,6 +130,14 @@ pub fn Catalog.without(self, names: Names, dropped: [Text]) -> Names {
         and names.has_all(set)
         and not dropped.any(name => set.has(name)) {
       result.has_all(set)
+    }
+  }
+
+  claim every set: SpecNames {
+    if is_closed(@features, set)
+        and is_part_of(set, names)
+        and not dropped.any(name => set.has(name)) {
+      is_part_of(set, result)
     }
   }
 
@@ -148,6 +162,9 @@ pub fn Catalog.without(self, names: Names, dropped: [Text]) -> Names {
 fn add_prerequisites(features: [Feature], names: Names) -> Names {
   claim has_prerequisites(features, result) and result.has_all(names)
   claim follows_from(features, names, result)
+  claim every set: SpecNames {
+    if is_closed(features, set) and holds(set, names) { holds(set, result) }
+  }
 
   var all = copy names
   while features.any(feature => feature.lacks_prerequisite(all)) {
@@ -263,4 +280,26 @@ spec fn follows_from(features: [Feature], names: Names, more: Names) -> Bool {
 
 pub spec fn Catalog.are_optional(self, names: [Text]) -> Bool {
   every name in names { not @minimum.has(name) }
+}
+
+// A proof can't build a real Set, which could fill up. So the sets that it makes up have this type,
+// and their own versions of `has_prerequisites` and `has_all`.
+pub type SpecNames = SpecSet<Text>
+
+pub spec fn is_closed(features: [Feature], set: SpecNames) -> Bool {
+  every feature in features {
+    every name in feature.prerequisites {
+      if set.has(feature.name) { set.has(name) }
+    }
+  }
+}
+
+pub spec fn holds(set: SpecNames, names: Names) -> Bool {
+  every name in names { set.has(name) }
+}
+
+pub spec fn is_part_of(set: SpecNames, names: Names) -> Bool {
+  every name: Text {
+    if set.has(name) { names.has(name) }
+  }
 }
