@@ -50,6 +50,8 @@ pub fn Fallback.propose(edit self, peer: Str, now: MonotonicTime) -> Attempt {
   claim every i, blame in (old self).blames(peer) { @blames(peer)[i].continues(blame) }
   claim @attempt_count == old @attempt_count + 1
   claim if result.purpose is :baseline { result.features == @catalog.minimum }
+  claim if result.purpose is :best { peers.is_unbeaten(@catalog, result.features, @blames(peer)) }
+  claim if not (old @troubled).has(peer) { result.features == @catalog.everything }
   claim @differs_only_for(peer, old self)
 
   spec proposal = Proposal { before: (old self).known(peer), number: old @attempt_count + 1, now }

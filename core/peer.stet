@@ -2,7 +2,7 @@
 
 part rules
 
-import ./catalog { Catalog, Names, is_allowed }
+import ./catalog { Catalog, Names, is_allowed, worth }
 import ./choice
 import ./search { Confirmations, Search }
 
@@ -290,6 +290,7 @@ fn Peer.report_retest(
 
 fn best_set(catalog: Catalog, blames: [Blame]) -> Names {
   claim is_allowed(catalog.features, result) and avoids(result, blames)
+  claim is_unbeaten(catalog, result, blames)
 
   choice.most_valuable(catalog, blames.map(blame => blame.features))
 }

@@ -11,6 +11,15 @@ pub spec fn Attempt.respects(self, blames: [Blame], now: MonotonicTime) -> Bool 
   }
 }
 
+// Whether no allowed set that avoids the blame is worth more.
+pub spec fn is_unbeaten(catalog: Catalog, set: Names, blames: [Blame]) -> Bool {
+  every rival: Names {
+    if is_allowed(catalog.features, rival) and avoids(rival, blames) {
+      worth(catalog.features, rival) <= worth(catalog.features, set)
+    }
+  }
+}
+
 // Only its own retest, by working, lifts a blame or cuts its wait short.
 pub spec fn keeps_blame(
   before: [Blame],
@@ -279,6 +288,7 @@ pub spec fn Blame.continues(self, earlier: Blame) -> Bool {
 pub spec fn Peer.is_valid(self, catalog: Catalog) -> Bool {
   is_allowed(catalog.features, @best)
     and avoids(@best, @blames)
+    and is_unbeaten(catalog, @best, @blames)
     and (@lead is none or @search is not none)
     and are_valid(catalog, @blames)
     and if @search is some(search) {
