@@ -16,6 +16,36 @@ test "a list that makes no sense is refused" {
   expect Catalog([Feature { name: "a", prerequisites: ["a"] }]) fails :prerequisite_cycle(["a"])
 }
 
+// A list makes sense if its features can be taken one by one, each after its prerequisites.
+fn makes_sense(features: [Feature]) -> Bool {
+  var taken = names([])
+  for _ in features {
+    for feature in features {
+      if feature.prerequisites.all(name => taken.has(name)) { taken.add(feature.name) }
+    }
+  }
+
+  taken.size == features.size
+}
+
+test "of all the small lists, just those that make no sense are refused" {
+  pool: List<Text> = ["a", "b", "c"]
+  needs: List<List<Text>> = [[], ["a"], ["b"], ["c"], ["a", "a"], ["b", "c"], ["unlisted"]]
+  choices = pool.flat_map(name => needs.map(prerequisites => Feature { name, prerequisites }))
+  for first in choices {
+    for second in choices {
+      for third in choices {
+        features = [first, second, third]
+        if makes_sense(features) {
+          expect Catalog(features) succeeds
+        } else {
+          expect Catalog(features) fails _
+        }
+      }
+    }
+  }
+}
+
 test "completing a set adds no more than it has to" (sample: Sample, wanted: List<Letter>) {
   sets = allowed_sets(sample.features()).filter(set => set.has_all(spelled(wanted)))
   expect sets.min_by(set => set.size) == Catalog(sample.features()).completed(spelled(wanted))
