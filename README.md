@@ -59,9 +59,10 @@ An attempt's purpose is `:best` until that set fails. Then:
    fails and the best set then works, the wait doubles.
 
 Callers that overlap during a search are given the same set, and the first report that counts
-decides for all of them. Any success counts. But in a crowd some attempt nearly always fails by
-chance, so only the first caller's failure counts, until `report_timeout` has passed. A feature can
-therefore be blamed although a baseline failed for one caller, if it worked for another.
+decides for all of them. Any success at the current step counts. But in a crowd some attempt nearly
+always fails by chance, so only the first caller's failure counts, until `report_timeout` has
+passed. A feature can therefore be blamed although a baseline failed for one caller, if it worked
+for another.
 
 | Option | Default | Meaning |
 |-|-|-|
@@ -79,19 +80,52 @@ exponential time if many bad pairs overlap. The worst that we measured was 3 ms 
 0.3 s for 64, and 15 s for 100 features with 390 bad pairs.
 
 ## What's proved
-These hold for any calls in any order, provided that the calls return:
-- Every proposal has all the required features, and the prerequisites of each of its features.
+These hold for any calls in any order, provided that the calls return. The claims are in
+fallback.stet, and core/rules.stet spells out their terms.
+
+**What you're told to try**
+- Every proposal has all the required features, the prerequisites of each of its features, and
+  nothing that wasn't listed.
+- A peer with no blame and no open search is given every feature.
+- Outside a search, you're given a retest or the best set. No set that avoids the peer's blame, and
+  has the required features and prerequisites, is worth more than the best set.
 - A proposal holds a blamed feature or pair only if it's marked as that blame's retest, and the
   blame's wait is over.
-- Only a report that the bare minimum worked can add blame.
-- Only its own retest working, or `forget`, can lift a blame or shorten its wait.
 - A call about one peer changes nothing that's known about another.
 
+**When blame is placed**
+- A search opens when the current best set fails, unless that's the bare minimum, and at no other
+  time. Its first step is a baseline.
+- Only a report that counts, as above, moves a search on. If a baseline's failure counts, the search
+  ends with nothing blamed.
+- Only a report that the current step's baseline worked can add blame. Once a failure has moved a
+  search on, no attempt that was proposed before that report can.
+- A blame is one or two features of a set that was reported to have failed.
+
+**When blame is lifted**
+- New blame waits `first_wait`, from the report that places it. The wait restarts when its retest is
+  proposed, and when that's reported to have failed. It doubles, up to `longest_wait`, just when the
+  best set then works. That's decided by the first report, outside a search, of a later attempt.
+- Outside a search, a retest that's due is offered, and the one that's been due longest goes first.
+  It's only held back until the best set has had a turn, or while it can't be tried without other
+  blame.
+- A retest that works lifts its blame, unless it's older than the blame, or no newer than a retest
+  of it that failed. Nothing else but `forget` can lift a blame or shorten its wait.
+- A repaired peer gets every feature back, in at most two attempts for each blame. This proof, in
+  proved.stet, starts with no search open and the longest wait over. It covers attempts that are
+  made one after another, and are all given the same time.
+
 ## What's only tested
-- The blame falls on the right feature or pair, in few attempts, even with an outage in the search or
+The proofs limit when a search can place blame, but they don't say that it finds the fault.
+- A search ends, and a real fault gets blamed. The blame falls on the right feature or pair, never
+  on one of the bare minimum, and in few attempts. That's so even with an outage in the search, or
   reports out of order.
-- The best set is the most valuable one, which is compared with trying every set.
-- Waits have the lengths given above, retests do come, and repaired peers recover.
+- A suspect has to fail as often as `confirmations` says.
+- Of two sets with the same value, the best set is the one with more features.
+- A retest has the whole combination that failed, where other blame allows that.
+- Repaired peers recover while time passes, or after a search that was still open.
+- Tasks that share a learner find the fault together.
 - Calls end and don't panic, and a list of features is refused only for the reasons above.
 
-That each option is above zero is checked at run time.
+## What's checked at run time
+Each option has to be above zero.
