@@ -58,6 +58,16 @@ test "three chance failures never blame a healthy peer" {
   }
 }
 
+test "a healthy peer soon has everything again after two chance failures" {
+  var learner = Fallback(numbered_features(30))
+  for i in 0..30 {
+    attempt = learner.propose(peer, start)
+    learner.report(attempt, if i is 0 | 2 { :failed } else { :worked }, start)
+  }
+
+  expect learner.troubled_peers().is_empty()
+}
+
 test "with nothing optional there's nothing to search for" {
   var learner = Fallback([Feature { name: "tls", is_required: true }][..each(0, 1)])
   _ = try_once(edit learner, [names([])])
