@@ -1,3 +1,4 @@
+import random
 import ./catalog { Feature }
 import ./samples { Letter, Sample, allowed_sets, avoids, names, numbered_features, web_features }
 
@@ -66,6 +67,24 @@ test "a chain of prerequisites is halved too" {
   (verdict, attempts) = run(features, (_, probe) => avoids(probe, [fault]))
   expect verdict == :blame(fault)
   expect attempts <= 7 + 5
+}
+
+test "whatever came before, a search ends soon after its peer is repaired or goes down" (
+  seed: u16,
+  answers: List<Bool>,
+  is_repaired: Bool,
+) {
+  var rng = random.new(seed), features = numbered_features(64)
+  for i in 1..64 {
+    while rng.below(4) == 0 { features[i].prerequisites.push("f{rng.below(i)}") }
+  }
+
+  // The first two answers get the search as far as dropping features.
+  before = [true, false][..] + answers
+  (_, attempts) = run(features, (i, _) => before.get(i) else is_repaired)
+
+  // A culprit takes up to 7 attempts to find. There's room for a pair, a third and a check.
+  expect attempts <= before.size + 3 * 7 + 2
 }
 
 fn follow_every_answer(catalog: Catalog, search: Search, attempts_left: Int) {
