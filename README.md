@@ -52,7 +52,8 @@ An attempt's purpose is `:best` until that set fails. Then:
 
 1. A `:baseline` tries the bare minimum. If it fails, here or in step 3, the peer is down, and the
    search ends with nothing blamed.
-2. A `:probe` repeats the failed set, and more of them drop groups of features, cheapest first.
+2. A `:probe` repeats the failed set, and more of them drop groups of features, cheapest first. If
+   a set that failed works when it's repeated, the search ends with nothing blamed.
 3. What's left has to fail again, between baselines that work. Then the feature or pair is blamed,
    and `:best` becomes the most valuable set that avoids all of the peer's blame.
 4. After a wait, one attempt is marked `:retest(features)`. If it works, the blame is lifted. If it
@@ -120,6 +121,7 @@ The proofs limit when a search can place blame, but they don't say that it finds
 - A search ends, and a real fault gets blamed. The blame falls on the right feature or pair, never
   on one of the bare minimum, and in few attempts. That's so even with an outage in the search, or
   reports out of order.
+- A search ends soon after its peer is repaired or goes down.
 - A suspect has to fail as often as `confirmations` says.
 - Of two sets with the same value, the best set is the one with more features.
 - A retest has the whole combination that failed, where other blame allows that.

@@ -66,6 +66,7 @@ pub fn Search.record(edit self, catalog: Catalog, worked: Bool) -> Verdict {
     (:repeating, false) | (:narrowing, _) => {
       if not worked { @failing = @probe }
       match @smaller_probe(catalog) {
+        some(_) if worked and @may_have_passed(catalog) => @go_to(:repeating, @failing)
         some(probe) => @go_to(:narrowing, probe)
         none => @go_to(:later_baseline, catalog.minimum)
       }
@@ -96,8 +97,7 @@ fn Search.go_to(edit self, stage: Stage, take probe: Names) {
 // feature that's left. The group is all the suspects, or half of the smallest group that it has
 // helped to drop.
 fn Search.smaller_probe(self, catalog: Catalog) -> Names? {
-  guilty = @leaves(catalog).filter(name => @works_without(catalog, [name]))
-  needed = catalog.completed(Set.of(guilty))
+  needed = catalog.completed(Set.of(@guilty(catalog)))
   suspects = @drop_order.filter(name => @failing.has(name) and not needed.has(name))
   if suspects.is_empty() { return none }
 
@@ -109,6 +109,17 @@ fn Search.smaller_probe(self, catalog: Catalog) -> Names? {
   }
 
   catalog.without(@failing, suspects[..group_size])
+}
+
+// Once a failure has passed, every feature in turn looks guilty. So the failure has to be repeated
+// for every third feature that a probe singles out, which costs a real feature or pair nothing.
+fn Search.may_have_passed(self, catalog: Catalog) -> Bool {
+  @probe.size == @failing.size - 1 and @guilty(catalog).size % 3 == 0
+}
+
+// The features that the failing set has worked without, one at a time.
+fn Search.guilty(self, catalog: Catalog) -> List<Text> {
+  @leaves(catalog).filter(name => @works_without(catalog, [name]))
 }
 
 // A part of a set that worked is taken to work too.
