@@ -45,6 +45,16 @@ test "a retest that fails in an outage doesn't lengthen the wait" {
   expect learner.blames(peer).map(blame => blame.wait) == [10m]
 }
 
+test "a retest that fails along with the bare minimum doesn't lengthen the wait" {
+  var learner = taught([gzip])
+  slow = learner.propose(peer, start + 10m - 1s)
+  expect try_once(edit learner, [outage], 10m).purpose == :retest(gzip)
+  learner.report(slow, :failed, start + 10m)
+  expect try_once(edit learner, [outage], 10m).purpose == :baseline
+  _ = settle(edit learner, [], 10m)
+  expect learner.blames(peer)[0].wait == 10m
+}
+
 test "a success from before a failed retest doesn't lengthen the wait" {
   var learner = taught([gzip])
   slow = learner.propose(peer, start + 10m - 1s)
