@@ -1,6 +1,7 @@
-import fallback { Fallback, Options }
+import fallback { Attempt, Fallback, Options, Outcome }
+import random
 import /core/catalog { Names }
-import /core/samples { Letter, Sample, is_best, names, web_features }
+import /core/samples { Letter, Sample, allowed_sets, is_best, names, web_features }
 import ./client { blamed, dropped, peer, settle, start, try_once }
 
 const gzip = names(["gzip"])
@@ -53,6 +54,34 @@ test "a retest that fails along with the bare minimum doesn't lengthen the wait"
   expect try_once(edit learner, [outage], 10m).purpose == :baseline
   _ = settle(edit learner, [], 10m)
   expect learner.blames(peer)[0].wait == 10m
+}
+
+test "an outage that the bare minimum shows lengthens no wait, whatever the order of reports" (
+  sample: Sample,
+  pairs: List<(Letter, Letter)>,
+  seed: u16,
+) {
+  var learner = Fallback(sample.features()), rng = random.new(seed)
+  _ = settle(edit learner, sample.faults(pairs))
+  minimum = allowed_sets(sample.features()).min_by(set => set.size)
+
+  // The peer is repaired. It goes down at about the time of its retests, and stays down at least
+  // until the bare minimum is reported to have failed.
+  down_at = 5 + rng.below(8)
+  var pending = List<(Attempt, Outcome)>(), is_down = false, was_shown = false
+  for minute in 0..40 {
+    now = start + 1m * minute
+    is_down = minute == down_at or (is_down and (not was_shown or rng.below(2) == 0))
+    attempt = learner.propose(peer, now)
+    pending.push((attempt, if is_down { :failed } else { :worked }))
+    while not pending.is_empty() and rng.below(3) > 0 {
+      (reported, outcome) = pending.remove(rng.below(pending.size))
+      learner.report(reported, outcome, now)
+      if outcome is :failed and minimum == reported.features { was_shown = true }
+    }
+
+    expect learner.blames(peer).all(blame => blame.wait == 10m)
+  }
 }
 
 test "a success from before a failed retest doesn't lengthen the wait" {
