@@ -34,7 +34,8 @@
 - Retests never come twice in a row, or during a search. The one that's been due longest goes first.
 - A retest restarts its wait when it's proposed, and again when it's reported to have failed.
 - Only an attempt at the best set that's proposed after a failed retest decides whether its wait
-  doubles.
+  doubles. Any caller's failure of the bare minimum can prevent that, so on a busy and lossy link
+  waits seldom double.
 - An attempt should be reported to the Fallback that proposed it. Another's is ignored if its number
   gives it away, and is otherwise taken for one of this Fallback's own.
 - Of two sets with the same value, the one with more features is the better.

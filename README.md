@@ -57,7 +57,7 @@ An attempt's purpose is `:best` until that set fails. Then:
 3. What's left has to fail again, between baselines that work. Then the feature or pair is blamed,
    and `:best` becomes the most valuable set that avoids all of the peer's blame.
 4. After a wait, one attempt is marked `:retest(features)`. If it works, the blame is lifted. If it
-   fails and the best set then works, the wait doubles.
+   fails and the best set then works, the wait doubles, unless the peer was seen to be down.
 
 Callers that overlap during a search are given the same set, and the first report that counts
 decides for all of them. Any success at the current step counts. But in a crowd some attempt nearly
@@ -106,7 +106,10 @@ fallback.stet, and core/rules.stet spells out their terms.
 **When blame is lifted**
 - New blame waits `first_wait`, from the report that places it. The wait restarts when its retest is
   proposed, and when that's reported to have failed. It doubles, up to `longest_wait`, just when the
-  best set then works. That's decided by the first report, outside a search, of a later attempt.
+  best set then works, and the peer has been up since before the retest. That's decided by the first
+  report, outside a search, of a later attempt.
+- A peer with blame is taken to be down from any attempt at the bare minimum that fails, until a
+  later attempt works.
 - Outside a search, a retest that's due is offered, and the one that's been due longest goes first.
   It's only held back until the best set has had a turn, or while it can't be tried without other
   blame.
@@ -125,6 +128,8 @@ The proofs limit when a search can place blame, but they don't say that it finds
 - A suspect has to fail as often as `confirmations` says.
 - Of two sets with the same value, the best set is the one with more features.
 - A retest has the whole combination that failed, where other blame allows that.
+- An outage in which the bare minimum is reported to have failed lengthens no wait, in whatever
+  order the reports come.
 - Repaired peers recover while time passes, or after a search that was still open.
 - Tasks that share a learner find the fault together.
 - Calls end and don't panic, and a list of features is refused only for the reasons above.

@@ -67,12 +67,17 @@ pub type Blame {
 
 pub fn Blame.is_due(self, now: MonotonicTime) -> Bool { now - @waiting_since >= @wait }
 
+// A peer is down from when the bare minimum fails, until a later attempt works. The number is that
+// of the attempt which showed it.
+type Status = up_since(Int) | down_at(Int)
+
 pub type Peer {
   pub readonly blames: List<Blame> = [],
 
   // This is costly to work out, so it's kept until the blames change.
   best: Names,
   search: Search? = none,
+  status: Status = :up_since(0),
 
   // The first request that was given the search's current probe.
   lead: Request? = none,
@@ -179,6 +184,17 @@ pub fn Peer.report(
     :baseline | :probe => @report_probe(catalog, options, attempt, outcome, now)
     :retest(_) => @report_retest(catalog, attempt, outcome, now)
   }
+
+  @status = @status.after(catalog, attempt, outcome)
+}
+
+fn Status.after(self, catalog: Catalog, attempt: Attempt, outcome: Outcome) -> Status {
+  match (self, outcome) {
+    (:up_since(number) | :down_at(number), _) if attempt.number <= number => self
+    (:down_at(_), :worked) => :up_since(attempt.number)
+    (_, :failed) if attempt.features == catalog.minimum => :down_at(attempt.number)
+    else => self
+  }
 }
 
 fn Peer.report_best(
@@ -199,7 +215,7 @@ fn Peer.report_best(
     // An attempt from before the retest can't tell whether the peer was down for it.
     if not blame.has_failed_retest or attempt.number < blame.last_attempt { continue }
     blame.has_failed_retest = false
-    if outcome is :worked {
+    if outcome is :worked and @status is :up_since(number) and number < blame.last_attempt {
       blame.wait = max(blame.wait, min(blame.wait * 2, options.longest_wait))
     }
   }

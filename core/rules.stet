@@ -59,6 +59,7 @@ pub spec fn Report.keeps_rules(self, after: Peer, catalog: Catalog) -> Bool {
   @times_new_blame(after)
     and @settles_retest(after)
     and @doubles_waits(after)
+    and (@tracks_outages(after, catalog) or after.is_healthy())
     and @opens_search(after, catalog)
     and @closes_step(after)
     and @ends_search_if_down(after)
@@ -106,17 +107,37 @@ spec fn Report.settles_retest(self, after: Peer) -> Bool {
 }
 
 // After a retest has failed, the next attempt at the best set decides whether its wait doubles.
+// It doesn't if the peer may have been down for the retest.
 spec fn Report.doubles_waits(self, after: Peer) -> Bool {
   if @attempt.purpose is :best {
     after.blames.size == @before.blames.size and every i, blame in @before.blames {
       decides =
         @is_about_best() and blame.has_failed_retest and @attempt.number >= blame.last_attempt
-      doubles = decides and @outcome is :worked and blame.wait < @options.longest_wait
+      was_up = @before.status is :up_since(number) and number < blame.last_attempt
+      doubles = decides and was_up and @outcome is :worked and blame.wait < @options.longest_wait
       identical(after.blames[i], Blame {
         ..blame,
         wait: if doubles { min(blame.wait * 2, @options.longest_wait) } else { blame.wait },
         has_failed_retest: blame.has_failed_retest and not decides,
       })
+    }
+  }
+}
+
+// Any failure of the bare minimum shows an outage, and only a later attempt's success ends it.
+spec fn Report.tracks_outages(self, after: Peer, catalog: Catalog) -> Bool {
+  shows_outage = @outcome is :failed and @attempt.features == catalog.minimum
+  is_unchanged = after.status == @before.status
+  match after.status {
+    :down_at(number) => if shows_outage {
+      number == @attempt.number or (is_unchanged and number > @attempt.number)
+    } else {
+      is_unchanged and (@outcome is :failed or @attempt.number <= number)
+    }
+    :up_since(number) => if @before.status is :down_at(down) {
+      @outcome is :worked and number == @attempt.number and number > down
+    } else {
+      is_unchanged and (not shows_outage or @attempt.number <= number)
     }
   }
 }
