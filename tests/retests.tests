@@ -161,6 +161,19 @@ test "a fault of three features is retested whole, until the third is ruled out"
   expect blamed(learner) == [gzip]
 }
 
+test "a fault of three features isn't forgotten when two of them work alone" {
+  triple = names(["gzip", "ranges", "trailers"])
+  var learner = taught([triple])
+  _ = settle(edit learner, [gzip], 5m)
+  _ = settle(edit learner, [gzip], 10m)
+
+  // Now gzip works again, except with the other two.
+  for _ in 0..10 {
+    attempt = try_once(edit learner, [triple], 15m)
+    expect attempt.purpose is :retest(_) or not attempt.features.has_all(triple)
+  }
+}
+
 test "a peer that comes to insist on a blamed feature isn't lost" {
   var learner = taught([gzip])
   for minute in 0..15 {
