@@ -69,6 +69,7 @@ pub fn Fallback.propose(edit self, peer: Str, now: MonotonicTime) -> Attempt {
 pub fn Fallback.report(edit self, attempt: Attempt, outcome: Outcome, now: MonotonicTime) {
   spec before = (old self).blames(attempt.peer)
   claim peers.keeps_blame(before, @blames(attempt.peer), attempt, outcome)
+  claim peers.keeps_combinations(before, @blames(attempt.peer), attempt, outcome)
   claim peers.blames_fairly(before, @blames(attempt.peer), @catalog, attempt, outcome)
   claim @differs_only_for(attempt.peer, old self)
 
@@ -95,6 +96,7 @@ pub fn Fallback.report(edit self, attempt: Attempt, outcome: Outcome, now: Monot
 
 // What's known to break with a peer, oldest first.
 pub fn Fallback.blames(self, peer: Str) -> List<Blame> {
+  claim every blame in result { blame.combination.has_all(blame.features) }
   claim every i, blame in result {
     every older in result[..i] { not blame.features.has_all(older.features) }
   }

@@ -174,6 +174,7 @@ pub fn Peer.report(
   proved require @is_valid(catalog)
   claim @is_valid(catalog)
   claim keeps_blame(old @blames, @blames, attempt, outcome)
+  claim keeps_combinations(old @blames, @blames, attempt, outcome)
   claim blames_fairly(old @blames, @blames, catalog, attempt, outcome)
 
   spec report = Report { before: old self, options, attempt, outcome, now }

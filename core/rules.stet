@@ -33,6 +33,20 @@ pub spec fn keeps_blame(
   }
 }
 
+// A combination that was blamed stays blamed, until a retest with all of it works.
+pub spec fn keeps_combinations(
+  before: [Blame],
+  after: [Blame],
+  attempt: Attempt,
+  outcome: Outcome,
+) -> Bool {
+  passes_retest = outcome is :worked and attempt.purpose is :retest(_)
+  every blame in before {
+    (passes_retest and attempt.features.has_all(blame.combination))
+      or any later in after { identical(later.combination, blame.combination) }
+  }
+}
+
 // Only a report that the bare minimum worked can add blame.
 pub spec fn blames_fairly(
   before: [Blame],

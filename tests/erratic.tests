@@ -3,8 +3,9 @@
 
 import fallback { Attempt, Fallback, Options }
 import random
-import /core/samples { Sample, allowed_sets, is_allowed, is_best }
-import ./client { blamed, peer, settle, start }
+import /core/catalog { Names }
+import /core/samples { Sample, is_allowed, numbered_features }
+import ./client { answer, blamed, peer, settle, start }
 
 test "the rules hold under random answers" (sample: Sample, seed: u16) {
   features = sample.features()
@@ -34,4 +35,39 @@ test "the rules hold under random answers" (sample: Sample, seed: u16) {
   _ = settle(edit learner, [], time)
   for _ in 0..21 { _ = settle(edit learner, [], time + 24h) }
   expect settle(edit learner, [], time + 24h).size == features.size
+}
+
+data KnownBad { combination: Names, tried_at: MonotonicTime }
+
+// The test keeps its own list of bad combinations, since the Fallback's might lose one.
+test "a blamed combination is only proposed as a retest, until a retest that holds it works" (
+  seed: u16,
+) {
+  var learner = Fallback(numbered_features(5)), rng = random.new(seed)
+  var faults = List<Names>(), known_bad = List<KnownBad>()
+  for minute in 0..600 {
+    if minute % 60 == 0 {
+      faults.retain(_ => rng.below(3) > 0)
+      faults.push(Set.of(List.filled_by(1 + rng.below(4), _ => "f{rng.below(5)}")))
+    }
+
+    now = start + 1m * minute
+    attempt = learner.propose(peer, now)
+    for edit known in known_bad {
+      if not attempt.features.has_all(known.combination) { continue }
+      expect attempt.purpose is :retest(_) and now - known.tried_at >= 10m
+      known.tried_at = now
+    }
+
+    count = learner.blames(peer).size
+    outcome = answer(attempt, faults)
+    learner.report(attempt, outcome, now)
+    if outcome is :worked {
+      known_bad.retain(known => not attempt.features.has_all(known.combination))
+    }
+
+    if learner.blames(peer).get(count) is some(blame) {
+      known_bad.push(KnownBad { combination: blame.combination, tried_at: now })
+    }
+  }
 }
