@@ -3,8 +3,10 @@
 ## Open questions
 - **What if a peer only breaks when three or more features meet?** SPEC.md blames a feature or a
   pair. So the two that are cheapest to lose are kept apart, although they work without the others,
-  and the retest tries the whole combination. Blaming larger groups would be more exact, but a peer
-  that takes any five features and no six could then cause thousands of failures.
+  and the retest tries the whole combination. Always blaming the whole group would be more exact,
+  but a peer that takes any five features and no six could then cause thousands of failures. A group
+  is only blamed once its pair has passed a retest alone, since SPEC.md forbids proposing it
+  unmarked. To keep strictly to pairs, a pair would have to stay apart while its third is blamed.
 - **Does old blame lapse by itself?** SPEC.md lets it expire, but also allows a bad combination only
   as a marked retest. So expiry makes a retest due, and only a retest that works lifts the blame.
 - **When is a combination "known to be bad"?** Once it's blamed. Until then a set that has failed is
@@ -29,8 +31,6 @@
   still come due. So a peer that starts to insist on an optional feature isn't lost.
 - A retest is the bare minimum, the blamed combination and its prerequisites, and no other blame. So
   a pair's retest waits while one of its features is blamed alone.
-- If a pair only failed with a third feature, and other blame now rules that combination out, the
-  pair is retested alone.
 - Retests never come twice in a row, or during a search. The one that's been due longest goes first.
 - A retest restarts its wait when it's proposed, and again when it's reported to have failed.
 - Only an attempt at the best set that's proposed after a failed retest decides whether its wait

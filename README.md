@@ -39,7 +39,7 @@ demo/main.stet prints a longer story, with a bad pair, a repair and an outage. B
 | `Fallback(features, options)` | Fails on a repeated name, an unknown prerequisite or a cycle of them. |
 | `propose(peer, now)` | Returns an attempt, with the `features` to use and its `purpose`. |
 | `report(attempt, outcome, now)` | Learns whether the attempt `:worked` or `:failed`. |
-| `blames(peer)` | Lists the features and pairs that are known to be bad, and their waits. |
+| `blames(peer)` | Lists the features, pairs and groups that are known to be bad, and their waits. |
 | `troubled_peers()` | Lists the peers with blame or an open search. Others take no memory. |
 | `forget(peer)` | Drops all that's known about a peer. Call it for one that has gone for good. |
 
@@ -58,6 +58,10 @@ An attempt's purpose is `:best` until that set fails. Then:
    and `:best` becomes the most valuable set that avoids all of the peer's blame.
 4. After a wait, one attempt is marked `:retest(features)`. If it works, the blame is lifted. If it
    fails and the best set then works, the wait doubles, unless the peer was seen to be down.
+
+If a fault takes three or more features, the two cheapest are blamed, and stand for the group. Their
+retest has the whole group. If other blame rules that out, they're retested alone, and if they work,
+the group is blamed in their place.
 
 Callers that overlap during a search are given the same set, and the first report that counts
 decides for all of them. Any success at the current step counts. But in a crowd some attempt nearly
@@ -90,8 +94,8 @@ fallback.stet, and core/rules.stet spells out their terms.
 - A peer with no blame and no open search is given every feature.
 - Outside a search, you're given a retest or the best set. No set that avoids the peer's blame, and
   has the required features and prerequisites, is worth more than the best set.
-- A proposal holds a blamed feature or pair only if it's marked as that blame's retest, and the
-  blame's wait is over.
+- A proposal holds a blame's features, or the combination that they failed in, only if it's marked
+  as that blame's retest, and the blame's wait is over.
 - A call about one peer changes nothing that's known about another.
 
 **When blame is placed**
@@ -101,7 +105,7 @@ fallback.stet, and core/rules.stet spells out their terms.
   ends with nothing blamed.
 - Only a report that the current step's baseline worked can add blame. Once a failure has moved a
   search on, no attempt that was proposed before that report can.
-- A blame is one or two features of a set that was reported to have failed.
+- New blame is one or two features of a set that was reported to have failed.
 
 **When blame is lifted**
 - New blame waits `first_wait`, from the report that places it. The wait restarts when its retest is
@@ -112,12 +116,16 @@ fallback.stet, and core/rules.stet spells out their terms.
   later attempt works.
 - Outside a search, a retest that's due is offered, and the one that's been due longest goes first.
   It's only held back until the best set has had a turn, or while it can't be tried without other
-  blame.
-- A retest that works lifts its blame, unless it's older than the blame, or no newer than a retest
-  of it that failed. Nothing else but `forget` can lift a blame or shorten its wait.
-- A repaired peer gets every feature back, in at most two attempts for each blame. This proof, in
-  proved.stet, starts with no search open and the longest wait over. It covers attempts that are
-  made one after another, and are all given the same time.
+  blame. A pair isn't retested alone while the peer has as many blamed groups as there are features.
+- A retest of the whole combination that works lifts its blame, unless it's older than the blame, or
+  no newer than a retest of it that failed, or names a pair that its group has since replaced.
+  Nothing else but `forget` can take the blame off a combination.
+- When a group takes a pair's place, it's due at once, unless the wait has restarted since the
+  pair's retest. Nothing else shortens a wait.
+- A repaired peer gets every feature back, in at most two attempts for each blame, or four for a
+  pair that stands for a group. This proof, in proved.stet, starts with no search open and the
+  longest wait over. It covers attempts that are made one after another, and are all given the same
+  time.
 
 ## What's only tested
 The proofs limit when a search can place blame, but they don't say that it finds the fault.
@@ -128,6 +136,7 @@ The proofs limit when a search can place blame, but they don't say that it finds
 - A suspect has to fail as often as `confirmations` says.
 - Of two sets with the same value, the best set is the one with more features.
 - A retest has the whole combination that failed, where other blame allows that.
+- Blamed groups don't pile up.
 - An outage in which the bare minimum is reported to have failed lengthens no wait, in whatever
   order the reports come.
 - Repaired peers recover while time passes, or after a search that was still open.

@@ -116,8 +116,46 @@ pub fn Fallback.forget(edit self, peer: Str) {
 
 internal spec fn Fallback.is_searching(self, peer: Str) -> Bool { @known(peer).is_searching() }
 
-internal spec fn Fallback.was_just_retested(self, peer: Str) -> Bool {
-  @known(peer).has_had_retest()
+internal spec fn Fallback.retests_needed(self, peer: Str) -> Int {
+  peers.retests_needed(@catalog, @known(peer).blames)
+}
+
+internal spec fn Fallback.attempts_needed(self, peer: Str) -> Int {
+  @known(peer).attempts_needed(@catalog)
+}
+
+internal spec fn Fallback.can_recover(self, peer: Str, now: MonotonicTime) -> Bool {
+  @known(peer).can_recover(@options, now)
+}
+
+// Applies `success_makes_progress` to the states around a proposal and its report.
+internal proof fn Fallback.gains_by_success(
+  self,
+  between: Fallback,
+  after: Fallback,
+  attempt: Attempt,
+  now: MonotonicTime,
+) {
+  spec peer = attempt.peer
+  spec proposal = Proposal { before: @known(peer), number: @attempt_count + 1, now }
+  spec report = Report {
+    before: between.known(peer),
+    options: @options,
+    attempt,
+    outcome: :worked,
+    now,
+  }
+
+  require identical(between.catalog, @catalog), identical(after.catalog, @catalog)
+  require after.options == @options, @can_recover(peer, now)
+  require is_allowed(@catalog.features, attempt.features)
+  require proposal.keeps_rules(attempt, report.before, @catalog)
+  require report.keeps_rules(after.known(peer), @catalog)
+
+  claim after.can_recover(peer, now)
+  claim after.attempts_needed(peer) <= max(@attempts_needed(peer) - 1, 0)
+
+  peers.success_makes_progress(proposal, report, after.known(peer), @catalog)
 }
 
 internal spec fn Fallback.longest_wait(self) -> Duration {

@@ -1,6 +1,6 @@
 // Laws about several calls. Each is a function that makes them, and is only here to be proved.
 
-import ./fallback { Attempt, Blame, Fallback, Outcome }
+import ./fallback { Attempt, Fallback, Outcome }
 
 pub type Call =
   | propose(Text, MonotonicTime)
@@ -39,45 +39,21 @@ pub fn report_late(
 }
 
 // A repaired peer gets all its features back. Once the longest wait has passed, that takes at most
-// two attempts for each blame.
-pub fn recover(edit learner: Fallback, peer: Str, now: MonotonicTime) -> Attempt {
+// two attempts for each blame, and two more for each pair that stands for a larger group.
+pub fn recover(edit learner: Fallback, peer: Str, now: MonotonicTime, count: Size) -> Attempt {
   proved require not learner.is_searching(peer) and has_waited(learner, peer, now)
+  proved require count >= 2 * learner.retests_needed(peer)
   claim learner.blames(peer).is_empty()
   claim every feature in learner.listed() { result.features.has(feature.name) }
 
-  count = 2 * learner.blames(peer).size
   for made in 0..count {
-    invariant not learner.is_searching(peer) and has_waited(learner, peer, now)
-    invariant attempts_needed(learner, peer) <= count - made
+    invariant learner.can_recover(peer, now) and learner.attempts_needed(peer) <= count - made
 
+    spec before = learner
     attempt = learner.propose(peer, now)
-
-    // A retest has restarted the wait of just one blame, which its report then lifts.
-    spec blames = learner.blames(peer)
-    prove every blame in blames {
-      is_retest_of(attempt, blame) or now - blame.waiting_since >= learner.longest_wait()
-    }
-
-    prove every i in 0..blames.size {
-      every j in 0..i { not blames[i].features.has_all(blames[j].features) }
-    }
-
-    prove every i, blame in blames {
-      every j, other in blames {
-        if is_retest_of(attempt, blame) and is_retest_of(attempt, other) { i == j }
-      }
-    }
-
-    prove attempt.purpose is :best or blames.any(blame => is_retest_of(attempt, blame))
-
+    spec between = learner
     learner.report(attempt, :worked, now)
-    prove learner.blames(peer).size
-        == blames.size - if attempt.purpose is :best { 0 } else { 1 } by {
-      cases attempt.purpose is :best
-    }
-
-    prove every blame in learner.blames(peer) { not is_retest_of(attempt, blame) }
-    prove has_waited(learner, peer, now) by { cases attempt.purpose is :best }
+    proof before.gains_by_success(between, learner, attempt, now)
   }
 
   learner.propose(peer, now)
@@ -85,14 +61,4 @@ pub fn recover(edit learner: Fallback, peer: Str, now: MonotonicTime) -> Attempt
 
 spec fn has_waited(learner: Fallback, peer: Str, now: MonotonicTime) -> Bool {
   every blame in learner.blames(peer) { now - blame.waiting_since >= learner.longest_wait() }
-}
-
-// Each blame takes a retest, and the best set comes between them.
-spec fn attempts_needed(learner: Fallback, peer: Str) -> Int {
-  count = learner.blames(peer).size
-  if count == 0 or learner.was_just_retested(peer) { 2 * count } else { 2 * count - 1 }
-}
-
-spec fn is_retest_of(attempt: Attempt, blame: Blame) -> Bool {
-  attempt.purpose == :retest(blame.features)
 }

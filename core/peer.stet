@@ -1,6 +1,6 @@
 // What's known about one peer, and what to attempt with it next.
 
-part rules
+part recovery, rules
 
 import ./catalog { Catalog, Names, is_allowed, worth }
 import ./choice
@@ -18,6 +18,7 @@ pub type Attempt {
   pub readonly features: Names,
   pub readonly purpose: Purpose,
   number: Int,
+  time: MonotonicTime,
 }
 
 // A call for an attempt. Calls are numbered in order, which shows when a report is out of date.
@@ -48,7 +49,8 @@ pub data Options {
 }
 
 pub type Blame {
-  // A feature that breaks, or a pair that breaks together.
+  // A feature that breaks, or a pair that breaks together. A pair may stand for a larger group,
+  // which takes its place if the pair passes a retest alone.
   pub readonly features: Names,
 
   // The smallest whole set that was seen to fail.
@@ -102,23 +104,23 @@ pub fn Peer.propose(edit self, catalog: Catalog, name: Str, request: Request) ->
   spec proposal = Proposal { before: old self, number: request.number, now: request.time }
   claim proposal.keeps_rules(result, self, catalog)
 
-  Request { number, time: now } = request
+  Request { number, time } = request
   if @search is some(search) {
     if @lead is none { @lead = request }
     purpose: Purpose = if search.is_at_baseline() { :baseline } else { :probe }
-    return Attempt { peer: name, features: search.probe, purpose, number }
+    return Attempt { peer: name, features: search.probe, purpose, number, time }
   }
 
-  if not @was_just_retested and next_retest(catalog, @blames, now) is some((index, features)) {
+  if not @was_just_retested and next_retest(catalog, @blames, time) is some((index, features)) {
     @was_just_retested = true
 
     // Starting the wait now gives the retest to one caller, and repeats it if it's never reported.
-    @blames[index].waiting_since = now
-    return Attempt { peer: name, features, purpose: :retest(@blames[index].features), number }
+    @blames[index].waiting_since = time
+    return Attempt { peer: name, features, purpose: :retest(@blames[index].features), number, time }
   }
 
   @was_just_retested = false
-  Attempt { peer: name, features: @best, purpose: :best, number }
+  Attempt { peer: name, features: @best, purpose: :best, number, time }
 }
 
 // Picks the blame that's been due for longest, so that each gets its turn. Returns its index, and
@@ -155,8 +157,15 @@ fn retest_set(catalog: Catalog, blames: [Blame], index: Int) -> Names? {
   if avoids_others(blame.combination, blames, index) { return blame.combination }
 
   // A pair that needed a third feature to fail can come back alone, once the third is ruled out.
+  if not has_room_for_group(catalog, blames) { return none }
   alone = catalog.completed(blame.features)
   if avoids_others(alone, blames, index) { alone } else { none }
+}
+
+// A peer that takes only a few features at once has exponentially many bad groups. So it's allowed
+// as many as there are features, and then its pairs go on standing for the rest.
+fn has_room_for_group(catalog: Catalog, blames: [Blame]) -> Bool {
+  blames.count(blame => blame.features.size > 2) < catalog.features.size
 }
 
 fn avoids_others(set: Names, blames: [Blame], index: Int) -> Bool {
@@ -178,7 +187,12 @@ pub fn Peer.report(
   claim blames_fairly(old @blames, @blames, catalog, attempt, outcome)
 
   spec report = Report { before: old self, options, attempt, outcome, now }
-  claim report.keeps_rules(self, catalog)
+  claim report.keeps_rules(self, catalog) by {
+    prove report.settles_retest(self, catalog)
+    prove report.doubles_waits(self)
+    prove report.opens_search(self, catalog)
+    prove report.blames_what_failed(self)
+  }
 
   match attempt.purpose {
     :best => @report_best(catalog, options, attempt, outcome)
@@ -286,6 +300,7 @@ fn Peer.report_retest(
   proved require @is_valid(catalog)
   claim @is_valid(catalog)
   claim keeps_blame(old @blames, @blames, attempt, outcome)
+  claim keeps_combinations(old @blames, @blames, attempt, outcome)
   claim blames_fairly(old @blames, @blames, catalog, attempt, outcome)
 
   index = @blames.find_where(blame => attempt.purpose == :retest(blame.features)) else return
@@ -293,7 +308,12 @@ fn Peer.report_retest(
 
   match outcome {
     :worked => {
-      _ = @blames.remove(index)
+      if attempt.features.has_all(@blames[index].combination) {
+        _ = @blames.remove(index)
+      } else {
+        @blames[index].widen(catalog, attempt)
+      }
+
       @best = best_set(catalog, @blames)
     }
     :failed => {
@@ -303,6 +323,15 @@ fn Peer.report_retest(
       blame.waiting_since = max(blame.waiting_since, now)
     }
   }
+}
+
+// Clears a pair that has worked alone. Its whole combination is still known to be bad.
+fn Blame.widen(edit self, catalog: Catalog, retest: Attempt) {
+  @features.add_all(@combination.difference(catalog.minimum))
+
+  // The retest restarted the wait without trying the combination, which has to stay due.
+  @has_failed_retest = false
+  if @waiting_since == retest.time { @waiting_since = retest.time - @wait }
 }
 
 fn best_set(catalog: Catalog, blames: [Blame]) -> Names {

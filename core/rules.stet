@@ -56,7 +56,9 @@ pub spec fn blames_fairly(
   outcome: Outcome,
 ) -> Bool {
   (outcome is :worked and attempt.features == catalog.minimum) or every blame in after {
-    any earlier in before { blame.continues(earlier) }
+    any earlier in before {
+      identical(blame.combination, earlier.combination) and blame.features.has_all(earlier.features)
+    }
   }
 }
 
@@ -71,7 +73,7 @@ pub spec data Report {
 
 pub spec fn Report.keeps_rules(self, after: Peer, catalog: Catalog) -> Bool {
   @times_new_blame(after)
-    and @settles_retest(after)
+    and @settles_retest(after, catalog)
     and @doubles_waits(after)
     and (@tracks_outages(after, catalog) or after.is_healthy())
     and @opens_search(after, catalog)
@@ -98,16 +100,23 @@ spec fn Report.times_new_blame(self, after: Peer) -> Bool {
   }
 }
 
-// A retest that works lifts its blame, and one that fails restarts its wait. Other blame is left
-// alone, and so is blame that has already learned from this attempt or a later one.
-spec fn Report.settles_retest(self, after: Peer) -> Bool {
+// A retest that works lifts its blame, or widens it if it left some of the combination out. One
+// that fails restarts its wait. Other blame is left alone, and so is blame that has already learned
+// from this attempt or a later one.
+spec fn Report.settles_retest(self, after: Peer, catalog: Catalog) -> Bool {
   :retest(features) = @attempt.purpose else return true
   index = @before.blames.find_where(blame => blame.features == features)
     else return identical(after.blames, @before.blames)
   blame = @before.blames[index]
   if @attempt.number <= blame.last_attempt { return identical(after.blames, @before.blames) }
-  if @outcome is :worked {
+  if @outcome is :worked and @attempt.features.has_all(blame.combination) {
     return identical(after.blames, @before.blames.without(index))
+  }
+
+  if @outcome is :worked {
+    return after.blames.get(index) is some(wider)
+      and wider.widens(blame, catalog, @attempt)
+      and identical(after.blames, @before.blames.with_item_at(index, wider))
   }
 
   restarted = Blame {
@@ -118,6 +127,23 @@ spec fn Report.settles_retest(self, after: Peer) -> Bool {
   }
 
   identical(after.blames, @before.blames.with_item_at(index, restarted))
+}
+
+// Whether this blames every optional feature of an earlier blame's combination. It's due from the
+// time of the retest, unless its wait has restarted since.
+spec fn Blame.widens(self, earlier: Blame, catalog: Catalog, retest: Attempt) -> Bool {
+  identical(self, Blame {
+    ..earlier,
+    features: @features,
+    waiting_since: @waiting_since,
+    has_failed_retest: false,
+  })
+    and (every name in @combination { @features.has(name) or catalog.minimum.has(name) })
+    and if earlier.waiting_since == retest.time {
+      @waiting_since == retest.time - @wait
+    } else {
+      @waiting_since == earlier.waiting_since
+    }
 }
 
 // After a retest has failed, the next attempt at the best set decides whether its wait doubles.
@@ -220,7 +246,8 @@ spec fn Report.counts_in_search(self) -> Bool {
 pub spec data Proposal { before: Peer, number: Int, now: MonotonicTime }
 
 pub spec fn Proposal.keeps_rules(self, attempt: Attempt, after: Peer, catalog: Catalog) -> Bool {
-  @follows_search(attempt, after)
+  attempt.time == @now
+    and @follows_search(attempt, after)
     and @restarts_wait(attempt, after)
     and @offers_retest(attempt, catalog)
     and @never_stalls(attempt)
@@ -267,8 +294,11 @@ spec fn is_ready(catalog: Catalog, blames: [Blame], index: Int, now: MonotonicTi
     and any set: Names { isolates(catalog, set, blames, index) }
 }
 
+// A retest may only leave out some of its combination while there's room to remember another group.
 spec fn isolates(catalog: Catalog, set: Names, blames: [Blame], index: Int) -> Bool {
+  retested = blames.get(index) else return false
   is_allowed(catalog.features, set)
+    and (set.has_all(retested.combination) or has_room_for_group(catalog, blames))
     and every at, blame in blames { set.has_all(blame.features) == (at == index) }
 }
 
@@ -316,6 +346,7 @@ spec fn Peer.is_at_baseline(self) -> Bool { @search is some(search) and search.i
 // Whether this is the same blame as an earlier one, and is due no sooner.
 pub spec fn Blame.continues(self, earlier: Blame) -> Bool {
   identical(@features, earlier.features)
+    and identical(@combination, earlier.combination)
     and @wait >= earlier.wait
     and @waiting_since >= earlier.waiting_since
 }
@@ -349,8 +380,6 @@ pub spec fn Peer.has_same_search(self, other: Peer) -> Bool { identical(@search,
 pub spec fn Peer.has_moved_past(self, attempt: Attempt) -> Bool {
   if @lead is some(lead) { attempt.number < lead.number }
 }
-
-pub spec fn Peer.has_had_retest(self) -> Bool { @was_just_retested }
 
 // No combination holds an older blame, so blames can't all be in the way of each other's retests.
 spec fn are_valid(catalog: Catalog, blames: [Blame]) -> Bool {

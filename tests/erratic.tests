@@ -3,12 +3,13 @@
 
 import fallback { Attempt, Fallback, Options }
 import random
-import /core/catalog { Names }
+import /core/catalog { Catalog, Names }
 import /core/samples { Sample, is_allowed, numbered_features }
 import ./client { answer, blamed, peer, settle, start }
 
 test "the rules hold under random answers" (sample: Sample, seed: u16) {
   features = sample.features()
+  minimum = Catalog(features).minimum
   var learner = Fallback(features, Options { confirmations: 1 })
   var rng = random.new(seed), time = 0s, attempts = List<Attempt>()
   for _ in 0..150 {
@@ -26,7 +27,11 @@ test "the rules hold under random answers" (sample: Sample, seed: u16) {
     reported = if rng.below(8) == 0 { attempts[rng.below(attempts.size)] } else { attempt }
     chance = if reported.purpose is :baseline { 9 } else { 3 }
     learner.report(reported, if rng.below(10) < chance { :worked } else { :failed }, start + time)
-    expect blamed(learner).all(set => 1 <= set.size <= 2)
+    for blame in learner.blames(peer) {
+      is_new = not blames.any(earlier => earlier.combination == blame.combination)
+      is_whole_group = blame.features == blame.combination.difference(minimum)
+      expect 1 <= blame.features.size <= 2 or (is_whole_group and not is_new)
+    }
   }
 
   // Once the peer behaves, every feature comes back. An open search may still place its blame,
@@ -35,6 +40,20 @@ test "the rules hold under random answers" (sample: Sample, seed: u16) {
   _ = settle(edit learner, [], time)
   for _ in 0..21 { _ = settle(edit learner, [], time + 24h) }
   expect settle(edit learner, [], time + 24h).size == features.size
+}
+
+test "groups don't pile up for a lossy peer that takes any three features" {
+  var learner = Fallback(numbered_features(12), Options { longest_wait: 10m })
+  var rng = random.new(1), most_groups = 0
+  for second in 0..20_000 {
+    now = start + 1s * second
+    attempt = learner.propose(peer, now)
+    works = attempt.features.size <= 3 and rng.below(5) > 0
+    learner.report(attempt, if works { :worked } else { :failed }, now)
+    most_groups = max(most_groups, blamed(learner).count(set => set.size > 2))
+  }
+
+  expect most_groups == 12
 }
 
 data KnownBad { combination: Names, tried_at: MonotonicTime }

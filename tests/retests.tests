@@ -5,6 +5,7 @@ import /core/samples { Letter, Sample, allowed_sets, is_best, names, web_feature
 import ./client { blamed, dropped, peer, settle, start, try_once }
 
 const gzip = names(["gzip"])
+const triple = names(["gzip", "ranges", "trailers"])
 const outage = names([])
 
 fn taught(faults: [Names], options: Options = Options {}) -> Fallback {
@@ -153,16 +154,15 @@ test "a pair isn't retested while one of its features is blamed alone" {
 }
 
 test "a fault of three features is retested whole, until the third is ruled out" {
-  triple = names(["gzip", "ranges", "trailers"])
   var learner = taught([triple])
   expect try_once(edit learner, [triple], 10m).features.has_all(triple)
   expect dropped(settle(edit learner, [gzip], 10m)) == names(["gzip", "trailers"])
   for _ in 0..4 { _ = try_once(edit learner, [gzip], 20m) }
-  expect blamed(learner) == [gzip]
+  expect blamed(learner) == [triple, gzip]
+  expect dropped(settle(edit learner, [gzip], 20m)) == gzip
 }
 
 test "a fault of three features isn't forgotten when two of them work alone" {
-  triple = names(["gzip", "ranges", "trailers"])
   var learner = taught([triple])
   _ = settle(edit learner, [gzip], 5m)
   _ = settle(edit learner, [gzip], 10m)
@@ -172,6 +172,24 @@ test "a fault of three features isn't forgotten when two of them work alone" {
     attempt = try_once(edit learner, [triple], 15m)
     expect attempt.purpose is :retest(_) or not attempt.features.has_all(triple)
   }
+}
+
+test "a pair's retest alone doesn't make its group wait again" {
+  var learner = taught([triple])
+  _ = settle(edit learner, [gzip], 5m)
+  for _ in 0..5 { _ = try_once(edit learner, [], 15m) }
+  expect learner.troubled_peers().is_empty()
+}
+
+test "a pair's late success alone doesn't repeat its group's retest" {
+  var learner = taught([triple])
+  _ = settle(edit learner, [gzip], 5m)
+  alone = learner.propose(peer, start + 10m)
+  for _ in 0..3 { _ = try_once(edit learner, [triple], 15m) }
+  expect learner.propose(peer, start + 20m).features.has_all(triple)
+  learner.report(alone, :worked, start + 20m)
+  for _ in 0..2 { expect learner.propose(peer, start + 29m).purpose == :best }
+  expect learner.propose(peer, start + 30m).purpose == :retest(triple)
 }
 
 test "a peer that comes to insist on a blamed feature isn't lost" {
