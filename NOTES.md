@@ -14,6 +14,19 @@
 - **What if the bare minimum fails for one caller, and works for another?** SPEC.md blames no
   feature when it fails. It's taken to have worked, unless the first caller's failure is reported
   first. If every failure counted, a busy client on a lossy link would seldom finish a search.
+- **Should every caller get a search's baseline?** They all do, which spares them a real fault. But
+  with 100 attempts in flight and 1% chance failures, a healthy peer got the bare minimum in a
+  quarter of its attempts. The alternative is to keep the others on the best set at first.
+- **Should one caller's success clear a suspect?** It does. With 100 attempts in flight, a feature
+  that timed out 9 times in 10 was never blamed, though a lone caller blamed it within 20 attempts.
+  The alternative is to go by the first caller alone, which blames more by chance.
+- **What if attempts take longer than `report_timeout`?** Then any caller's failure counts. With 300
+  attempts of 30s in flight and 5% quick failures, a real fault was never blamed, and 99% of them
+  were the bare minimum. With a timeout of 60s it was. The alternative is to trust only one more
+  caller for each timeout, which ignores more failures of the bare minimum.
+- **What if a peer fails on every second attempt,** as a balancer with one of two servers down does?
+  A lone caller's baselines can then all work while its suspects all fail, so innocent features are
+  blamed, whatever `confirmations` is. The alternative is to vary the order, in longer searches.
 - **Should blame outlive the process?** SPEC.md doesn't ask for that, so it's kept in memory only.
 
 ## Rules that must always hold

@@ -45,7 +45,8 @@ demo/main.stet prints a longer story, with a bad pair, a repair and an outage. B
 
 Attempts may overlap, and a report may come late, twice or never. Tasks can share one learner with
 `shared port Learner = Fallback { propose, report }`. Names are compared exactly, so spell each peer
-one way. What's learned is kept in memory only.
+one way. What's learned is kept in memory only. Call `forget` after a peer's last report, since a
+late failure of the best set makes it troubled again.
 
 ## How it learns
 An attempt's purpose is `:best` until that set fails. Then:
@@ -74,11 +75,14 @@ for another.
 | `first_wait` | 10m | How long new blame waits for its retest. |
 | `longest_wait` | 24h | Where the doubling stops. |
 | `confirmations` | 2 | How many times step 3 has to fail. Raise it for a lossy link. |
-| `report_timeout` | 10s | How long a lost report can hold up a search. |
+| `report_timeout` | 10s | How long a lost report can hold up a search. Set it above the time that your slowest attempt takes. |
 
 Finding a bad pair among 10 features takes about 14 attempts, and among 1,000 about 30. Chance
 failures can get a feature blamed until its retest. With a healthy peer that failed 5% of the time
-at random, that happened 4 times in a million attempts.
+at random, that happened 15 times in ten million attempts with 5 features, and once with 10.
+
+A busy client pays more for a chance failure, since all its callers get the bare minimum until one
+reports. NOTES.md has measurements, and the faults that such a client can miss.
 
 The best set is exact, and is worked out again in the report that changes the blame. That can take
 exponential time if many bad pairs overlap. The worst that we measured was 3 ms for 30 features,
