@@ -1,19 +1,6 @@
 # Notes
 
 ## Open questions
-- **What if a peer only breaks when three or more features meet?** SPEC.md blames a feature or a
-  pair. So the two that are cheapest to lose are kept apart, although they work without the others,
-  and the retest tries the whole combination. Always blaming the whole group would be more exact,
-  but a peer that takes any five features and no six could then cause thousands of failures. A group
-  is only blamed once its pair has passed a retest alone, since SPEC.md forbids proposing it
-  unmarked. To keep strictly to pairs, a pair would have to stay apart while its third is blamed.
-- **Does old blame lapse by itself?** SPEC.md lets it expire, but also allows a bad combination only
-  as a marked retest. So expiry makes a retest due, and only a retest that works lifts the blame.
-- **When is a combination "known to be bad"?** Once it's blamed. Until then a set that has failed is
-  tried again, marked as a probe, to tell a broken feature from a passing failure.
-- **What if the bare minimum fails for one caller, and works for another?** SPEC.md blames no
-  feature when it fails. It's taken to have worked, unless the first caller's failure is reported
-  first. If every failure counted, a busy client on a lossy link would seldom finish a search.
 - **Should every caller get a search's baseline?** They all do, which spares them a real fault. But
   with 100 attempts in flight and 1% chance failures, a healthy peer got the bare minimum in a
   quarter of its attempts. The alternative is to keep the others on the best set at first.
@@ -24,10 +11,6 @@
   attempts of 30s in flight and 5% quick failures, a real fault was never blamed, and 99% of them
   were the bare minimum. With a timeout of 60s it was. The alternative is to trust only one more
   caller for each timeout, which ignores more failures of the bare minimum.
-- **What if a peer fails on every second attempt,** as a balancer with one of two servers down does?
-  A lone caller's baselines can then all work while its suspects all fail, so innocent features are
-  blamed, whatever `confirmations` is. The alternative is to vary the order, in longer searches.
-- **Should blame outlive the process?** SPEC.md doesn't ask for that, so it's kept in memory only.
 
 ## Rules that must always hold
 1. My required features are in every attempt.
@@ -39,6 +22,20 @@
 7. One peer's trouble never costs me a feature with another.
 
 ## Other rules
+The owner has settled these:
+- A fault of three or more features is blamed on its cheapest pair, and on the whole group once that
+  pair has passed a retest alone.
+- "Known to be bad" means blamed. Until then a set that has failed may be proposed again.
+- Expiry only makes a retest due. It takes a retest that works to lift the blame.
+- The report that decides a baseline step says whether the peer is up, even if the bare minimum goes
+  otherwise for another caller.
+- What's learned stays in memory, for now.
+- An attempt should be reported to the Fallback that proposed it. Another's is ignored if its number
+  gives it away, and is otherwise taken for one of this Fallback's own.
+- README.md's limits are accepted: a late failure after `forget`, the worst time for the best set,
+  and the blame of innocent features by a peer that fails every second attempt.
+
+The rest are as built:
 - The bare minimum is the required features and all that they need, and none of those is blamed.
 - While a peer is down, attempts alternate between the best set and the bare minimum, and retests
   still come due. So a peer that starts to insist on an optional feature isn't lost.
@@ -49,8 +46,6 @@
 - Only an attempt at the best set that's proposed after a failed retest decides whether its wait
   doubles. Any caller's failure of the bare minimum can prevent that, so on a busy and lossy link
   waits seldom double.
-- An attempt should be reported to the Fallback that proposed it. Another's is ignored if its number
-  gives it away, and is otherwise taken for one of this Fallback's own.
 - Of two sets with the same value, the one with more features is the better.
 - When callers share a step of a search, any success counts, but only the first caller's failure
   does, until `report_timeout` has passed.

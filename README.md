@@ -81,6 +81,10 @@ Finding a bad pair among 10 features takes about 14 attempts, and among 1,000 ab
 failures can get a feature blamed until its retest. With a healthy peer that failed 5% of the time
 at random, that happened 15 times in ten million attempts with 5 features, and once with 10.
 
+A peer that fails every second attempt, as a balancer with one of two servers down does, can get
+innocent features blamed, whatever `confirmations` is. Its baselines can all work while its suspects
+all fail.
+
 A busy client pays more for a chance failure, since all its callers get the bare minimum until one
 reports. NOTES.md has measurements, and the faults that such a client can miss.
 
