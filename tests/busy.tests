@@ -1,0 +1,58 @@
+// What a client with many attempts in flight gets, over minutes or an hour.
+
+import fallback { Attempt, Fallback, Outcome }
+import random
+import ./traffic { Tally, Traffic, busy_features }
+
+const run_count = 20
+
+// The peer is given a random number below 100 with each attempt.
+fn several_runs(traffic: Traffic, reply: fn(Attempt, Int) -> (Outcome, Duration)) -> List<Tally> {
+  List.filled_by(run_count, seed => {
+    var learner = Fallback(busy_features), rng = random.new(seed)
+    traffic.run(edit learner, attempt => reply(attempt, rng.below(100)))
+  })
+}
+
+test "a healthy peer keeps its features when 1% of attempts fail" {
+  runs = several_runs(Traffic { interval: 20ms, until: 10m }, (_, draw) => {
+    if draw < 1 { (:failed, 2s) } else { (:worked, 2s) }
+  })
+
+  proposals = runs.sum(run => run.proposals)
+  expect 100 * runs.sum(run => run.bare_minimums) / proposals < 3
+  expect runs.sum(run => run.total_value) / proposals >= 155
+}
+
+test "a slow, healthy peer keeps its features when 5% of attempts fail quickly" {
+  runs = several_runs(Traffic { interval: 100ms, until: 1h }, (_, draw) => {
+    if draw < 5 { (:failed, 100ms) } else { (:worked, 20s) }
+  })
+
+  proposals = runs.sum(run => run.proposals)
+  expect 100 * runs.sum(run => run.bare_minimums) / proposals < 10
+  expect runs.sum(run => run.total_value) / proposals >= 140
+}
+
+// Returns none if some run never dropped it.
+fn mean_time_to_drop_gzip(runs: [Tally]) -> Duration? {
+  var total = 0s
+  for run in runs { total += try run.gzip_dropped_at }
+  total / runs.size
+}
+
+test "a feature that times out 9 times in 10 is dropped" {
+  runs = several_runs(Traffic { interval: 20ms, until: 10m }, (attempt, draw) => {
+    if attempt.features.has("gzip") and draw < 90 { (:failed, 5s) } else { (:worked, 100ms) }
+  })
+
+  expect mean_time_to_drop_gzip(runs) is some(time) and time <= 3m
+}
+
+test "a broken feature is dropped when attempts outlast report_timeout on a lossy link" {
+  runs = several_runs(Traffic { interval: 100ms, until: 1h }, (attempt, draw) => {
+    if attempt.features.has("gzip") or draw < 5 { (:failed, 100ms) } else { (:worked, 30s) }
+  })
+
+  expect mean_time_to_drop_gzip(runs) is some(time) and time <= 15m
+}
