@@ -162,6 +162,8 @@ internal spec fn Fallback.longest_wait(self) -> Duration {
   max(@options.first_wait, @options.longest_wait)
 }
 
+internal spec fn Fallback.report_timeout(self) -> Duration { @options.report_timeout }
+
 internal spec fn Fallback.listed(self) -> [Feature] { @catalog.features }
 
 internal spec fn Fallback.has_proposed(self, attempt: Attempt) -> Bool {

@@ -7,6 +7,40 @@ pub type Call =
   | report(Attempt, Outcome, MonotonicTime)
   | forget(Text)
 
+fn Call.make(self, edit learner: Fallback) {
+  match self {
+    :propose(peer, time) => _ = learner.propose(peer, time)
+    :report(attempt, outcome, time) => learner.report(attempt, outcome, time)
+    :forget(peer) => learner.forget(peer)
+  }
+}
+
+// Once a caller has been given a search's step, nobody else is given it within `report_timeout`.
+// The search stays as it is until a step is reported, whatever the other callers do.
+pub fn hold_step(
+  edit learner: Fallback,
+  peer: Str,
+  given_at: MonotonicTime,
+  calls: [Call],
+  now: MonotonicTime,
+) -> (Attempt, Attempt) {
+  proved require every call in calls { not call.may_decide_step(peer) }
+  claim if result.0.is_step() { learner.has_same_search(peer, old learner) }
+  claim if result.0.is_step() and result.1.is_step() { now - given_at >= learner.report_timeout() }
+
+  first = learner.propose(peer, given_at)
+  for call in calls { call.make(edit learner) }
+  (first, learner.propose(peer, now))
+}
+
+spec fn Call.may_decide_step(self, peer: Str) -> Bool {
+  match self {
+    :propose(_, _) => false
+    :report(attempt, _, _) => attempt.peer == peer and attempt.is_step()
+    :forget(forgotten) => forgotten == peer
+  }
+}
+
 // A peer may have gone down since an attempt was made. So once a failure has moved a search on, no
 // attempt from before that report can place blame, whatever calls come between.
 pub fn report_late(
@@ -26,11 +60,7 @@ pub fn report_late(
   for call in calls {
     invariant if has_moved_on { learner.is_out_of_date(earlier) }
 
-    match call {
-      :propose(peer, time) => _ = learner.propose(peer, time)
-      :report(attempt, outcome, time) => learner.report(attempt, outcome, time)
-      :forget(peer) => learner.forget(peer)
-    }
+    call.make(edit learner)
   }
 
   spec blame_count = learner.blames(earlier.peer).size

@@ -11,6 +11,8 @@ pub spec fn Attempt.respects(self, blames: [Blame], now: MonotonicTime) -> Bool 
   }
 }
 
+pub spec fn Attempt.is_step(self) -> Bool { @purpose is :baseline | :probe }
+
 // Whether no allowed set that avoids the blame is worth more.
 pub spec fn is_unbeaten(catalog: Catalog, set: Names, blames: [Blame]) -> Bool {
   every rival: Names {
