@@ -1,16 +1,7 @@
 # Notes
 
 ## Open questions
-- **Should every caller get a search's baseline?** They all do, which spares them a real fault. But
-  with 100 attempts in flight and 1% chance failures, a healthy peer got the bare minimum in a
-  quarter of its attempts. The alternative is to keep the others on the best set at first.
-- **Should one caller's success clear a suspect?** It does. With 100 attempts in flight, a feature
-  that timed out 9 times in 10 was never blamed, though a lone caller blamed it within 20 attempts.
-  The alternative is to go by the first caller alone, which blames more by chance.
-- **What if attempts take longer than `report_timeout`?** Then any caller's failure counts. With 300
-  attempts of 30s in flight and 5% quick failures, a real fault was never blamed, and 99% of them
-  were the bare minimum. With a timeout of 60s it was. The alternative is to trust only one more
-  caller for each timeout, which ignores more failures of the bare minimum.
+None.
 
 ## Rules that must always hold
 1. My required features are in every attempt.
@@ -18,8 +9,10 @@
 3. When a peer fails even with the bare minimum, no feature gets the blame.
 4. I'm only sent back to a known bad combination by a marked retest, after its waiting period.
 5. Once the blame is placed, I get the most valuable set that avoids it.
-6. A peer that's repaired gets its features back.
+6. However busy I am, a repaired peer gets its features back.
 7. One peer's trouble never costs me a feature with another.
+8. However many callers there are, a search's step goes to at most one of them in each
+   `report_timeout`, and only their reports decide it.
 
 ## Other rules
 The owner has settled these:
@@ -37,8 +30,8 @@ The owner has settled these:
 
 The rest are as built:
 - The bare minimum is the required features and all that they need, and none of those is blamed.
-- While a peer is down, attempts alternate between the best set and the bare minimum, and retests
-  still come due. So a peer that starts to insist on an optional feature isn't lost.
+- While a peer is down, a lone caller alternates between the best set and the bare minimum, and
+  retests still come due. So a peer that starts to insist on an optional feature isn't lost.
 - A retest is the bare minimum, the blamed combination and its prerequisites, and no other blame. So
   a pair's retest waits while one of its features is blamed alone.
 - Retests never come twice in a row, or during a search. The one that's been due longest goes first.
@@ -47,5 +40,7 @@ The rest are as built:
   doubles. Any caller's failure of the bare minimum can prevent that, so on a busy and lossy link
   waits seldom double.
 - Of two sets with the same value, the one with more features is the better.
-- When callers share a step of a search, any success counts, but only the first caller's failure
-  does, until `report_timeout` has passed.
+- An attempt at the best set from before a search can still open another, if it's reported to have
+  failed after that one has ended.
+- An attempt at the best set during a search is that set's turn between two retests. If it's reported
+  outside a search, it can decide whether a wait doubles.

@@ -64,18 +64,20 @@ If a fault takes three or more features, the two cheapest are blamed, and stand 
 retest has the whole group. If other blame rules that out, they're retested alone, and if they work,
 the group is blamed in their place.
 
-Callers that overlap during a search are given the same set, and the first report that counts
-decides for all of them. Any success at the current step counts. But in a crowd some attempt nearly
-always fails by chance, so only the first caller's failure counts, until `report_timeout` has
-passed. A feature can therefore be blamed although a baseline failed for one caller, if it worked
-for another.
+When attempts overlap, a search's step goes to one caller. Once `report_timeout` has passed since it
+was last given out, it goes to one more, and so on. The first report from any of them decides the
+step, whether it worked or failed. A feature can therefore be blamed although the bare minimum failed
+for some other caller.
+
+The other callers get the best set, as `:best`. Their reports neither move a search nor open one,
+whenever they come.
 
 | Option | Default | Meaning |
 |-|-|-|
 | `first_wait` | 10m | How long new blame waits for its retest. |
 | `longest_wait` | 24h | Where the doubling stops. |
 | `confirmations` | 2 | How many times step 3 has to fail. Raise it for a lossy link. |
-| `report_timeout` | 10s | How long a lost report can hold up a search. Set it above the time that your slowest attempt takes. |
+| `report_timeout` | 10s | How long a step waits for its report, before one more caller is given it. |
 
 Finding a bad pair among 10 features takes about 14 attempts, and among 1,000 about 30. Chance
 failures can get a feature blamed until its retest. With a healthy peer that failed 5% of the time
@@ -107,10 +109,12 @@ fallback.stet, and core/rules.stet spells out their terms.
 - A call about one peer changes nothing that's known about another.
 
 **When blame is placed**
-- A search opens when the current best set fails, unless that's the bare minimum, and at no other
-  time. Its first step is a baseline.
-- Only a report that counts, as above, moves a search on. If a baseline's failure counts, the search
-  ends with nothing blamed.
+- A search opens when the current best set fails, unless that's the bare minimum or the attempt was
+  proposed during a search, and at no other time. Its first step is a baseline.
+- A step goes to the first caller that asks, and to another just when `report_timeout` has passed
+  since it was last given out.
+- Only the first report from those callers moves a search on. If that's a baseline's failure, the
+  search ends with nothing blamed.
 - Only a report that the current step's baseline worked can add blame. Once a failure has moved a
   search on, no attempt that was proposed before that report can.
 - New blame is one or two features of a set that was reported to have failed.

@@ -54,14 +54,23 @@ pub fn Fallback.propose(edit self, peer: Str, now: MonotonicTime) -> Attempt {
   claim if not (old @troubled).has(peer) { result.features == @catalog.everything }
   claim @differs_only_for(peer, old self)
 
-  spec proposal = Proposal { before: (old self).known(peer), number: old @attempt_count + 1, now }
+  spec proposal = Proposal {
+    before: (old self).known(peer),
+    options: old @options,
+    number: old @attempt_count + 1,
+    now,
+  }
+
   claim proposal.keeps_rules(result, @known(peer), @catalog)
 
   @attempt_count += 1
   request = Request { number: @attempt_count, time: now }
-  if edit @troubled.get(peer) is some(known) { return known.propose(@catalog, peer, request) }
+  if edit @troubled.get(peer) is some(known) {
+    return known.propose(@catalog, @options, peer, request)
+  }
+
   var healthy = Peer(@catalog)
-  healthy.propose(@catalog, peer, request)
+  healthy.propose(@catalog, @options, peer, request)
 }
 
 // Learns from how one of this Fallback's attempts went. Attempts may overlap, and a report may come
@@ -137,7 +146,13 @@ internal proof fn Fallback.gains_by_success(
   now: MonotonicTime,
 ) {
   spec peer = attempt.peer
-  spec proposal = Proposal { before: @known(peer), number: @attempt_count + 1, now }
+  spec proposal = Proposal {
+    before: @known(peer),
+    options: @options,
+    number: @attempt_count + 1,
+    now,
+  }
+
   spec report = Report {
     before: between.known(peer),
     options: @options,
@@ -172,6 +187,10 @@ internal spec fn Fallback.has_proposed(self, attempt: Attempt) -> Bool {
 
 internal spec fn Fallback.has_same_search(self, peer: Str, before: Fallback) -> Bool {
   @known(peer).has_same_search(before.known(peer))
+}
+
+internal spec fn Fallback.has_given_step_since(self, peer: Str, time: MonotonicTime) -> Bool {
+  @known(peer).has_given_step_since(time)
 }
 
 internal spec fn Fallback.is_out_of_date(self, attempt: Attempt) -> Bool {

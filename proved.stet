@@ -29,7 +29,14 @@ pub fn hold_step(
   claim if result.0.is_step() and result.1.is_step() { now - given_at >= learner.report_timeout() }
 
   first = learner.propose(peer, given_at)
-  for call in calls { call.make(edit learner) }
+  for call in calls {
+    invariant if first.is_step() {
+      learner.has_same_search(peer, old learner) and learner.has_given_step_since(peer, given_at)
+    }
+
+    call.make(edit learner)
+  }
+
   (first, learner.propose(peer, now))
 }
 

@@ -19,6 +19,7 @@ pub type Attempt {
   pub readonly purpose: Purpose,
   number: Int,
   time: MonotonicTime,
+  is_during_search: Bool,
 }
 
 // A call for an attempt. Calls are numbered in order, which shows when a report is out of date.
@@ -40,7 +41,7 @@ pub data Options {
   // shrinks, so a first wait that's longer than this stays as it is.
   longest_wait: Wait = 24h,
 
-  // How long a search waits for an attempt's report, before it trusts the failure of a later one.
+  // How long a search waits for a step's report, before it gives the step to one more caller.
   report_timeout: Wait = 10s,
 
   // How many more times a suspect has to fail, once it's found. Each one costs two attempts, and
@@ -73,6 +74,9 @@ pub fn Blame.is_due(self, now: MonotonicTime) -> Bool { now - @waiting_since >= 
 // of the attempt which showed it.
 type Status = up_since(Int) | down_at(Int)
 
+// The number of the first attempt that was given a search's step, and the time of the last.
+data Handout { first_number: Int, last_time: MonotonicTime }
+
 pub type Peer {
   pub readonly blames: List<Blame> = [],
 
@@ -81,8 +85,8 @@ pub type Peer {
   search: Search? = none,
   status: Status = :up_since(0),
 
-  // The first request that was given the search's current probe.
-  lead: Request? = none,
+  // This is none until some caller has been given the search's current step.
+  handout: Handout? = none,
 
   // Retests never come twice in a row, or a client that seldom connects would get nothing else.
   was_just_retested: Bool = false,
@@ -93,7 +97,13 @@ pub fn Peer.new(catalog: Catalog) -> Peer { Peer { best: catalog.everything } }
 // Whether there's nothing to remember about it.
 pub fn Peer.is_healthy(self) -> Bool { @blames.is_empty() and @search is none }
 
-pub fn Peer.propose(edit self, catalog: Catalog, name: Str, request: Request) -> Attempt {
+pub fn Peer.propose(
+  edit self,
+  catalog: Catalog,
+  options: Options,
+  name: Str,
+  request: Request,
+) -> Attempt {
   proved require @is_valid(catalog)
   claim @is_valid(catalog)
   claim result.peer == name and is_allowed(catalog.features, result.features)
@@ -101,26 +111,40 @@ pub fn Peer.propose(edit self, catalog: Catalog, name: Str, request: Request) ->
   claim @blames.size == old @blames.size
   claim every i, blame in old @blames { @blames[i].continues(blame) }
 
-  spec proposal = Proposal { before: old self, number: request.number, now: request.time }
+  spec proposal = Proposal { before: old self, options, number: request.number, now: request.time }
   claim proposal.keeps_rules(result, self, catalog)
 
   Request { number, time } = request
-  if @search is some(search) {
-    if @lead is none { @lead = request }
-    purpose: Purpose = if search.is_at_baseline() { :baseline } else { :probe }
-    return Attempt { peer: name, features: search.probe, purpose, number, time }
-  }
+  (purpose, features) = @hand_out(catalog, options, request)
+  Attempt { peer: name, features, purpose, number, time, is_during_search: @search is not none }
+}
 
-  if not @was_just_retested and next_retest(catalog, @blames, time) is some((index, features)) {
+fn Peer.hand_out(
+  edit self,
+  catalog: Catalog,
+  options: Options,
+  request: Request,
+) -> (Purpose, Names) {
+  proved require @is_valid(catalog)
+
+  Request { number, time } = request
+  if @search is some(search) {
+    is_held = @handout is some(handout) and time - handout.last_time < options.report_timeout
+    if not is_held {
+      @handout = Handout { first_number: @handout?.first_number else number, last_time: time }
+      return (if search.is_at_baseline() { :baseline } else { :probe }, search.probe)
+    }
+  } else if not @was_just_retested
+      and next_retest(catalog, @blames, time) is some((index, features)) {
     @was_just_retested = true
 
     // Starting the wait now gives the retest to one caller, and repeats it if it's never reported.
     @blames[index].waiting_since = time
-    return Attempt { peer: name, features, purpose: :retest(@blames[index].features), number, time }
+    return (:retest(@blames[index].features), features)
   }
 
   @was_just_retested = false
-  Attempt { peer: name, features: @best, purpose: :best, number, time }
+  (:best, @best)
 }
 
 // Picks the blame that's been due for longest, so that each gets its turn. Returns its index, and
@@ -235,7 +259,9 @@ fn Peer.report_best(
     }
   }
 
-  if outcome is :failed and @best != catalog.minimum {
+  // In a crowd some attempt nearly always fails by chance. If one from the last search could open
+  // the next, there'd be no gap between them for a retest.
+  if outcome is :failed and not attempt.is_during_search and @best != catalog.minimum {
     @search = Search(catalog, @best, options.confirmations)
   }
 }
@@ -253,12 +279,11 @@ fn Peer.report_probe(
   claim keeps_blame(old @blames, @blames, attempt, outcome)
   claim blames_fairly(old @blames, @blames, catalog, attempt, outcome)
 
-  lead = @lead else return
-  if @search?.probe != attempt.features { return }
-  if not answers_probe(lead, options, attempt, outcome, now) { return }
+  handout = @handout else return
+  if attempt.number < handout.first_number or @search?.probe != attempt.features { return }
 
-  @lead = none
-  var search = @search.take() else panic("only a search has a lead")
+  @handout = none
+  var search = @search.take() else panic("only a search has steps to hand out")
   match search.record(catalog, outcome is :worked) {
     :undecided => @search = search
     :no_blame => {}
@@ -274,20 +299,6 @@ fn Peer.report_probe(
       @best = best_set(catalog, @blames)
     }
   }
-}
-
-// Whether a report moves the search on, when many callers may hold the same probe. Any success
-// does. But in a crowd some attempt nearly always fails by chance, and often reports first, so only
-// the lead's failure counts, unless its report is overdue.
-fn answers_probe(
-  lead: Request,
-  options: Options,
-  attempt: Attempt,
-  outcome: Outcome,
-  now: MonotonicTime,
-) -> Bool {
-  if attempt.number < lead.number { return false }
-  outcome is :worked or attempt.number == lead.number or now - lead.time >= options.report_timeout
 }
 
 fn Peer.report_retest(

@@ -189,9 +189,11 @@ spec fn Report.is_about_best(self) -> Bool {
   @attempt.purpose is :best and @attempt.features == @before.best and @before.search is none
 }
 
-// A search opens when the best set fails, unless there's nothing to drop, and at no other time.
+// A search opens when the best set fails, unless there's nothing to drop or the attempt was
+// proposed during a search, and at no other time.
 spec fn Report.opens_search(self, after: Peer, catalog: Catalog) -> Bool {
-  if @is_about_best() and @outcome is :failed and @before.best != catalog.minimum {
+  is_new_failure = @outcome is :failed and not @attempt.is_during_search
+  if @is_about_best() and is_new_failure and @before.best != catalog.minimum {
     after.search is some(search) and search.is_at_baseline() and search.failing == @before.best
   } else {
     @counts_in_search() or identical(after.search, @before.search)
@@ -200,7 +202,7 @@ spec fn Report.opens_search(self, after: Peer, catalog: Catalog) -> Bool {
 
 // A report that counts closes the search's step, and any other leaves it open.
 spec fn Report.closes_step(self, after: Peer) -> Bool {
-  after.lead == if @counts_in_search() { none } else { @before.lead }
+  after.handout == if @counts_in_search() { none } else { @before.handout }
 }
 
 // A baseline that fails ends the search, with nothing blamed.
@@ -234,21 +236,21 @@ spec fn Report.blames_what_failed(self, after: Peer) -> Bool {
   }
 }
 
-// Of the attempts at a search's current step, any success counts. A failure counts if it's the
-// first caller's, or if that caller's report is overdue.
+// A report counts if its caller was given the search's current step, whether it worked or failed.
 spec fn Report.counts_in_search(self) -> Bool {
-  lead = @before.lead else return false
+  handout = @before.handout else return false
   search = @before.search else return false
-  is_current = @attempt.number >= lead.number and @attempt.features == search.probe
-  is_trusted = @attempt.number == lead.number or @now - lead.time >= @options.report_timeout
-  @attempt.purpose is :baseline | :probe and is_current and (@outcome is :worked or is_trusted)
+  @attempt.is_step()
+    and @attempt.number >= handout.first_number
+    and @attempt.features == search.probe
 }
 
 // A call for an attempt, and what was known about its peer before it.
-pub spec data Proposal { before: Peer, number: Int, now: MonotonicTime }
+pub spec data Proposal { before: Peer, options: Options, number: Int, now: MonotonicTime }
 
 pub spec fn Proposal.keeps_rules(self, attempt: Attempt, after: Peer, catalog: Catalog) -> Bool {
   attempt.time == @now
+    and attempt.is_during_search == @before.is_searching()
     and @follows_search(attempt, after)
     and @restarts_wait(attempt, after)
     and @offers_retest(attempt, catalog)
@@ -267,7 +269,9 @@ spec fn Proposal.offers_retest(self, attempt: Attempt, catalog: Catalog) -> Bool
         and is_first_due(catalog, blames, index, @now)
     }
     :best => attempt.features == @before.best
-      and (@before.was_just_retested or none_is_ready(catalog, blames, @now))
+      and (@before.is_searching()
+        or @before.was_just_retested
+        or none_is_ready(catalog, blames, @now))
     :baseline | :probe => true
   }
 }
@@ -275,7 +279,7 @@ spec fn Proposal.offers_retest(self, attempt: Attempt, catalog: Catalog) -> Bool
 // One blame can hold up another's retest, but nothing holds up the newest.
 spec fn Proposal.never_stalls(self, attempt: Attempt) -> Bool {
   newest = @before.blames.last() else return true
-  if attempt.purpose is :best {
+  if attempt.purpose is :best and not @before.is_searching() {
     @before.was_just_retested or @now - newest.waiting_since < newest.wait
   }
 }
@@ -317,19 +321,20 @@ spec fn is_first_due(catalog: Catalog, blames: [Blame], index: Int, now: Monoton
   }
 }
 
-// During a search, and only then, each caller is given its current step, and the first is its lead.
+// A search's step goes to one caller, and to one more whenever `report_timeout` has passed since it
+// was last given out. The others get the best set.
 spec fn Proposal.follows_search(self, attempt: Attempt, after: Peer) -> Bool {
   if attempt.number != @number or not identical(after.search, @before.search) { return false }
   search = @before.search else return attempt.purpose is :best | :retest(_)
+  if @before.handout is some(held) and @now - held.last_time < @options.report_timeout {
+    return after.handout == @before.handout and attempt.purpose is :best
+  }
 
   attempt.features == search.probe
     and attempt.purpose == (if search.is_at_baseline() { :baseline } else { :probe })
-    and after.lead is some(lead)
-    and if @before.lead is some(first) {
-      lead == first
-    } else {
-      lead.number == @number and lead.time == @now
-    }
+    and after.handout is some(handout)
+    and handout.first_number == (@before.handout?.first_number else @number)
+    and handout.last_time == @now
 }
 
 // Proposing a retest restarts its wait. Nothing else about any blame changes.
@@ -357,7 +362,7 @@ pub spec fn Peer.is_valid(self, catalog: Catalog) -> Bool {
   is_allowed(catalog.features, @best)
     and avoids(@best, @blames)
     and is_unbeaten(catalog, @best, @blames)
-    and (@lead is none or @search is not none)
+    and (@handout is none or @search is not none)
     and are_valid(catalog, @blames)
     and if @search is some(search) {
       search.is_valid(catalog) and avoids(search.failing, @blames)
@@ -368,7 +373,7 @@ pub spec fn Peer.is_valid(self, catalog: Catalog) -> Bool {
 
 // Each wait is within the options' limits, and each number is of an attempt that has been made.
 pub spec fn Peer.is_within(self, options: Options, attempt_count: Int) -> Bool {
-  (@lead?.number else attempt_count) <= attempt_count and every blame in @blames {
+  (@handout?.first_number else attempt_count) <= attempt_count and every blame in @blames {
     options.first_wait <= blame.wait <= max(options.first_wait, options.longest_wait)
       and blame.last_attempt <= attempt_count
   }
@@ -380,7 +385,11 @@ pub spec fn Peer.has_same_search(self, other: Peer) -> Bool { identical(@search,
 
 // Whether an attempt is from before the search's current step, or no step has been given out.
 pub spec fn Peer.has_moved_past(self, attempt: Attempt) -> Bool {
-  if @lead is some(lead) { attempt.number < lead.number }
+  if @handout is some(handout) { attempt.number < handout.first_number }
+}
+
+pub spec fn Peer.has_given_step_since(self, time: MonotonicTime) -> Bool {
+  @handout is some(handout) and handout.last_time >= time
 }
 
 // No combination holds an older blame, so blames can't all be in the way of each other's retests.

@@ -1,9 +1,12 @@
 // What a client with many attempts in flight gets, over minutes or an hour.
 
-import fallback { Attempt, Fallback, Outcome }
+import fallback { Attempt, Fallback, Options, Outcome }
 import random
+import /core/samples { names }
+import ./client { settle }
 import ./traffic { Tally, Traffic, busy_features }
 
+const gzip = names(["gzip"])
 const run_count = 20
 
 // The peer is given a random number below 100 with each attempt.
@@ -55,4 +58,31 @@ test "a broken feature is dropped when attempts outlast report_timeout on a loss
   })
 
   expect mean_time_to_drop_gzip(runs) is some(time) and time <= 15m
+}
+
+test "a crowd's chance failures leave room for a retest" {
+  var learner = Fallback(busy_features), rng = random.new(each(0..5))
+  _ = settle(edit learner, [gzip])
+  tally = Traffic { interval: 1s, batch_size: 200, until: 13m }.run(edit learner, attempt => {
+    is_lost = rng.below(100) < 5 and attempt.purpose is not :retest(_)
+    (if is_lost { :failed } else { :worked }, 0s)
+  })
+
+  expect tally.gzip_offered_at is some(time) and 10m <= time <= 12m
+}
+
+test "a repaired peer gets its feature back, however often the crowd fails" (seed: u16) {
+  var learner = Fallback(busy_features, Options { first_wait: 1m }), rng = random.new(seed)
+  _ = settle(edit learner, [gzip])
+  failure_percent = rng.below(101)
+  longest = 1s * (1 + rng.below(30))
+  traffic = Traffic { interval: 1s, batch_size: 1 + rng.below(100), until: 4m }
+  tally = traffic.run(edit learner, attempt => {
+    is_lost = attempt.purpose is :best and rng.below(100) < failure_percent
+    (if is_lost { :failed } else { :worked }, 1ms * rng.below(longest.ms()))
+  })
+
+  // There's time for a failure from before the wait ended, two steps of a search, and the retest.
+  // The next two proposals may be the steps of another search.
+  expect tally.gzip_offered_at is some(time) and time < 1m + longest * 4 + 2s
 }

@@ -4,6 +4,7 @@ import fallback { Attempt, Fallback, Options }
 import tasks
 import /core/samples { Letter, Sample, allowed_sets, avoids, is_best, names, web_features }
 import ./client { answer, blamed, dropped, peer, settle, start, try_once }
+import ./traffic { busy_features }
 
 const gzip = names(["gzip"])
 
@@ -27,23 +28,55 @@ fn pass_baselines(edit learner: Fallback, count: Size) -> List<Attempt> {
   })
 }
 
+test "a step goes to one caller in each report_timeout, and the first of them to report decides" {
+  var learner = Fallback(busy_features)
+  everything = try_once(edit learner, [gzip]).features
+  a = learner.propose(peer, start)
+  b = learner.propose(peer, start)
+  c = learner.propose(peer, start + 9999ms)
+  now = start + 10s
+  d = learner.propose(peer, now)
+  e = learner.propose(peer, now)
+  expect a.purpose == :baseline and d.purpose == :baseline
+  expect [b, c, e].all(other => other.purpose == :best and other.features == everything)
+
+  learner.report(b, :worked, now)
+  learner.report(c, :failed, now)
+  expect learner.propose(peer, now).purpose == :best and learner.troubled_peers() == [peer]
+
+  learner.report(d, :worked, now)
+  learner.report(a, :failed, now)
+  f = learner.propose(peer, now)
+  expect f.purpose == :probe and f.features == everything
+}
+
+test "another caller's failure opens no search, even once its own search has ended" {
+  var learner = Fallback(web_features())
+  baseline = next_baseline(edit learner)
+  other = learner.propose(peer, start)
+  learner.report(baseline, :failed, start)
+  learner.report(other, :failed, start + each(0s, 1h))
+  expect learner.troubled_peers().is_empty()
+}
+
 test "a stray failure in a crowd doesn't end the search" {
   var learner = Fallback(web_features())
   _ = try_once(edit learner, [gzip])
   crowd = List.filled_by(3, _ => learner.propose(peer, start))
-  learner.report(crowd[2], :failed, start)
-  expect learner.propose(peer, start).purpose == :baseline
-  learner.report(crowd[1], :worked, start)
-  expect learner.propose(peer, start).purpose == :probe
+  learner.report(crowd[2], :failed, start + each(0s, 10s))
+  expect learner.propose(peer, start + 10s).purpose == :baseline
+  learner.report(crowd[0], :worked, start + 10s)
+  expect learner.propose(peer, start + 10s).purpose == :probe
 }
 
 test "the first caller's failure of any baseline ends the search, with nothing blamed" {
   var learner = Fallback(web_features())
   _ = pass_baselines(edit learner, each(0..4))
   first = next_baseline(edit learner)
-  second = learner.propose(peer, start)
-  learner.report(first, :failed, start)
-  learner.report(second, :worked, start)
+  now = start + each(0s, 10s)
+  second = learner.propose(peer, now)
+  learner.report(first, :failed, now)
+  learner.report(second, :worked, now)
   expect learner.troubled_peers().is_empty()
 }
 
@@ -58,15 +91,15 @@ test "a second caller's failures don't outweigh baselines that work" {
   expect blamed(learner) == [gzip]
 }
 
-test "a second caller's failure counts once the first's report is overdue" {
+test "a second caller's failure counts if it asked once the first's report was overdue" {
   report_timeout = each(1s, 10s, 5m)
   var learner = Fallback(web_features(), Options { report_timeout })
   _ = pass_baselines(edit learner, each(0..4))
   _ = next_baseline(edit learner)
-  second = learner.propose(peer, start + 500ms)
-  learner.report(second, :failed, start + report_timeout - 1us)
+  now = start + report_timeout
+  learner.report(learner.propose(peer, now - 1us), :failed, now)
   expect learner.troubled_peers() == [peer]
-  learner.report(second, :failed, start + report_timeout)
+  learner.report(learner.propose(peer, now), :failed, now)
   expect learner.troubled_peers().is_empty()
 }
 

@@ -15,7 +15,7 @@ pub const busy_features: List<Feature> = [
   Feature { name: "early-hints", value: 8, prerequisites: ["h2"] },
 ]
 
-pub data Traffic { interval: Duration, batch_size: Int = 1, from: Duration = 0s, until: Duration }
+pub data Traffic { interval: Duration, batch_size: Int = 1, until: Duration }
 
 pub data Tally {
   proposals: Int = 0,
@@ -38,7 +38,7 @@ pub fn Traffic.run(
   edit learner: Fallback,
   reply: fn(Attempt) -> (Outcome, Duration),
 ) -> Tally {
-  var tally = Tally {}, flights = Heap<Flight>(), time = @from
+  var tally = Tally {}, flights = Heap<Flight>(), time = 0s
   while time < @until {
     for _ in 0..@batch_size {
       attempt = learner.propose(peer, start + time)
