@@ -3,7 +3,7 @@
 import fallback { Attempt, Fallback, Options, Outcome }
 import random
 import /core/samples { names }
-import ./client { settle }
+import ./client { blamed, settle }
 import ./traffic { Tally, Traffic, busy_features }
 
 const gzip = names(["gzip"])
@@ -58,6 +58,17 @@ test "a broken feature is dropped when attempts outlast report_timeout on a loss
   })
 
   expect mean_time_to_drop_gzip(runs) is some(time) and time <= 15m
+}
+
+test "a feature that hangs costs few failures" {
+  var learner = Fallback(busy_features)
+  tally = Traffic { interval: 20ms, until: 10m }.run(edit learner, attempt => {
+    if attempt.features.has("gzip") { (:failed, 30s) } else { (:worked, 100ms) }
+  })
+
+  expect blamed(learner) == [gzip]
+  expect tally.gzip_dropped_at is some(time) and time <= 4m
+  expect tally.failures <= 3100
 }
 
 test "a crowd's chance failures leave room for a retest" {
