@@ -238,6 +238,22 @@ test "no order of reports blames a set that works" (
   expect is_best(sample.features(), faults, settle(edit learner, faults, time + 10s))
 }
 
+test "once a failure has been repeated, only the callers with a step meet the fault" (
+  sample: Sample,
+  pairs: List<(Letter, Letter)>,
+) {
+  faults = sample.faults(pairs)
+  var learner = Fallback(sample.features()), has_failed_again = false
+  _ = try_once(edit learner, faults)
+  while not faults.is_empty() and blamed(learner).is_empty() {
+    step = learner.propose(peer, start)
+    other = learner.propose(peer, start)
+    if has_failed_again { expect answer(other, faults) == :worked }
+    learner.report(step, answer(step, faults), start)
+    if answer(step, faults) is :failed { has_failed_again = true }
+  }
+}
+
 shared port Learner = Fallback { propose, report, blames }
 
 test "tasks that share a Fallback find the fault together" with Learner = Fallback(web_features()) {
