@@ -13,6 +13,8 @@ None.
 7. One peer's trouble never costs me a feature with another.
 8. However many callers there are, a search's step goes to at most one of them in each
    `report_timeout`, and only their reports decide it.
+9. A stopgap has worked with this peer in this search, has my required features and all
+   prerequisites, and holds nothing that's blamed.
 
 ## Other rules
 The owner has settled these:
@@ -39,7 +41,8 @@ The rest are as built:
 - Only an attempt at the best set that's proposed after a failed retest decides whether its wait
   doubles. Any caller's failure of the bare minimum can prevent that, so on a busy and lossy link
   waits seldom double.
-- Of two sets with the same value, the one with more features is the better.
+- Of two sets with the same value, the one with more features is the better. If they have as many,
+  the stopgap is the one that worked first.
 - An attempt at the best set from before a search can still open another, if it's reported to have
   failed after that one has ended.
 - An attempt at the best set during a search is that set's turn between two retests. If it's reported

@@ -69,8 +69,10 @@ was last given out, it goes to one more, and so on. The first report from any of
 step, whether it worked or failed. A feature can therefore be blamed although the bare minimum failed
 for some other caller.
 
-The other callers get the best set, as `:best`. Their reports neither move a search nor open one,
-whenever they come.
+The other callers get the best set, as `:best`, until the search has seen the failed set fail again.
+From then until the search ends, they get a `:stopgap`, which is the most valuable set that has
+worked as one of its steps. Their reports neither move a search nor open one, whenever they come, but
+a failure of the bare minimum still keeps a wait from doubling.
 
 | Option | Default | Meaning |
 |-|-|-|

@@ -64,6 +64,9 @@ pub fn Catalog.value_of(self, names: Names) -> Int {
   @features.sum(feature => if names.has(feature.name) { Int(feature.value) } else { 0 })
 }
 
+// Orders sets by value. Size breaks a tie, so that a feature worth 0 isn't dropped for nothing.
+pub fn Catalog.rank(self, names: Names) -> (Int, Int) { (@value_of(names), names.size) }
+
 // Whether some feature of the set has this one as a prerequisite.
 pub fn Catalog.is_needed_in(self, names: Names, name: Str) -> Bool {
   @needed_by.get(name) is some(dependents) and dependents.any(dependent => names.has(dependent))

@@ -157,9 +157,8 @@ fn most_disputed(conflicts: [Names], kept: Names) -> Text {
     else panic("no conflict is wholly kept")
 }
 
-// Size breaks a tie, so that a feature worth 0 isn't dropped for nothing.
 fn better(catalog: Catalog, take first: Names?, take second: Names?) -> Names? {
   a = first else return second
   b = second else return a
-  if (catalog.value_of(a), a.size) >= (catalog.value_of(b), b.size) { a } else { b }
+  if catalog.rank(a) >= catalog.rank(b) { a } else { b }
 }

@@ -10,6 +10,7 @@ pub type Purpose =
   | best           // The most valuable set that isn't known to be bad.
   | baseline       // The bare minimum, to see whether the peer is up.
   | probe          // A step in finding what broke.
+  | stopgap        // The most valuable step that has worked, while another caller has the next.
   | retest(Names)  // These features are known to be bad, but may have been repaired.
 
 // A set of features to try with a peer.
@@ -134,6 +135,8 @@ fn Peer.hand_out(
       @handout = Handout { first_number: @handout?.first_number else number, last_time: time }
       return (if search.is_at_baseline() { :baseline } else { :probe }, search.probe)
     }
+
+    if search.stopgap is some(features) { return (:stopgap, features) }
   } else if not @was_just_retested
       and next_retest(catalog, @blames, time) is some((index, features)) {
     @was_just_retested = true
@@ -221,6 +224,7 @@ pub fn Peer.report(
   match attempt.purpose {
     :best => @report_best(catalog, options, attempt, outcome)
     :baseline | :probe => @report_probe(catalog, options, attempt, outcome, now)
+    :stopgap => {}
     :retest(_) => @report_retest(catalog, attempt, outcome, now)
   }
 

@@ -88,7 +88,7 @@ pub spec fn Report.keeps_rules(self, after: Peer, catalog: Catalog) -> Bool {
 
 // A search leaves old blame alone. New blame waits `first_wait`, from the report that places it.
 spec fn Report.times_new_blame(self, after: Peer) -> Bool {
-  if @attempt.purpose is :baseline | :probe {
+  if @attempt.purpose is :baseline | :probe | :stopgap {
     @before.blames.size <= after.blames.size <= @before.blames.size + 1
       and every i, blame in after.blames {
         if i < @before.blames.size {
@@ -272,7 +272,7 @@ spec fn Proposal.offers_retest(self, attempt: Attempt, catalog: Catalog) -> Bool
       and (@before.is_searching()
         or @before.was_just_retested
         or none_is_ready(catalog, blames, @now))
-    :baseline | :probe => true
+    :baseline | :probe | :stopgap => true
   }
 }
 
@@ -289,7 +289,7 @@ spec fn Proposal.takes_turns(self, attempt: Attempt, after: Peer) -> Bool {
   match attempt.purpose {
     :retest(_) => after.was_just_retested and not @before.was_just_retested
     :best => not after.was_just_retested
-    :baseline | :probe => after.was_just_retested == @before.was_just_retested
+    :baseline | :probe | :stopgap => after.was_just_retested == @before.was_just_retested
   }
 }
 
@@ -322,12 +322,17 @@ spec fn is_first_due(catalog: Catalog, blames: [Blame], index: Int, now: Monoton
 }
 
 // A search's step goes to one caller, and to one more whenever `report_timeout` has passed since it
-// was last given out. The others get the best set.
+// was last given out. The others get its stopgap, or the best set until it has one.
 spec fn Proposal.follows_search(self, attempt: Attempt, after: Peer) -> Bool {
   if attempt.number != @number or not identical(after.search, @before.search) { return false }
   search = @before.search else return attempt.purpose is :best | :retest(_)
   if @before.handout is some(held) and @now - held.last_time < @options.report_timeout {
-    return after.handout == @before.handout and attempt.purpose is :best
+    return after.handout == @before.handout
+      and if search.stopgap is some(stopgap) {
+        attempt.purpose is :stopgap and attempt.features == stopgap
+      } else {
+        attempt.purpose is :best
+      }
   }
 
   attempt.features == search.probe
@@ -365,7 +370,9 @@ pub spec fn Peer.is_valid(self, catalog: Catalog) -> Bool {
     and (@handout is none or @search is not none)
     and are_valid(catalog, @blames)
     and if @search is some(search) {
-      search.is_valid(catalog) and avoids(search.failing, @blames)
+      search.is_valid(catalog)
+        and avoids(search.failing, @blames)
+        and every set in search.working { avoids(set, @blames) }
     } else {
       true
     }

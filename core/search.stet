@@ -24,7 +24,10 @@ pub type Search {
 
   // The smallest set that has failed.
   pub readonly failing: Names,
-  working: List<Names>,
+  pub readonly working: List<Names>,
+
+  // The most valuable set that has worked. It's none until the failed set has failed again.
+  pub readonly stopgap: Names? = none,
 
   // Dropping the cheapest features first keeps the probes as useful as they can be.
   drop_order: List<Text>,
@@ -60,6 +63,9 @@ pub fn Search.record(edit self, catalog: Catalog, worked: Bool) -> Verdict {
   claim if (old self).is_at_baseline() and not worked { result is :no_blame }
 
   if worked { @working.push(@probe) }
+  if @stopgap is not none or (@stage is :repeating and not worked) {
+    @stopgap = @working.max_by(set => catalog.rank(set))
+  }
 
   match (@stage, worked) {
     (:first_baseline, true) => @go_to(:repeating, @failing)
@@ -140,4 +146,8 @@ pub spec fn Search.is_valid(self, catalog: Catalog) -> Bool {
     and is_allowed(catalog.features, @probe)
     and @failing.has_all(@probe)
     and (not @is_at_baseline() or identical(@probe, catalog.minimum))
+    and (every set in @working { is_allowed(catalog.features, set) })
+    and if @stopgap is some(stopgap) {
+      any set in @working { identical(set, stopgap) }
+    }
 }

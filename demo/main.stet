@@ -27,6 +27,7 @@ fn describe(attempt: Attempt, outcome: Outcome) -> Text {
     :best => "best"
     :baseline => "baseline"
     :probe => "probe"
+    :stopgap => "stopgap"
     :retest(blamed) => "retest of {blamed.keys().join(" with ")}"
   }
 

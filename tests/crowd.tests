@@ -1,13 +1,14 @@
 // A plain model of how a crowd shares a search. The steps and the best set are those of a lone
 // caller, who's told of just the reports that should count.
 
-import fallback { Attempt, Fallback, Options, Outcome, Purpose }
+import fallback { Attempt, Fallback, Feature, Options, Outcome, Purpose }
 import random
 import /core/catalog { Names }
-import /core/samples { Letter, Sample }
+import /core/samples { Letter, Sample, score }
 import ./client { answer, blamed, peer, start }
 
 type Model {
+  features: List<Feature>,
   lone: Fallback,
   next: Attempt,  // The lone caller's attempt, which is waiting for its report.
   best: Names,
@@ -18,12 +19,15 @@ type Model {
 
   // The callers that asked while no search was open.
   may_open_search: Set<Int> = Set(),
+
+  // The steps of the open search that have been decided.
+  steps: List<(Names, Outcome)> = [],
 }
 
-fn Model.new(sample: Sample, options: Options) -> Model {
-  var lone = Fallback(sample.features(), options)
+fn Model.new(take features: List<Feature>, options: Options) -> Model {
+  var lone = Fallback(features, options)
   next = lone.propose(peer, start)
-  Model { lone, best: next.features, next, report_timeout: options.report_timeout }
+  Model { features, lone, best: next.features, next, report_timeout: options.report_timeout }
 }
 
 fn Model.propose(edit self, caller: Int, time: Duration) -> (Purpose, Names) {
@@ -34,7 +38,14 @@ fn Model.propose(edit self, caller: Int, time: Duration) -> (Purpose, Names) {
     return (@next.purpose, @next.features)
   }
 
-  (:best, @best)
+  if @steps.all(step => step.1 is :worked) { return (:best, @best) }
+
+  var stopgap = @steps[0].0
+  for (set, outcome) in @steps {
+    if outcome is :worked and score(@features, set) > score(@features, stopgap) { stopgap = set }
+  }
+
+  (:stopgap, stopgap)
 }
 
 fn Model.report(edit self, caller: Int, features: Names, outcome: Outcome) {
@@ -47,9 +58,13 @@ fn Model.report(edit self, caller: Int, features: Names, outcome: Outcome) {
   if not counts { return }
 
   @holders.clear()
+  if @next.purpose is not :best { @steps.push((@next.features, outcome)) }
   @lone.report(@next, outcome, start)
   @next = @lone.propose(peer, start)
-  if @next.purpose is :best { @best = @next.features }
+  if @next.purpose is :best {
+    @best = @next.features
+    @steps.clear()
+  }
 }
 
 test "a crowd is given what the model says, in any order of calls" (
@@ -60,7 +75,7 @@ test "a crowd is given what the model says, in any order of calls" (
   var rng = random.new(seed)
   faults = sample.faults(pairs)
   options = Options { first_wait: 24h, report_timeout: 1s * (1 + rng.below(10)), confirmations: 1 }
-  var learner = Fallback(sample.features(), options), model = Model(sample, options)
+  var learner = Fallback(sample.features(), options), model = Model(sample.features(), options)
   var attempts = List<Attempt>(), clock = 1s
   for caller in 0..400 {
     // A caller may have read the clock a little before its call.

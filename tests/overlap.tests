@@ -48,6 +48,12 @@ test "a step goes to one caller in each report_timeout, and the first of them to
   learner.report(a, :failed, now)
   f = learner.propose(peer, now)
   expect f.purpose == :probe and f.features == everything
+
+  learner.report(f, :failed, now)
+  g = learner.propose(peer, now)
+  h = learner.propose(peer, now)
+  expect g.purpose == :probe and g.features != everything
+  expect h.purpose == :stopgap and h.features == names(["tls"])
 }
 
 test "another caller's failure opens no search, even once its own search has ended" {

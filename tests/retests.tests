@@ -57,6 +57,21 @@ test "a retest that fails along with the bare minimum doesn't lengthen the wait"
   expect learner.blames(peer)[0].wait == 10m
 }
 
+test "a stopgap's failure of the bare minimum keeps the wait from doubling" {
+  var learner = taught([gzip])
+  slow = learner.propose(peer, start + 10m - 1s)
+  expect try_once(edit learner, [gzip], 10m).purpose == :retest(gzip)
+  learner.report(slow, :failed, start + 10m)
+  expect try_once(edit learner, [], 10m).purpose == :baseline
+  expect try_once(edit learner, [outage], 10m).purpose == :probe
+  _ = learner.propose(peer, start + 10m)
+
+  (fault, wait) = each((outage, 10m), (gzip, 20m))
+  expect try_once(edit learner, [fault], 10m).purpose == :stopgap
+  _ = settle(edit learner, [gzip], 11m)
+  expect learner.blames(peer)[0].wait == wait
+}
+
 test "an outage that the bare minimum shows lengthens no wait, whatever the order of reports" (
   sample: Sample,
   pairs: List<(Letter, Letter)>,
