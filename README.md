@@ -106,6 +106,9 @@ fallback.stet, and core/rules.stet spells out their terms.
 - A peer with no blame and no open search is given every feature.
 - Outside a search, you're given a retest or the best set. No set that avoids the peer's blame, and
   has the required features and prerequisites, is worth more than the best set.
+- During a search, a caller that isn't given the step gets the best set until a step has failed, and
+  a stopgap after that. A stopgap was reported to have worked as a step of this search with this
+  peer, and no other step that has worked is worth more.
 - A proposal holds a blame's features, or the combination that they failed in, only if it's marked
   as that blame's retest, and the blame's wait is over.
 - A call about one peer changes nothing that's known about another.

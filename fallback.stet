@@ -6,7 +6,7 @@
 
 pub module
 
-import ./core/catalog { Catalog, is_allowed }
+import ./core/catalog { Catalog, Names, is_allowed, worth }
 import ./core/peer as peers { Peer, Proposal, Report, Request }
 import ./core/search
 
@@ -51,6 +51,12 @@ pub fn Fallback.propose(edit self, peer: Str, now: MonotonicTime) -> Attempt {
   claim @attempt_count == old @attempt_count + 1
   claim if result.purpose is :baseline { result.features == @catalog.minimum }
   claim if result.purpose is :best { peers.is_unbeaten(@catalog, result.features, @blames(peer)) }
+  claim if result.purpose is :stopgap {
+    @working_steps(peer).has(result.features) and every step in @working_steps(peer) {
+      worth(@catalog.features, step) <= worth(@catalog.features, result.features)
+    }
+  }
+
   claim if not (old @troubled).has(peer) { result.features == @catalog.everything }
   claim @differs_only_for(peer, old self)
 
@@ -188,6 +194,8 @@ internal spec fn Fallback.has_proposed(self, attempt: Attempt) -> Bool {
 internal spec fn Fallback.has_same_search(self, peer: Str, before: Fallback) -> Bool {
   @known(peer).has_same_search(before.known(peer))
 }
+
+internal spec fn Fallback.working_steps(self, peer: Str) -> [Names] { @known(peer).working_steps() }
 
 internal spec fn Fallback.has_given_step_since(self, peer: Str, time: MonotonicTime) -> Bool {
   @known(peer).has_given_step_since(time)

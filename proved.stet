@@ -1,6 +1,7 @@
 // Laws about several calls. Each is a function that makes them, and is only here to be proved.
 
 import ./fallback { Attempt, Fallback, Outcome }
+import ./core/catalog { Names }
 
 pub type Call =
   | propose(Text, MonotonicTime)
@@ -46,6 +47,34 @@ spec fn Call.may_decide_step(self, peer: Str) -> Bool {
     :report(attempt, _, _) => attempt.peer == peer and attempt.is_step()
     :forget(forgotten) => forgotten == peer
   }
+}
+
+// A stopgap was reported to have worked as a step with this peer, since it last had no search open.
+pub fn propose_stopgap(
+  edit learner: Fallback,
+  peer: Str,
+  calls: [Call],
+  now: MonotonicTime,
+) -> Attempt {
+  proved require not learner.is_searching(peer)
+  claim if result.purpose is :stopgap {
+    any call in calls { call.shows_step_works(peer, result.features) }
+  }
+
+  for call in calls {
+    invariant every step in learner.working_steps(peer) {
+      any made in calls { made.shows_step_works(peer, step) }
+    }
+
+    call.make(edit learner)
+  }
+
+  learner.propose(peer, now)
+}
+
+spec fn Call.shows_step_works(self, peer: Str, features: Names) -> Bool {
+  :report(attempt, :worked, _) = self else return false
+  attempt.peer == peer and attempt.is_step() and attempt.features == features
 }
 
 // A peer may have gone down since an attempt was made. So once a failure has moved a search on, no

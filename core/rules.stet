@@ -80,6 +80,7 @@ pub spec fn Report.keeps_rules(self, after: Peer, catalog: Catalog) -> Bool {
     and (@tracks_outages(after, catalog) or after.is_healthy())
     and @opens_search(after, catalog)
     and @closes_step(after)
+    and @tracks_stopgap(after)
     and @ends_search_if_down(after)
     and @blames_by_current_baseline(after)
     and @blames_what_failed(after)
@@ -203,6 +204,19 @@ spec fn Report.opens_search(self, after: Peer, catalog: Catalog) -> Bool {
 // A report that counts closes the search's step, and any other leaves it open.
 spec fn Report.closes_step(self, after: Peer) -> Bool {
   after.handout == if @counts_in_search() { none } else { @before.handout }
+}
+
+// A search knows just the sets that have worked as its own steps, and has a stopgap once one fails.
+spec fn Report.tracks_stopgap(self, after: Peer) -> Bool {
+  later = after.search else return true
+  search = @before.search else return later.working.is_empty() and later.stopgap is none
+  if not @counts_in_search() { return identical(later, search) }
+
+  match @outcome {
+    :worked => identical(later.working, search.working + [search.probe])
+      and (later.stopgap is none) == (search.stopgap is none)
+    :failed => identical(later.working, search.working) and later.stopgap is not none
+  }
 }
 
 // A baseline that fails ends the search, with nothing blamed.
@@ -394,6 +408,8 @@ pub spec fn Peer.has_same_search(self, other: Peer) -> Bool { identical(@search,
 pub spec fn Peer.has_moved_past(self, attempt: Attempt) -> Bool {
   if @handout is some(handout) { attempt.number < handout.first_number }
 }
+
+pub spec fn Peer.working_steps(self) -> [Names] { @search?.working else [] }
 
 pub spec fn Peer.has_given_step_since(self, time: MonotonicTime) -> Bool {
   @handout is some(handout) and handout.last_time >= time

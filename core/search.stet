@@ -1,6 +1,6 @@
 // Finds out what made one set of features fail, an attempt at a time.
 
-import ./catalog { Catalog, Names, is_allowed }
+import ./catalog { Catalog, Names, is_allowed, worth }
 
 // The stages, in order. A peer that goes down makes innocent features look guilty. So the last two
 // stages alternate, and what was narrowed down has to fail again between working baselines. No
@@ -147,7 +147,16 @@ pub spec fn Search.is_valid(self, catalog: Catalog) -> Bool {
     and @failing.has_all(@probe)
     and (not @is_at_baseline() or identical(@probe, catalog.minimum))
     and (every set in @working { is_allowed(catalog.features, set) })
-    and if @stopgap is some(stopgap) {
-      any set in @working { identical(set, stopgap) }
-    }
+    and (@stage is :first_baseline or not @working.is_empty())
+    and @has_best_stopgap(catalog)
+}
+
+// Until there's a stopgap, the only steps are the first baseline and the failed set.
+spec fn Search.has_best_stopgap(self, catalog: Catalog) -> Bool {
+  stopgap = @stopgap
+    else return @stage is :first_baseline or (@stage is :repeating and identical(@probe, @failing))
+
+  (any set in @working { identical(set, stopgap) }) and every set in @working {
+    worth(catalog.features, set) <= worth(catalog.features, stopgap)
+  }
 }
