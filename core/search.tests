@@ -87,6 +87,17 @@ test "whatever came before, a search ends soon after its peer is repaired or goe
   expect attempts <= before.size + 3 * 7 + 2
 }
 
+// Random answers seldom single out more than a few culprits, so this draws a large, real fault.
+test "a search ends soon after a repair, however many culprits it has found" (seed: u16) {
+  var rng = random.new(seed)
+  features = numbered_features(64)
+  fault = Set.of(List.filled_by(1 + rng.below(20), _ => "f{rng.below(64)}"))
+  (_, full_length) = run(features, (_, probe) => avoids(probe, [fault]))
+  repaired_at = rng.below(full_length)
+  (_, attempts) = run(features, (i, probe) => i >= repaired_at or avoids(probe, [fault]))
+  expect attempts <= repaired_at + 3 * 7 + 2
+}
+
 fn follow_every_answer(catalog: Catalog, search: Search, attempts_left: Int) {
   expect attempts_left > 0
   for worked in [true, false] {

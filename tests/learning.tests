@@ -68,6 +68,18 @@ test "a healthy peer soon has everything again after two chance failures" {
   expect learner.troubled_peers().is_empty()
 }
 
+test "a search for a fault of five features ends soon after a repair" {
+  var learner = Fallback(numbered_features(100))
+  for _ in 0..24 {
+    _ = try_once(edit learner, [names(["f0", "f1", "f2", "f3", "f4"])])
+  }
+
+  for _ in 0..22 { _ = try_once(edit learner, []) }
+  next = learner.propose(peer, start)
+  expect next.purpose == :best and next.features.size == 100
+  expect blamed(learner).is_empty()
+}
+
 test "with nothing optional there's nothing to search for" {
   var learner = Fallback([Feature { name: "tls", is_required: true }][..each(0, 1)])
   _ = try_once(edit learner, [names([])])
