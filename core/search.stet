@@ -63,7 +63,9 @@ pub fn Search.record(edit self, catalog: Catalog, worked: Bool) -> Verdict {
   claim if (old self).is_at_baseline() and not worked { result is :no_blame }
 
   if worked { @working.push(@probe) }
-  if @stopgap is not none or (@stage is :repeating and not worked) {
+  if @stopgap is some(stopgap) {
+    if worked and catalog.rank(@probe) > catalog.rank(stopgap) { @stopgap = @probe }
+  } else if @stage is :repeating and not worked {
     @stopgap = @working.max_by(set => catalog.rank(set))
   }
 
