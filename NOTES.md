@@ -39,11 +39,10 @@ The rest are as built:
 - Retests never come twice in a row, or during a search. The one that's been due longest goes first.
 - A retest restarts its wait when it's proposed, and again when it's reported to have failed.
 - Only an attempt at the best set that's proposed after a failed retest decides whether its wait
-  doubles. Any caller's failure of the bare minimum can prevent that, so on a busy and lossy link
-  waits seldom double.
+  doubles. Any caller's failure of the bare minimum can prevent that, even as a stopgap.
 - Of two sets with the same value, the one with more features is the better. If they have as many,
   the stopgap is the one that worked first.
 - An attempt at the best set from before a search can still open another, if it's reported to have
   failed after that one has ended.
-- An attempt at the best set during a search is that set's turn between two retests. If it's reported
-  outside a search, it can decide whether a wait doubles.
+- An attempt at the best set during a search is that set's turn between two retests. If it's
+  reported outside a search, it can decide whether a wait doubles.

@@ -64,16 +64,6 @@ If a fault takes three or more features, the two cheapest are blamed, and stand 
 retest has the whole group. If other blame rules that out, they're retested alone, and if they work,
 the group is blamed in their place.
 
-When attempts overlap, a search's step goes to one caller. Once `report_timeout` has passed since it
-was last given out, it goes to one more, and so on. The first report from any of them decides the
-step, whether it worked or failed. A feature can therefore be blamed although the bare minimum failed
-for some other caller.
-
-The other callers get the best set, as `:best`, until the search has seen the failed set fail again.
-From then until the search ends, they get a `:stopgap`, which is the most valuable set that has
-worked as one of its steps. Their reports neither move a search nor open one, whenever they come, but
-a failure of the bare minimum still keeps a wait from doubling.
-
 | Option | Default | Meaning |
 |-|-|-|
 | `first_wait` | 10m | How long new blame waits for its retest. |
@@ -89,16 +79,41 @@ A peer that fails every second attempt, as a balancer with one of two servers do
 innocent features blamed, whatever `confirmations` is. Its baselines can all work while its suspects
 all fail.
 
-A busy client pays more for a chance failure, since all its callers get the bare minimum until one
-reports. NOTES.md has measurements, and the faults that such a client can miss.
-
 The best set is exact, and is worked out again in the report that changes the blame. That can take
 exponential time if many bad pairs overlap. The worst that we measured was 3 ms for 30 features,
 0.3 s for 64, and 15 s for 100 features with 390 bad pairs.
 
+## Busy clients
+When attempts overlap, a search's step goes to one caller. Once `report_timeout` has passed since it
+was last given out, it goes to one more, and so on. The first report from any of them decides the
+step, whether it worked or failed. A feature can therefore be blamed although the bare minimum
+failed for some other caller.
+
+The other callers get the best set, as `:best`, until the search has seen the failed set fail again.
+From then until the search ends, they get a `:stopgap`, which is the most valuable set that has
+worked as one of its steps. Their reports neither move a search nor open one, whenever they come,
+but a failure of the bare minimum still keeps a wait from doubling. So report every `:baseline` and
+`:probe`, since each that's lost holds up the search, and any retest, for `report_timeout`.
+
+These are means of 20 runs, with the default options and eight features worth 164 in all.
+tests/busy.tests has the cases.
+
+| Attempts | The peer | What the client gets |
+|-|-|-|
+| 50 a second, for 10m | 1% fail by chance. All take 2s. | A mean value of 163, and 0.4% bare minimum. |
+| 10 a second, for 1h | 5% fail by chance in 100ms. The rest work in 20s. | A mean value of 154, and 4% bare minimum. |
+| 50 a second, for 10m | With gzip, 9 in 10 fail in 5s. The rest work in 100ms. | gzip is dropped after 46s. |
+| 10 a second, for 1h | All with gzip, and 5% of the others, fail in 100ms. The rest work in 30s. | gzip is dropped after 263s. |
+| 50 a second, for 10m | All with gzip fail in 30s. The rest work in 100ms. | gzip is dropped after 211s, and 3,019 attempts fail. |
+| 200 at once, each second | gzip has been repaired. 5% fail by chance, but not its retest. | gzip is back 2s after its wait ends. |
+
+If failures come sooner than successes, each extra caller of a step makes it likelier that a chance
+failure decides it. So keep `report_timeout` near the time that a slow attempt takes, or above. With
+successes of 2m in the second row, the mean value was 131, and with a timeout of 3m it was 160.
+
 ## What's proved
 These hold for any calls in any order, provided that the calls return. The claims are in
-fallback.stet, and core/rules.stet spells out their terms.
+fallback.stet and proved.stet, and core/rules.stet spells out their terms.
 
 **What you're told to try**
 - Every proposal has all the required features, the prerequisites of each of its features, and
@@ -149,14 +164,17 @@ The proofs limit when a search can place blame, but they don't say that it finds
 - A search ends, and a real fault gets blamed. The blame falls on the right feature or pair, never
   on one of the bare minimum, and in few attempts. That's so even with an outage in the search, or
   reports out of order.
-- A search ends soon after its peer is repaired or goes down.
+- A search ends soon after its peer goes down, or is repaired, however many culprits it has found.
 - A suspect has to fail as often as `confirmations` says.
-- Of two sets with the same value, the best set is the one with more features.
+- Of two sets with the same value, the best set or the stopgap is the one with more features.
 - A retest has the whole combination that failed, where other blame allows that.
 - Blamed groups don't pile up.
 - An outage in which the bare minimum is reported to have failed lengthens no wait, in whatever
   order the reports come.
-- Repaired peers recover while time passes, or after a search that was still open.
+- Repaired peers recover while time passes, after a search that was still open, and however busy the
+  client is.
+- A busy client gets the results above, and its search takes the same steps as a lone caller's.
+- A caller that reports each attempt before it asks for the next gets a recorded run of proposals.
 - Tasks that share a learner find the fault together.
 - Calls end and don't panic, and a list of features is refused only for the reasons above.
 
