@@ -15,6 +15,15 @@ None.
    `report_timeout`, and only their reports decide it.
 9. A stopgap has worked with this peer in this search, has my required features and all
    prerequisites, and holds nothing that's blamed.
+10. With the same features and options, and a correct calendar, a restart changes nothing. I get the
+    proposals and blames of a learner that never stopped, and never heard of the attempts that were
+    in flight.
+11. Whatever has changed in my client, blame that's kept only comes back as a marked retest, after
+    its wait.
+12. However a text has been damaged or edited, restoring it never crashes my program. If it's
+    accepted, every proposal still has my required features and all prerequisites, and nothing that
+    isn't listed.
+13. Later versions of the package can read a saved text.
 
 ## Other rules
 The owner has settled these:
@@ -24,7 +33,16 @@ The owner has settled these:
 - Expiry only makes a retest due. It takes a retest that works to lift the blame.
 - The report that decides a baseline step says whether the peer is up, even if the bare minimum goes
   otherwise for another caller.
-- What's learned stays in memory, for now.
+- A saved text holds all that's known about each troubled peer, and names no healthy one.
+- The time between saving and restoring, by the calendar, counts towards every wait and towards
+  `report_timeout`. If the calendar has gone back, it counts as zero.
+- A restored learner ignores reports of attempts from before the save.
+- A text that's empty, cut short, not a saved learner or in an unknown format is refused whole.
+- Restoring drops a blame if one of its features is now in the bare minimum, or a feature of the
+  combination that it failed in is gone or has different prerequisites. Other blame stays. Its wait
+  keeps its start, and moves to the nearest length that the new options allow.
+- Restoring drops open searches, with nothing blamed, if the features or options differ in more than
+  the order of features or prerequisites.
 - An attempt should be reported to the Fallback that proposed it. Another's is ignored if its number
   gives it away, and is otherwise taken for one of this Fallback's own.
 - README.md's limits are accepted: a late failure after `forget`, the worst time for the best set,
@@ -34,8 +52,8 @@ The rest are as built:
 - The bare minimum is the required features and all that they need, and none of those is blamed.
 - While a peer is down, a lone caller alternates between the best set and the bare minimum, and
   retests still come due. So a peer that starts to insist on an optional feature isn't lost.
-- A retest is the bare minimum, the blamed combination and its prerequisites, and no other blame. So
-  a pair's retest waits while one of its features is blamed alone.
+- A retest is today's bare minimum, the blamed combination and its prerequisites, and no other
+  blame. So a pair's retest waits while one of its features is blamed alone.
 - Retests never come twice in a row, or during a search. The one that's been due longest goes first.
 - A retest restarts its wait when it's proposed, and again when it's reported to have failed.
 - Only an attempt at the best set that's proposed after a failed retest decides whether its wait
@@ -46,3 +64,8 @@ The rest are as built:
   failed after that one has ended.
 - An attempt at the best set during a search is that set's turn between two retests. If it's
   reported outside a search, it can decide whether a wait doubles.
+- A blame's combination stays as it failed, though its retest has a newer bare minimum. So a feature
+  that one upgrade requires and the next removes costs no other blame.
+- A prerequisite that a feature lists twice is the same as one that it lists once.
+- If both the list of features and the text are bad, restoring fails for the list.
+- An attempt that the old learner proposes after a save is another Fallback's, to the restored one.
