@@ -6,9 +6,11 @@
 
 pub module
 
+import json
 import ./core/catalog { Catalog, Names, is_allowed, worth }
 import ./core/peer as peers { Peer, Proposal, Report, Request }
 import ./core/search
+import ./core/snapshot { Snapshot, current_format }
 
 pub type Feature = catalog.Feature
 pub type InvalidFeatures = catalog.InvalidFeatures
@@ -127,6 +129,19 @@ pub fn Fallback.forget(edit self, peer: Str) {
   claim not @troubled.has(peer) and @differs_only_for(peer, old self)
 
   _ = @troubled.swap_remove(peer)
+}
+
+// Returns all that's known about the troubled peers, as text. `calendar` is the same instant as
+// `now`, as from `Clock.now()`.
+pub fn Fallback.save(self, now: MonotonicTime, calendar: Moment) -> Text {
+  json.encode(Snapshot {
+    fallback_format: current_format,
+    saved_at: calendar,
+    attempt_count: @attempt_count,
+    features: @catalog.features,
+    options: @options,
+    peers: Map.of_pairs(@troubled.map((name, known) => (name, known.save(now)))),
+  })
 }
 
 internal spec fn Fallback.is_searching(self, peer: Str) -> Bool { @known(peer).is_searching() }

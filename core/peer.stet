@@ -1,10 +1,12 @@
 // What's known about one peer, and what to attempt with it next.
 
-part recovery, rules
+part recovery, restart, rules
 
+import time { Seconds }
 import ./catalog { Catalog, Names, is_allowed, worth }
 import ./choice
 import ./search { Confirmations, Search }
+import ./snapshot { SavedBlame, SavedHandout, SavedPeer }
 
 pub type Purpose =
   | best           // The most valuable set that isn't known to be bad.
@@ -32,7 +34,7 @@ pub fn is_foreign(attempt: Attempt, attempt_count: Int) -> Bool { attempt.number
 
 pub type Outcome = worked | failed
 
-pub type Wait = Duration where it > 0s
+pub type Wait = Seconds where it > 0s
 
 pub data Options {
   // How long new blame waits for its retest.
@@ -73,7 +75,7 @@ pub fn Blame.is_due(self, now: MonotonicTime) -> Bool { now - @waiting_since >= 
 
 // A peer is down from when the bare minimum fails, until a later attempt works. The number is that
 // of the attempt which showed it.
-type Status = up_since(Int) | down_at(Int)
+pub type Status = up_since(Int) | down_at(Int)
 
 // The number of the first attempt that was given a search's step, and the time of the last.
 data Handout { first_number: Int, last_time: MonotonicTime }

@@ -1,11 +1,12 @@
 // Finds out what made one set of features fail, an attempt at a time.
 
 import ./catalog { Catalog, Names, is_allowed, worth }
+import ./snapshot { SavedSearch }
 
 // The stages, in order. A peer that goes down makes innocent features look guilty. So the last two
 // stages alternate, and what was narrowed down has to fail again between working baselines. No
 // single outage can fake both that and the narrowing.
-table Stage      | is_baseline: Bool {
+pub table Stage  | is_baseline: Bool {
   first_baseline | true
   repeating      | false
   narrowing      | false
@@ -46,6 +47,17 @@ pub fn Search.new(catalog: Catalog, failed: Names, confirmations: Confirmations)
     failing: failed,
     working: [],
     drop_order: catalog.cheapest_first(failed),
+  }
+}
+
+pub fn Search.save(self) -> SavedSearch {
+  SavedSearch {
+    stage: @stage,
+    confirmations_left: @confirmations_left,
+    first_suspects: Set.of(@drop_order),
+    failing: @failing,
+    working: @working,
+    has_stopgap: @stopgap is not none,
   }
 }
 
