@@ -8,12 +8,13 @@ pub module
 
 import json
 import ./core/catalog { Catalog, Names, is_allowed, worth }
-import ./core/peer as peers { Peer, Proposal, Report, Request }
+import ./core/peer as peers { Peer, Proposal, Report, Request, Restart }
 import ./core/search
 import ./core/snapshot { Snapshot, current_format }
 
 pub type Feature = catalog.Feature
 pub type InvalidFeatures = catalog.InvalidFeatures
+pub type InvalidSave = snapshot.InvalidSave
 pub type Options = peers.Options
 pub type Wait = peers.Wait
 pub type Confirmations = search.Confirmations
@@ -27,13 +28,19 @@ pub type Fallback {
   options: Options,
   attempt_count: Int = 0,
 
+  // How many of those came before the save that this was restored from. Their reports are ignored.
+  earlier_count: Int = 0,
+
   // A healthy peer has no entry, so it takes no memory.
   troubled: Map<Text, Peer> = Map(),
 }
   claim every _, known in @troubled { known.is_valid(@catalog) and not known.is_healthy() }
   claim every _, known in @troubled { known.is_within(@options, @attempt_count) }
+  claim @earlier_count <= @attempt_count
   claim every pub method {
-    identical(@catalog, old @catalog) and @options == old @options
+    identical(@catalog, old @catalog)
+      and @options == old @options
+      and @earlier_count == old @earlier_count
   }
 
 pub fn Fallback.new(features: [Feature], options: Options = Options {}) -> Fallback
@@ -98,13 +105,13 @@ pub fn Fallback.report(edit self, attempt: Attempt, outcome: Outcome, now: Monot
     now,
   }
 
-  claim if peers.is_foreign(attempt, old @attempt_count) {
+  claim if peers.is_foreign(attempt, old @earlier_count, old @attempt_count) {
     identical(self, old self)
   } else {
     report.keeps_rules(@known(attempt.peer), @catalog)
   }
 
-  if peers.is_foreign(attempt, @attempt_count) { return }
+  if peers.is_foreign(attempt, @earlier_count, @attempt_count) { return }
 
   var known = @troubled.swap_remove(attempt.peer) else Peer(@catalog)
   known.report(@catalog, @options, attempt, outcome, now)
@@ -142,6 +149,28 @@ pub fn Fallback.save(self, now: MonotonicTime, calendar: Moment) -> Text {
     options: @options,
     peers: Map.of_pairs(@troubled.map((name, known) => (name, known.save(now)))),
   })
+}
+
+// Makes a learner from a saved text. `calendar` is the same instant as `now`, as for `save`.
+pub fn Fallback.restore(
+  text: [u8],
+  features: [Feature],
+  now: MonotonicTime,
+  calendar: Moment,
+  options: Options = Options {},
+) -> Fallback fails InvalidFeatures | InvalidSave {
+  today = Catalog(features)
+  saved = Snapshot.read(text)
+  attempt_count = saved.attempt_count
+  restart = Restart { attempt_count, now, downtime: max(calendar - saved.saved_at, 0s) }
+  var troubled = Map<Text, Peer>()
+  for name, saved_peer in saved.peers {
+    known = Peer.restore(saved_peer, today, restart)
+      else fail InvalidSave.damaged("what's known about {name} is impossible")
+    if not known.is_healthy() { troubled[name] = known }
+  }
+
+  Fallback { catalog: today, options, attempt_count, earlier_count: attempt_count, troubled }
 }
 
 internal spec fn Fallback.is_searching(self, peer: Str) -> Bool { @known(peer).is_searching() }
@@ -203,7 +232,7 @@ internal spec fn Fallback.report_timeout(self) -> Duration { @options.report_tim
 internal spec fn Fallback.listed(self) -> [Feature] { @catalog.features }
 
 internal spec fn Fallback.has_proposed(self, attempt: Attempt) -> Bool {
-  not peers.is_foreign(attempt, @attempt_count)
+  not peers.is_foreign(attempt, @earlier_count, @attempt_count)
 }
 
 internal spec fn Fallback.has_same_search(self, peer: Str, before: Fallback) -> Bool {

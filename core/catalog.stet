@@ -67,6 +67,15 @@ pub fn Catalog.value_of(self, names: Names) -> Int {
 // Orders sets by value. Size breaks a tie, so that a feature worth 0 isn't dropped for nothing.
 pub fn Catalog.rank(self, names: Names) -> (Int, Int) { (@value_of(names), names.size) }
 
+// Whether a set has the prerequisites of each of its features, and nothing that isn't listed.
+pub fn Catalog.is_complete(self, names: Names) -> Bool {
+  @everything.has_all(names) and not @features.any(feature => feature.lacks_prerequisite(names))
+}
+
+pub fn Catalog.allows(self, names: Names) -> Bool {
+  names.has_all(@minimum) and @is_complete(names)
+}
+
 // Whether some feature of the set has this one as a prerequisite.
 pub fn Catalog.is_needed_in(self, names: Names, name: Str) -> Bool {
   @needed_by.get(name) is some(dependents) and dependents.any(dependent => names.has(dependent))

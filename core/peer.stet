@@ -28,9 +28,12 @@ pub type Attempt {
 // A call for an attempt. Calls are numbered in order, which shows when a report is out of date.
 pub data Request { number: Int, time: MonotonicTime }
 
-// Whether an attempt can only have come from another Fallback. If its number were remembered, this
-// one's retests would look out of date, and blame would outlast a repair.
-pub fn is_foreign(attempt: Attempt, attempt_count: Int) -> Bool { attempt.number > attempt_count }
+// Whether an attempt is from before this Fallback was restored, or can only have come from another.
+// If a higher number were remembered, this one's retests would look out of date, and blame would
+// outlast a repair.
+pub fn is_foreign(attempt: Attempt, earlier_count: Int, attempt_count: Int) -> Bool {
+  not (earlier_count < attempt.number <= attempt_count)
+}
 
 pub type Outcome = worked | failed
 

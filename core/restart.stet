@@ -26,3 +26,50 @@ fn Blame.save(self, now: MonotonicTime) -> SavedBlame {
 fn Handout.save(self, now: MonotonicTime) -> SavedHandout {
   SavedHandout { first_number: @first_number, waited: now - @last_time }
 }
+
+// What a restart means for every peer.
+pub data Restart {
+  attempt_count: Int,
+  now: MonotonicTime,
+
+  // The time between the save and now.
+  downtime: Duration,
+}
+
+// Returns none if no learner could have saved this.
+pub fn Peer.restore(saved: SavedPeer, catalog: Catalog, restart: Restart) -> Peer? {
+  (:up_since(number) | :down_at(number)) = saved.status
+  if number > restart.attempt_count { return none }
+
+  var blames = List<Blame>()
+  for index, blame in saved.blames {
+    if not restart.is_possible(catalog, blame, saved.blames[..index]) { return none }
+    blames.push(Blame.restore(blame, restart))
+  }
+
+  Peer {
+    best: best_set(catalog, blames),
+    blames,
+    status: saved.status,
+    was_just_retested: saved.was_just_retested,
+  }
+}
+
+fn Restart.is_possible(self, catalog: Catalog, blame: SavedBlame, older: [SavedBlame]) -> Bool {
+  not catalog.minimum.has_all(blame.features)
+    and blame.combination.has_all(blame.features)
+    and catalog.allows(blame.combination)
+    and not older.any(other => blame.combination.has_all(other.features))
+    and blame.last_attempt <= @attempt_count
+}
+
+fn Blame.restore(saved: SavedBlame, restart: Restart) -> Blame {
+  Blame {
+    features: saved.features,
+    combination: saved.combination,
+    wait: saved.wait,
+    waiting_since: restart.now - (saved.waited + restart.downtime),
+    has_failed_retest: saved.has_failed_retest,
+    last_attempt: saved.last_attempt,
+  }
+}

@@ -9,6 +9,25 @@ import ./search { Stage }
 
 pub const current_format = 1
 
+// No learner makes this many attempts, and it leaves room to go on counting.
+const most_attempts = 1 << 62
+
+pub type InvalidSave =
+  | damaged(Text)        // It's empty, cut short or not a saved learner. The text says why.
+  | unknown_format(Int)  // A later version of this package may have saved it.
+
+pub InvalidSave is Shown {
+  fn text(self) -> Text {
+    match self {
+      :damaged(reason) => "not a saved learner: {reason}"
+      :unknown_format(format) => "saved in format {format}, which this version can't read"
+    }
+  }
+}
+
+// The part that every format has.
+data Header is Json { fallback_format: Int }
+
 pub data Snapshot {
   fallback_format: Int,
   saved_at: Moment,
@@ -49,4 +68,16 @@ pub data SavedSearch {
   failing: Names,
   working: List<Names>,
   has_stopgap: Bool,
+}
+
+pub fn Snapshot.read(text: [u8]) -> Snapshot fails InvalidSave {
+  header = json.decode<Header>(text) catch e { fail :damaged("{e}") }
+  if header.fallback_format != current_format { fail :unknown_format(header.fallback_format) }
+
+  snapshot = json.decode_saved<Snapshot>(text) catch e { fail :damaged("{e}") }
+  if not (0 <= snapshot.attempt_count <= most_attempts) {
+    fail :damaged("the count of attempts is impossible")
+  }
+
+  snapshot
 }

@@ -1,16 +1,17 @@
 // The text that a learner is saved as.
 
-import fallback { Fallback }
+import fallback { Fallback, InvalidFeatures, InvalidSave }
 import json
 import /core/samples { names }
-import ./client { settle, start, try_once }
+import ./client { boot, peer, settle, start, today, try_once }
 import ./traffic { busy_features }
 
 const gzip = names(["gzip"])
-const today = Moment.from_seconds(1_800_000_000)
 
 // Saved by the first version. It has to stay readable, so never edit it.
 const format_1: [u8] = embed "format-1.json"
+
+fn restore(text: [u8]) -> Fallback { Fallback.restore(text, busy_features, boot, today) }
 
 // Its peer has been down, has a blame whose retest has failed, and has a search's step in flight.
 fn eventful_learner() -> Fallback {
@@ -18,11 +19,11 @@ fn eventful_learner() -> Fallback {
   var learner = Fallback(busy_features)
   _ = settle(edit learner, [gzip])
   for _ in 0..2 { _ = try_once(edit learner, [names([])], 1m) }
-  slow = learner.propose("peer", start + 9m)
+  slow = learner.propose(peer, start + 9m)
   _ = try_once(edit learner, faults, 10m)
   learner.report(slow, :failed, start + 10m)
   for _ in 0..3 { _ = try_once(edit learner, faults, 11m) }
-  _ = learner.propose("peer", start + 12m)
+  _ = learner.propose(peer, start + 12m)
   learner
 }
 
@@ -45,4 +46,65 @@ test "the text names no healthy peer" {
   text = learner.save(start, today)
   expect text.contains("ailing")
   expect not text.contains(each("healthy", "recovered", "forgotten"))
+}
+
+fn two_blames() -> Text {
+  var learner = Fallback(busy_features)
+  _ = settle(edit learner, [names(["gzip", "pipelining"]), names(["early-hints"])])
+  learner.save(start, today)
+}
+
+test "a text that's empty, cut short or something else is refused" {
+  expect restore(each("", "hello", `{}`, `[]`, `{"fallback_format":1}`)) fails InvalidSave.damaged(
+    _
+  )
+  text = two_blames()
+  for size in 0..text.size { expect restore(text[..size]) fails InvalidSave.damaged(_) }
+}
+
+test "a final newline does no harm" {
+  expect restore(two_blames() + each("", "\n", "\r\n")).blames(peer).size == 2
+}
+
+test "a later format is refused as one, whatever else it holds" {
+  renumbered = two_blames().replace(`"fallback_format":1`, `"fallback_format":2`)
+  expect restore(renumbered) fails InvalidSave.unknown_format(2)
+  expect restore(`{"peers":7,"fallback_format":3}`) fails InvalidSave.unknown_format(3)
+}
+
+test "a bad list of features is refused as it always is" {
+  twice = busy_features + [fallback.Feature { name: "gzip" }]
+  expect Fallback.restore(
+    each(two_blames(), ""),
+    twice,
+    boot,
+    today,
+  ) fails InvalidFeatures.duplicate_name("gzip")
+}
+
+const odd_names: List<Text> = ["", `"`, "a,b", "a\nb", "🙂", "\0", `\`, " a", "stet_version"]
+
+test "any feature's name survives" {
+  features = odd_names.map(name => fallback.Feature { name })
+  fault = names([odd_names[each(0..odd_names.size)]])
+  var learner = Fallback(features)
+  _ = settle(edit learner, [fault])
+  restored = Fallback.restore(learner.save(start, today), features, boot, today)
+  expect restored.blames(peer).map(blame => blame.features) == [fault]
+}
+
+test "50,000 peers each keep their blame, under their own names" {
+  set_time_limit(120s)
+  peers = odd_names + List.filled_by(50_000 - odd_names.size, i => "peer {i}")
+  var learner = Fallback(busy_features)
+  for name in peers {
+    for _ in 0..12 {
+      attempt = learner.propose(name, start)
+      learner.report(attempt, if attempt.features.has("gzip") { :failed } else { :worked }, start)
+    }
+  }
+
+  restored = restore(learner.save(start, today))
+  expect restored.troubled_peers() == peers
+  expect peers.all(name => restored.blames(name).map(blame => blame.features) == [gzip])
 }
