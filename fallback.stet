@@ -165,7 +165,7 @@ pub fn Fallback.restore(
   restart = Restart { attempt_count, now, downtime: max(calendar - saved.saved_at, 0s) }
   var troubled = Map<Text, Peer>()
   for name, saved_peer in saved.peers {
-    known = Peer.restore(saved_peer, today, restart)
+    known = Peer.restore(saved_peer, today, options, restart)
       else fail InvalidSave.damaged("what's known about {name} is impossible")
     if not known.is_healthy() { troubled[name] = known }
   }

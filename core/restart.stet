@@ -37,7 +37,12 @@ pub data Restart {
 }
 
 // Returns none if no learner could have saved this.
-pub fn Peer.restore(saved: SavedPeer, catalog: Catalog, restart: Restart) -> Peer? {
+pub fn Peer.restore(
+  saved: SavedPeer,
+  catalog: Catalog,
+  options: Options,
+  restart: Restart,
+) -> Peer? {
   (:up_since(number) | :down_at(number)) = saved.status
   if number > restart.attempt_count { return none }
 
@@ -47,12 +52,21 @@ pub fn Peer.restore(saved: SavedPeer, catalog: Catalog, restart: Restart) -> Pee
     blames.push(Blame.restore(blame, restart))
   }
 
-  Peer {
+  var known = Peer {
     best: best_set(catalog, blames),
     blames,
     status: saved.status,
     was_just_retested: saved.was_just_retested,
   }
+
+  if saved.search is some(saved_search) {
+    search = try Search.restore(saved_search, catalog, options.confirmations)
+    if known.blames.any(blame => search.has_tried(blame.features)) { return none }
+    known.search = search
+    if saved.handout is some(handout) { known.handout = try Handout.restore(handout, restart) }
+  }
+
+  known
 }
 
 fn Restart.is_possible(self, catalog: Catalog, blame: SavedBlame, older: [SavedBlame]) -> Bool {
@@ -72,4 +86,11 @@ fn Blame.restore(saved: SavedBlame, restart: Restart) -> Blame {
     has_failed_retest: saved.has_failed_retest,
     last_attempt: saved.last_attempt,
   }
+}
+
+fn Handout.restore(saved: SavedHandout, restart: Restart) -> Handout? {
+  if saved.first_number > restart.attempt_count { return none }
+
+  last_time = restart.now - (saved.waited + restart.downtime)
+  Handout { first_number: saved.first_number, last_time }
 }

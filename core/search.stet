@@ -61,8 +61,51 @@ pub fn Search.save(self) -> SavedSearch {
   }
 }
 
+// Returns none if no search could have saved this.
+pub fn Search.restore(
+  saved: SavedSearch,
+  catalog: Catalog,
+  confirmations: Confirmations,
+) -> Search? {
+  if not is_possible(saved, catalog, confirmations) { return none }
+
+  var search = Search {
+    stage: saved.stage,
+    confirmations_left: saved.confirmations_left,
+    probe: if saved.stage.is_baseline { catalog.minimum } else { saved.failing },
+    failing: saved.failing,
+    working: saved.working,
+    drop_order: catalog.cheapest_first(saved.first_suspects),
+  }
+
+  if saved.has_stopgap {
+    search.stopgap = search.working.max_by(set => catalog.rank(set))
+  }
+
+  if saved.stage is :narrowing { search.probe = try search.smaller_probe(catalog) }
+  search
+}
+
+// A search with no suspects would end by blaming no feature at all, which no set can avoid.
+fn is_possible(saved: SavedSearch, catalog: Catalog, confirmations: Confirmations) -> Bool {
+  suspects = saved.failing.difference(catalog.minimum)
+  fewest_left = if saved.stage is :confirming { 1 } else { 0 }
+  not suspects.is_empty()
+    and saved.first_suspects.has_all(suspects)
+    and catalog.allows(saved.failing)
+    and saved.working.all(set => catalog.allows(set))
+    and saved.working.is_empty() == (saved.stage is :first_baseline)
+    and (saved.has_stopgap or saved.stage is :first_baseline | :repeating)
+    and fewest_left <= saved.confirmations_left <= confirmations
+}
+
 // Whether the probe is the bare minimum, which shows whether the peer is up.
 pub fn Search.is_at_baseline(self) -> Bool { @stage.is_baseline }
+
+// Whether the failing set, or any that has worked, holds all of these features.
+pub fn Search.has_tried(self, features: Names) -> Bool {
+  @failing.has_all(features) or @working.any(set => set.has_all(features))
+}
 
 // Takes the outcome of attempting the probe. The search is over unless it's still undecided.
 pub fn Search.record(edit self, catalog: Catalog, worked: Bool) -> Verdict {

@@ -1,8 +1,9 @@
 // A client is saved and restored, with the same features and options.
 
-import fallback { Fallback }
-import /core/samples { names }
-import ./client { blamed, boot, peer, settle, start, today }
+import fallback { Attempt, Fallback, Options, Outcome }
+import random
+import /core/samples { Letter, Sample, names }
+import ./client { answer, blamed, boot, peer, settle, start, today, try_once }
 import ./traffic { busy_features }
 
 const gzip = names(["gzip"])
@@ -55,4 +56,93 @@ test "a healthy peer's failure from before the save opens no search, even two ru
 
   learner.report(lost, :failed, boot)
   expect learner.troubled_peers().is_empty()
+}
+
+test "a client that makes one attempt in each run learns as one that lasts does" {
+  var text = Fallback(busy_features).save(boot, today), failures = 0, retests = List<Int>()
+  for run in 1..=100 {
+    calendar = today + 1m * run
+    var learner = Fallback.restore(text, busy_features, boot, calendar)
+    attempt = learner.propose(peer, boot)
+    learner.report(attempt, answer(attempt, [gzip]), boot)
+    text = learner.save(boot, calendar)
+
+    if attempt.features.has("gzip") { failures += 1 }
+    if attempt.purpose is :retest(_) { retests.push(run) }
+    expect blamed(learner) == if run < 12 { [] } else { [gzip] }
+    if run == 100 { expect learner.blames(peer)[0].wait == 80m }
+  }
+
+  expect failures == 10 and retests == [22, 42, 82]
+}
+
+test "a step in flight is lost, and is given out again after report_timeout" {
+  var earlier = Fallback(busy_features)
+  everything = try_once(edit earlier, [gzip]).features
+  a = earlier.propose(peer, start)
+  expect a.purpose == :baseline
+
+  var learner = restarted(earlier, 2s, 3s)
+  learner.report(a, :failed, boot)
+  expect learner.troubled_peers() == [peer]
+  b = learner.propose(peer, boot + 4999ms)
+  expect b.purpose == :best and b.features == everything
+  expect learner.propose(peer, boot + 5s).purpose == :baseline
+}
+
+// What a caller can see of each blame, with its start as a time before now.
+fn seen(learner: Fallback, name: Str, now: MonotonicTime) -> List<Text> {
+  learner.blames(name).map(blame => {
+    "{blame.features} {blame.combination} {blame.wait} {now - blame.waiting_since}"
+  })
+}
+
+test "restarts change nothing, beside a learner that never stops" (
+  sample: Sample,
+  pairs: List<(Letter, Letter)>,
+  seed: u16,
+) {
+  var rng = random.new(seed), faults = sample.faults(pairs)
+  features = sample.features()
+  options = Options { first_wait: 1m, longest_wait: 5m, confirmations: 1 + rng.below(2) }
+  var lasting = Fallback(features, options), learner = Fallback(features, options)
+
+  // Each attempt is kept as both learners proposed it.
+  var attempts = List<(Attempt, Attempt)>(), lost_count = 0, time = 0s, now = boot
+  for _ in 0..400 {
+    if rng.below(50) == 0 {
+      faults.retain(_ => rng.below(2) == 0)
+      faults.push(Set.of(List.filled_by(1 + rng.below(4), _ => features[rng.below(6)].name)))
+    }
+
+    if rng.below(6) == 0 {
+      text = learner.save(now, today + time)
+      time += 1s * rng.below(15)
+      now = boot + 1s * rng.below(100)
+      learner = Fallback.restore(text, features, now, today + time, options)
+      lost_count = attempts.size
+    }
+
+    pause = 1s * rng.below(8)
+    time += pause
+    now += pause
+    name = if rng.below(5) == 0 { "other" } else { peer }
+    expected = lasting.propose(name, start + time)
+    attempt = learner.propose(name, now)
+    expect (attempt.purpose, attempt.features) == (expected.purpose, expected.features)
+    attempts.push((expected, attempt))
+
+    // Most reports are of the last attempt. Some are late or repeated, and some never come.
+    while rng.below(4) > 0 {
+      index =
+        attempts.size - 1 - rng.below(min(attempts.size, if rng.below(4) == 0 { 9 } else { 1 }))
+      (heard, reported) = attempts[index]
+      outcome = if rng.below(20) == 0 { Outcome.failed } else { answer(reported, faults) }
+      learner.report(reported, outcome, now)
+      if index >= lost_count { lasting.report(heard, outcome, start + time) }
+    }
+
+    expect seen(learner, name, now) == seen(lasting, name, start + time)
+    expect learner.troubled_peers() == lasting.troubled_peers()
+  }
 }

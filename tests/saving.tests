@@ -31,6 +31,10 @@ test "a learner is saved in format 1" {
   expect json.equals(eventful_learner().save(start + 12m + 1.5s, today), format_1)
 }
 
+test "format 1 is read back whole" {
+  expect json.equals(restore(format_1).save(boot, today), format_1)
+}
+
 test "the text names no healthy peer" {
   var learner = Fallback(busy_features)
   for name in ["ailing", "healthy", "recovered", "forgotten"] {
