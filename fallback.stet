@@ -151,7 +151,8 @@ pub fn Fallback.save(self, now: MonotonicTime, calendar: Moment) -> Text {
   })
 }
 
-// Makes a learner from a saved text. `calendar` is the same instant as `now`, as for `save`.
+// Makes a learner from a saved text, keeping what's still true with these features and options.
+// `calendar` is the same instant as `now`, as for `save`.
 pub fn Fallback.restore(
   text: [u8],
   features: [Feature],
@@ -161,8 +162,7 @@ pub fn Fallback.restore(
 ) -> Fallback fails InvalidFeatures | InvalidSave {
   today = Catalog(features)
   saved = Snapshot.read(text)
-  attempt_count = saved.attempt_count
-  restart = Restart { attempt_count, now, downtime: max(calendar - saved.saved_at, 0s) }
+  restart = Restart(saved, today, options, now, calendar)
   var troubled = Map<Text, Peer>()
   for name, saved_peer in saved.peers {
     known = Peer.restore(saved_peer, today, options, restart)
@@ -170,6 +170,7 @@ pub fn Fallback.restore(
     if not known.is_healthy() { troubled[name] = known }
   }
 
+  attempt_count = saved.attempt_count
   Fallback { catalog: today, options, attempt_count, earlier_count: attempt_count, troubled }
 }
 

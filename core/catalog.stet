@@ -76,6 +76,22 @@ pub fn Catalog.allows(self, names: Names) -> Bool {
   names.has_all(@minimum) and @is_complete(names)
 }
 
+// The features that an earlier catalog had too, with the same prerequisites.
+pub fn Catalog.unchanged_since(self, earlier: Catalog) -> Names {
+  before = Map.of(earlier.features, feature => (feature.name, Set.of(feature.prerequisites)))
+  changed = @features.filter(feature => before.get(feature.name) != Set.of(feature.prerequisites))
+  @everything.difference(Set.of(changed.map(feature => feature.name)))
+}
+
+// Whether two catalogs differ only in the order of their features or prerequisites.
+pub fn Catalog.matches(self, other: Catalog) -> Bool { @outline() == other.outline() }
+
+fn Catalog.outline(self) -> Map<Text, (u32, Names, Bool)> {
+  Map.of(@features, feature => {
+    (feature.name, (feature.value, Set.of(feature.prerequisites), feature.is_required))
+  })
+}
+
 // Whether some feature of the set has this one as a prerequisite.
 pub fn Catalog.is_needed_in(self, names: Names, name: Str) -> Bool {
   @needed_by.get(name) is some(dependents) and dependents.any(dependent => names.has(dependent))

@@ -6,7 +6,7 @@ import time { Seconds }
 import ./catalog { Catalog, Names, is_allowed, worth }
 import ./choice
 import ./search { Confirmations, Search }
-import ./snapshot { SavedBlame, SavedHandout, SavedPeer }
+import ./snapshot { InvalidSave, SavedBlame, SavedHandout, SavedPeer, Snapshot }
 
 pub type Purpose =
   | best           // The most valuable set that isn't known to be bad.
@@ -60,7 +60,7 @@ pub type Blame {
   // which takes its place if the pair passes a retest alone.
   pub readonly features: Names,
 
-  // The smallest whole set that was seen to fail.
+  // The smallest whole set that was seen to fail. The bare minimum may have grown since.
   pub readonly combination: Names,
 
   // The waiting period, which starts when the blame is placed, and again with each retest.
@@ -186,7 +186,8 @@ fn retest_set(catalog: Catalog, blames: [Blame], index: Int) -> Names? {
   }
 
   blame = blames[index]
-  if avoids_others(blame.combination, blames, index) { return blame.combination }
+  whole = blame.combination.union(catalog.minimum)
+  if avoids_others(whole, blames, index) { return whole }
 
   // A pair that needed a third feature to fail can come back alone, once the third is ruled out.
   if not has_room_for_group(catalog, blames) { return none }

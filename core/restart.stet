@@ -28,7 +28,11 @@ fn Handout.save(self, now: MonotonicTime) -> SavedHandout {
 }
 
 // What a restart means for every peer.
-pub data Restart {
+pub type Restart {
+  // The features at the save, and those of them that are still listed with the same prerequisites.
+  before: Catalog,
+  unchanged: Names,
+  keeps_searches: Bool,
   attempt_count: Int,
   now: MonotonicTime,
 
@@ -36,7 +40,25 @@ pub data Restart {
   downtime: Duration,
 }
 
-// Returns none if no learner could have saved this.
+pub fn Restart.new(
+  saved: Snapshot,
+  catalog: Catalog,
+  options: Options,
+  now: MonotonicTime,
+  calendar: Moment,
+) -> Restart fails InvalidSave {
+  before = Catalog(saved.features) catch e { fail InvalidSave.damaged("{e}") }
+  Restart {
+    unchanged: catalog.unchanged_since(before),
+    keeps_searches: options == saved.options and catalog.matches(before),
+    before,
+    attempt_count: saved.attempt_count,
+    now,
+    downtime: max(calendar - saved.saved_at, 0s),
+  }
+}
+
+// Returns what's still true of a peer, or none if no learner could have saved this.
 pub fn Peer.restore(
   saved: SavedPeer,
   catalog: Catalog,
@@ -48,8 +70,8 @@ pub fn Peer.restore(
 
   var blames = List<Blame>()
   for index, blame in saved.blames {
-    if not restart.is_possible(catalog, blame, saved.blames[..index]) { return none }
-    blames.push(Blame.restore(blame, restart))
+    if not restart.is_possible(blame, saved.blames[..index]) { return none }
+    if restart.keeps(blame, catalog) { blames.push(Blame.restore(blame, options, restart)) }
   }
 
   var known = Peer {
@@ -59,7 +81,7 @@ pub fn Peer.restore(
     was_just_retested: saved.was_just_retested,
   }
 
-  if saved.search is some(saved_search) {
+  if restart.keeps_searches and saved.search is some(saved_search) {
     search = try Search.restore(saved_search, catalog, options.confirmations)
     if known.blames.any(blame => search.has_tried(blame.features)) { return none }
     known.search = search
@@ -69,19 +91,23 @@ pub fn Peer.restore(
   known
 }
 
-fn Restart.is_possible(self, catalog: Catalog, blame: SavedBlame, older: [SavedBlame]) -> Bool {
-  not catalog.minimum.has_all(blame.features)
+fn Restart.is_possible(self, blame: SavedBlame, older: [SavedBlame]) -> Bool {
+  not @before.minimum.has_all(blame.features)
     and blame.combination.has_all(blame.features)
-    and catalog.allows(blame.combination)
+    and @before.is_complete(blame.combination)
     and not older.any(other => blame.combination.has_all(other.features))
     and blame.last_attempt <= @attempt_count
 }
 
-fn Blame.restore(saved: SavedBlame, restart: Restart) -> Blame {
+fn Restart.keeps(self, blame: SavedBlame, catalog: Catalog) -> Bool {
+  not blame.features.has_any(catalog.minimum) and @unchanged.has_all(blame.combination)
+}
+
+fn Blame.restore(saved: SavedBlame, options: Options, restart: Restart) -> Blame {
   Blame {
     features: saved.features,
     combination: saved.combination,
-    wait: saved.wait,
+    wait: max(options.first_wait, min(saved.wait, options.longest_wait)),
     waiting_since: restart.now - (saved.waited + restart.downtime),
     has_failed_retest: saved.has_failed_retest,
     last_attempt: saved.last_attempt,
