@@ -55,6 +55,8 @@ pub data Options {
   confirmations: Confirmations = 2,
 }
 
+type HeadStart = Duration where it >= 0s
+
 pub type Blame {
   // A feature that breaks, or a pair that breaks together. A pair may stand for a larger group,
   // which takes its place if the pair passes a retest alone.
@@ -67,6 +69,9 @@ pub type Blame {
   pub readonly wait: Wait,
   pub readonly waiting_since: MonotonicTime,
 
+  // A restored wait may have started before the earliest MonotonicTime. This is by how much.
+  head_start: HeadStart = 0s,
+
   // Its retest has failed, but an outage may be why. The next attempt at the best set will tell.
   has_failed_retest: Bool = false,
 
@@ -74,14 +79,24 @@ pub type Blame {
   last_attempt: Int,
 }
 
-pub fn Blame.is_due(self, now: MonotonicTime) -> Bool { now - @waiting_since >= @wait }
+pub fn Blame.is_due(self, now: MonotonicTime) -> Bool { @waited(now) >= @wait }
+
+fn Blame.waited(self, now: MonotonicTime) -> Duration { now - @waiting_since + @head_start }
+
+fn Blame.set_waited(edit self, now: MonotonicTime, waited: Duration) {
+  @waiting_since = now - waited
+  @head_start = max(waited - (now - @waiting_since), 0s)
+}
 
 // A peer is down from when the bare minimum fails, until a later attempt works. The number is that
 // of the attempt which showed it.
 pub type Status = up_since(Int) | down_at(Int)
 
-// The number of the first attempt that was given a search's step, and the time of the last.
-data Handout { first_number: Int, last_time: MonotonicTime }
+// The number of the first attempt that was given a search's step, and the time of the last. If
+// that was in an earlier run, this has the time of the restore, and how long before that it was.
+data Handout { first_number: Int, last_time: MonotonicTime, head_start: Duration = 0s }
+
+fn Handout.waited(self, now: MonotonicTime) -> Duration { now - @last_time + @head_start }
 
 pub type Peer {
   pub readonly blames: List<Blame> = [],
@@ -135,7 +150,7 @@ fn Peer.hand_out(
 
   Request { number, time } = request
   if @search is some(search) {
-    is_held = @handout is some(handout) and time - handout.last_time < options.report_timeout
+    is_held = @handout is some(handout) and handout.waited(time) < options.report_timeout
     if not is_held {
       @handout = Handout { first_number: @handout?.first_number else number, last_time: time }
       return (if search.is_at_baseline() { :baseline } else { :probe }, search.probe)
@@ -147,7 +162,7 @@ fn Peer.hand_out(
     @was_just_retested = true
 
     // Starting the wait now gives the retest to one caller, and repeats it if it's never reported.
-    @blames[index].waiting_since = time
+    @blames[index].set_waited(time, 0s)
     return (:retest(@blames[index].features), features)
   }
 
@@ -169,7 +184,7 @@ fn next_retest(catalog: Catalog, blames: [Blame], now: MonotonicTime) -> (Int, N
   }
 
   due = List.filled_by(blames.size, index => index).filter(index => blames[index].is_due(now))
-  for index in due.sorted_by(each => blames[each].waiting_since + blames[each].wait) {
+  for index in due.sorted_by(each => blames[each].wait - blames[each].waited(now)) {
     if retest_set(catalog, blames, index) is some(features) { return (index, features) }
   }
 
@@ -341,7 +356,7 @@ fn Peer.report_retest(
       edit blame = @blames[index]
       blame.has_failed_retest = true
       blame.last_attempt = attempt.number
-      blame.waiting_since = max(blame.waiting_since, now)
+      blame.set_waited(max(blame.waiting_since, now), 0s)
     }
   }
 }
@@ -352,7 +367,7 @@ fn Blame.widen(edit self, catalog: Catalog, retest: Attempt) {
 
   // The retest restarted the wait without trying the combination, which has to stay due.
   @has_failed_retest = false
-  if @waiting_since == retest.time { @waiting_since = retest.time - @wait }
+  if @waiting_since == retest.time { @set_waited(retest.time, @wait) }
 }
 
 fn best_set(catalog: Catalog, blames: [Blame]) -> Names {

@@ -30,7 +30,7 @@ pub spec fn Peer.can_recover(self, options: Options, now: MonotonicTime) -> Bool
 }
 
 spec fn Blame.stays_due(self, options: Options, now: MonotonicTime) -> Bool {
-  waited = now - @waiting_since
+  waited = @age(now)
   waited >= @wait and (not @has_failed_retest or waited >= options.longest_wait)
 }
 

@@ -17,14 +17,14 @@ fn Blame.save(self, now: MonotonicTime) -> SavedBlame {
     features: @features,
     combination: @combination,
     wait: @wait,
-    waited: now - @waiting_since,
+    waited: @waited(now),
     has_failed_retest: @has_failed_retest,
     last_attempt: @last_attempt,
   }
 }
 
 fn Handout.save(self, now: MonotonicTime) -> SavedHandout {
-  SavedHandout { first_number: @first_number, waited: now - @last_time }
+  SavedHandout { first_number: @first_number, waited: @waited(now) }
 }
 
 // What a restart means for every peer.
@@ -104,19 +104,22 @@ fn Restart.keeps(self, blame: SavedBlame, catalog: Catalog) -> Bool {
 }
 
 fn Blame.restore(saved: SavedBlame, options: Options, restart: Restart) -> Blame {
-  Blame {
+  var blame = Blame {
     features: saved.features,
     combination: saved.combination,
     wait: max(options.first_wait, min(saved.wait, options.longest_wait)),
-    waiting_since: restart.now - (saved.waited + restart.downtime),
+    waiting_since: restart.now,
     has_failed_retest: saved.has_failed_retest,
     last_attempt: saved.last_attempt,
   }
+
+  blame.set_waited(restart.now, saved.waited + restart.downtime)
+  blame
 }
 
 fn Handout.restore(saved: SavedHandout, restart: Restart) -> Handout? {
   if saved.first_number > restart.attempt_count { return none }
 
-  last_time = restart.now - (saved.waited + restart.downtime)
-  Handout { first_number: saved.first_number, last_time }
+  head_start = saved.waited + restart.downtime
+  Handout { first_number: saved.first_number, last_time: restart.now, head_start }
 }

@@ -6,10 +6,13 @@ part of peer
 pub spec fn Attempt.respects(self, blames: [Blame], now: MonotonicTime) -> Bool {
   every blame in blames {
     if @features.has_all(blame.features) {
-      @purpose == :retest(blame.features) and now - blame.waiting_since >= blame.wait
+      @purpose == :retest(blame.features) and blame.age(now) >= blame.wait
     }
   }
 }
+
+// How long ago a blame's wait started, even if that was in an earlier run.
+pub spec fn Blame.age(self, now: MonotonicTime) -> Duration { now - @waiting_since + @head_start }
 
 pub spec fn Attempt.is_step(self) -> Bool { @purpose is :baseline | :probe }
 
@@ -97,6 +100,7 @@ spec fn Report.times_new_blame(self, after: Peer) -> Bool {
         } else {
           blame.wait == @options.first_wait
             and blame.waiting_since == @now
+            and blame.head_start == 0s
             and not blame.has_failed_retest
         }
       }
@@ -125,6 +129,7 @@ spec fn Report.settles_retest(self, after: Peer, catalog: Catalog) -> Bool {
   restarted = Blame {
     ..blame,
     waiting_since: max(blame.waiting_since, @now),
+    head_start: 0s,
     has_failed_retest: true,
     last_attempt: @attempt.number,
   }
@@ -139,13 +144,14 @@ spec fn Blame.widens(self, earlier: Blame, catalog: Catalog, retest: Attempt) ->
     ..earlier,
     features: @features,
     waiting_since: @waiting_since,
+    head_start: @head_start,
     has_failed_retest: false,
   })
     and (every name in @combination { @features.has(name) or catalog.minimum.has(name) })
     and if earlier.waiting_since == retest.time {
-      @waiting_since == retest.time - @wait
+      @waiting_since == retest.time - @wait and @age(retest.time) == @wait
     } else {
-      @waiting_since == earlier.waiting_since
+      @waiting_since == earlier.waiting_since and @head_start == earlier.head_start
     }
 }
 
@@ -294,7 +300,7 @@ spec fn Proposal.offers_retest(self, attempt: Attempt, catalog: Catalog) -> Bool
 spec fn Proposal.never_stalls(self, attempt: Attempt) -> Bool {
   newest = @before.blames.last() else return true
   if attempt.purpose is :best and not @before.is_searching() {
-    @before.was_just_retested or @now - newest.waiting_since < newest.wait
+    @before.was_just_retested or newest.age(@now) < newest.wait
   }
 }
 
@@ -310,8 +316,7 @@ spec fn Proposal.takes_turns(self, attempt: Attempt, after: Peer) -> Bool {
 // Whether a blame's wait is over, and some set could try it without any other blame.
 spec fn is_ready(catalog: Catalog, blames: [Blame], index: Int, now: MonotonicTime) -> Bool {
   blame = blames.get(index) else return false
-  now - blame.waiting_since >= blame.wait
-    and any set: Names { isolates(catalog, set, blames, index) }
+  blame.age(now) >= blame.wait and any set: Names { isolates(catalog, set, blames, index) }
 }
 
 // A retest may only leave out some of its combination while there's room to remember another group.
@@ -330,7 +335,7 @@ spec fn is_first_due(catalog: Catalog, blames: [Blame], index: Int, now: Monoton
   first = blames.get(index) else return false
   every at, blame in blames {
     if is_ready(catalog, blames, at, now) {
-      first.waiting_since + first.wait <= blame.waiting_since + blame.wait
+      first.age(now) - first.wait >= blame.age(now) - blame.wait
     }
   }
 }
@@ -340,7 +345,8 @@ spec fn is_first_due(catalog: Catalog, blames: [Blame], index: Int, now: Monoton
 spec fn Proposal.follows_search(self, attempt: Attempt, after: Peer) -> Bool {
   if attempt.number != @number or not identical(after.search, @before.search) { return false }
   search = @before.search else return attempt.purpose is :best | :retest(_)
-  if @before.handout is some(held) and @now - held.last_time < @options.report_timeout {
+  if @before.handout is some(held)
+      and @now - held.last_time + held.head_start < @options.report_timeout {
     return after.handout == @before.handout
       and if search.stopgap is some(stopgap) {
         attempt.purpose is :stopgap and attempt.features == stopgap
@@ -354,6 +360,7 @@ spec fn Proposal.follows_search(self, attempt: Attempt, after: Peer) -> Bool {
     and after.handout is some(handout)
     and handout.first_number == (@before.handout?.first_number else @number)
     and handout.last_time == @now
+    and handout.head_start == 0s
 }
 
 // Proposing a retest restarts its wait. Nothing else about any blame changes.
@@ -362,7 +369,7 @@ spec fn Proposal.restarts_wait(self, attempt: Attempt, after: Peer) -> Bool {
     is_retested = attempt.purpose == :retest(blame.features)
     identical(
       after.blames[i],
-      if is_retested { Blame { ..blame, waiting_since: @now } } else { blame },
+      if is_retested { Blame { ..blame, waiting_since: @now, head_start: 0s } } else { blame },
     )
   }
 }
@@ -374,7 +381,7 @@ pub spec fn Blame.continues(self, earlier: Blame) -> Bool {
   identical(@features, earlier.features)
     and identical(@combination, earlier.combination)
     and @wait >= earlier.wait
-    and @waiting_since >= earlier.waiting_since
+    and @waiting_since - earlier.waiting_since >= @head_start - earlier.head_start
 }
 
 pub spec fn Peer.is_valid(self, catalog: Catalog) -> Bool {
@@ -412,7 +419,7 @@ pub spec fn Peer.has_moved_past(self, attempt: Attempt) -> Bool {
 pub spec fn Peer.working_steps(self) -> [Names] { @search?.working else [] }
 
 pub spec fn Peer.has_given_step_since(self, time: MonotonicTime) -> Bool {
-  @handout is some(handout) and handout.last_time >= time
+  @handout is some(handout) and handout.last_time >= time and handout.head_start == 0s
 }
 
 // No combination holds an older blame, so blames can't all be in the way of each other's retests.

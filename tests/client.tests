@@ -7,7 +7,7 @@ import /core/samples { avoids, web_features }
 pub const peer = "peer"
 pub const start = MonotonicTime.distant_past()
 
-// The calendar at a save, and the clock of a later run.
+// The calendar at a save, and the clock of a later run, which has room for earlier times.
 pub const today = Moment.from_seconds(1_800_000_000)
 pub const boot = start + 10_000h
 

@@ -34,6 +34,20 @@ test "a wait that ended between runs makes the first proposal a retest" {
   expect learner.propose(peer, boot).purpose == :retest(gzip)
 }
 
+test "waits carry over to a clock that has no earlier time" {
+  text = blaming_gzip().save(start + 4m, today)
+  var learner = Fallback.restore(text, busy_features, start, today + 5m)
+  expect learner.propose(peer, start + 60s - 1us).purpose == :best
+  expect learner.propose(peer, start + 60s).purpose == :retest(gzip)
+
+  // That has restarted the whole wait.
+  for _ in 0..2 {
+    expect learner.propose(peer, start + 11m - 1us).purpose == :best
+  }
+
+  expect learner.propose(peer, start + 11m).purpose == :retest(gzip)
+}
+
 test "a retest from before the save is ignored, and is repeated after its wait" {
   var earlier = blaming_gzip()
   lost = earlier.propose(peer, start + 10m)
@@ -90,10 +104,12 @@ test "a step in flight is lost, and is given out again after report_timeout" {
   expect learner.propose(peer, boot + 5s).purpose == :baseline
 }
 
-// What a caller can see of each blame, with its start as a time before now.
-fn seen(learner: Fallback, name: Str, now: MonotonicTime) -> List<Text> {
+// What a caller can see of each blame, with its start as a time before now. A start that's earlier
+// than either clock can show is cut to `horizon`.
+fn seen(learner: Fallback, name: Str, now: MonotonicTime, horizon: Duration) -> List<Text> {
   learner.blames(name).map(blame => {
-    "{blame.features} {blame.combination} {blame.wait} {now - blame.waiting_since}"
+    waited = min(now - blame.waiting_since, horizon)
+    "{blame.features} {blame.combination} {blame.wait} {waited} {blame.is_due(now)}"
   })
 }
 
@@ -118,7 +134,7 @@ test "restarts change nothing, beside a learner that never stops" (
     if rng.below(6) == 0 {
       text = learner.save(now, today + time)
       time += 1s * rng.below(15)
-      now = boot + 1s * rng.below(100)
+      now = [start, boot][rng.below(2)] + 1s * rng.below(100)
       learner = Fallback.restore(text, features, now, today + time, options)
       lost_count = attempts.size
     }
@@ -142,7 +158,7 @@ test "restarts change nothing, beside a learner that never stops" (
       if index >= lost_count { lasting.report(heard, outcome, start + time) }
     }
 
-    expect seen(learner, name, now) == seen(lasting, name, start + time)
+    expect seen(learner, name, now, now - start) == seen(lasting, name, start + time, now - start)
     expect learner.troubled_peers() == lasting.troubled_peers()
   }
 }
