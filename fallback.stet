@@ -160,6 +160,10 @@ pub fn Fallback.restore(
   calendar: Moment,
   options: Options = Options {},
 ) -> Fallback fails InvalidFeatures | InvalidSave {
+  claim if succeeds {
+    is_permutation(result.catalog.features, features) and result.options == options
+  }
+
   today = Catalog(features)
   saved = Snapshot.read(text)
   restart = Restart(saved, today, options, now, calendar)

@@ -69,18 +69,47 @@ pub fn Catalog.rank(self, names: Names) -> (Int, Int) { (@value_of(names), names
 
 // Whether a set has the prerequisites of each of its features, and nothing that isn't listed.
 pub fn Catalog.is_complete(self, names: Names) -> Bool {
+  claim result == stands_alone(@features, names)
+
   @everything.has_all(names) and not @features.any(feature => feature.lacks_prerequisite(names))
 }
 
 pub fn Catalog.allows(self, names: Names) -> Bool {
+  claim result == is_allowed(@features, names)
+
   names.has_all(@minimum) and @is_complete(names)
 }
 
 // The features that an earlier catalog had too, with the same prerequisites.
 pub fn Catalog.unchanged_since(self, earlier: Catalog) -> Names {
-  before = Map.of(earlier.features, feature => (feature.name, Set.of(feature.prerequisites)))
-  changed = @features.filter(feature => before.get(feature.name) != Set.of(feature.prerequisites))
-  @everything.difference(Set.of(changed.map(feature => feature.name)))
+  claim every names: Names {
+    if result.has_all(names) and stands_alone(earlier.features, names) {
+      stands_alone(@features, names)
+    }
+  }
+
+  before = Map.of(earlier.features, feature => (feature.name, feature))
+  var unchanged = copy @everything
+  for at, feature in @features {
+    invariant @everything.has_all(unchanged)
+    invariant every done in @features[..at] {
+      if unchanged.has(done.name) {
+        any older in earlier.features { done.is_unchanged_from(older) }
+      }
+    }
+
+    is_same = before.get(feature.name) is some(older)
+      and Set.of(older.prerequisites) == Set.of(feature.prerequisites)
+    if not is_same { unchanged.swap_remove(feature.name) }
+  }
+
+  unchanged
+}
+
+spec fn Feature.is_unchanged_from(self, older: Feature) -> Bool {
+  @name == older.name
+    and (every name in @prerequisites { older.prerequisites.has(name) })
+    and every name in older.prerequisites { @prerequisites.has(name) }
 }
 
 // Whether two catalogs differ only in the order of their features or prerequisites.
@@ -257,6 +286,11 @@ pub spec fn is_allowed(features: [Feature], names: Names) -> Bool {
       if feature.is_required { names.has(feature.name) }
     })
     and every name in names { is_listed(features, name) }
+}
+
+// The same, except that it may lack required features.
+pub spec fn stands_alone(features: [Feature], names: Names) -> Bool {
+  has_prerequisites(features, names) and every name in names { is_listed(features, name) }
 }
 
 // What a set is worth.

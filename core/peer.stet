@@ -3,7 +3,7 @@
 part recovery, restart, rules
 
 import time { Seconds }
-import ./catalog { Catalog, Names, is_allowed, worth }
+import ./catalog { Catalog, Names, is_allowed, stands_alone, worth }
 import ./choice
 import ./search { Confirmations, Search }
 import ./snapshot { InvalidSave, SavedBlame, SavedHandout, SavedPeer, Snapshot }
@@ -183,6 +183,8 @@ fn next_retest(catalog: Catalog, blames: [Blame], now: MonotonicTime) -> (Int, N
     none_is_ready(catalog, blames, now)
   }
 
+  claim if result is none and blames.last() is some(newest) { newest.age(now) < newest.wait }
+
   due = List.filled_by(blames.size, index => index).filter(index => blames[index].is_due(now))
   for index in due.sorted_by(each => blames[each].wait - blames[each].waited(now)) {
     if retest_set(catalog, blames, index) is some(features) { return (index, features) }
@@ -197,7 +199,7 @@ fn retest_set(catalog: Catalog, blames: [Blame], index: Int) -> Names? {
   claim if result is some(set) {
     isolates(catalog, set, blames, index)
   } else {
-    every set: Names { not isolates(catalog, set, blames, index) }
+    index != blames.size - 1 and every set: Names { not isolates(catalog, set, blames, index) }
   }
 
   blame = blames[index]

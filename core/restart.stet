@@ -47,6 +47,8 @@ pub fn Restart.new(
   now: MonotonicTime,
   calendar: Moment,
 ) -> Restart fails InvalidSave {
+  claim if succeeds { result.leads_to(catalog) }
+
   before = Catalog(saved.features) catch e { fail InvalidSave.damaged("{e}") }
   Restart {
     unchanged: catalog.unchanged_since(before),
@@ -65,11 +67,22 @@ pub fn Peer.restore(
   options: Options,
   restart: Restart,
 ) -> Peer? {
+  proved require restart.leads_to(catalog)
+  claim if result is some(known) {
+    known.is_valid(catalog) and known.is_within(options, restart.attempt_count)
+  }
+
   (:up_since(number) | :down_at(number)) = saved.status
   if number > restart.attempt_count { return none }
 
   var blames = List<Blame>()
   for index, blame in saved.blames {
+    invariant are_valid(catalog, blames)
+    invariant every kept in blames {
+      not kept.features.has_any(catalog.minimum)
+        and any older in saved.blames[..index] { identical(older.features, kept.features) }
+    }
+
     if not restart.is_possible(blame, saved.blames[..index]) { return none }
     if restart.keeps(blame, catalog) { blames.push(Blame.restore(blame, options, restart)) }
   }
@@ -122,4 +135,12 @@ fn Handout.restore(saved: SavedHandout, restart: Restart) -> Handout? {
 
   head_start = saved.waited + restart.downtime
   Handout { first_number: saved.first_number, last_time: restart.now, head_start }
+}
+
+spec fn Restart.leads_to(self, catalog: Catalog) -> Bool {
+  every names: Names {
+    if @unchanged.has_all(names) and stands_alone(@before.features, names) {
+      stands_alone(catalog.features, names)
+    }
+  }
 }

@@ -422,12 +422,17 @@ pub spec fn Peer.has_given_step_since(self, time: MonotonicTime) -> Bool {
   @handout is some(handout) and handout.last_time >= time and handout.head_start == 0s
 }
 
-// No combination holds an older blame, so blames can't all be in the way of each other's retests.
+// No combination holds an older blame, even with the bare minimum added. So blames can't all be in
+// the way of each other's retests.
 spec fn are_valid(catalog: Catalog, blames: [Blame]) -> Bool {
   every index, blame in blames {
-    is_allowed(catalog.features, blame.combination)
+    stands_alone(catalog.features, blame.combination)
       and blame.combination.has_all(blame.features)
-      and every older in 0..index { not blame.combination.has_all(blames[older].features) }
+      and every older in 0..index {
+        any name in blames[older].features {
+          not blame.combination.has(name) and not catalog.minimum.has(name)
+        }
+      }
   }
 }
 

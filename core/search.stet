@@ -67,6 +67,8 @@ pub fn Search.restore(
   catalog: Catalog,
   confirmations: Confirmations,
 ) -> Search? {
+  claim if result is some(search) { search.is_valid(catalog) }
+
   if not is_possible(saved, catalog, confirmations) { return none }
 
   var search = Search {
