@@ -10,7 +10,7 @@ import json
 import ./core/catalog { Catalog, Names, is_allowed, worth }
 import ./core/peer as peers { Peer, Proposal, Report, Request, Restart }
 import ./core/search
-import ./core/snapshot { Snapshot, current_format }
+import ./core/snapshot { SavedPeer, Snapshot, current_format }
 
 pub type Feature = catalog.Feature
 pub type InvalidFeatures = catalog.InvalidFeatures
@@ -141,14 +141,23 @@ pub fn Fallback.forget(edit self, peer: Str) {
 // Returns all that's known about the troubled peers, as text. `calendar` is the same instant as
 // `now`, as from `Clock.now()`.
 pub fn Fallback.save(self, now: MonotonicTime, calendar: Moment) -> Text {
-  json.encode(Snapshot {
+  claim any saved: Snapshot {
+    json.spells(result, saved) and @is_saved_as(saved, now, calendar)
+  }
+
+  var saved_peers = Map<Text, SavedPeer>()
+  for name, known in @troubled { saved_peers[name] = known.save(now) }
+  whole = Snapshot {
     fallback_format: current_format,
     saved_at: calendar,
     attempt_count: @attempt_count,
     features: @catalog.features,
     options: @options,
-    peers: Map.of_pairs(@troubled.map((name, known) => (name, known.save(now)))),
-  })
+    peers: saved_peers,
+  }
+
+  prove @is_saved_as(whole, now, calendar)
+  json.encode(whole)
 }
 
 // Makes a learner from a saved text, keeping what's still true with these features and options.
@@ -160,8 +169,12 @@ pub fn Fallback.restore(
   calendar: Moment,
   options: Options = Options {},
 ) -> Fallback fails InvalidFeatures | InvalidSave {
+  claim if succeeds { is_permutation(result.catalog.features, features) }
+  claim if succeeds { result.options == options }
   claim if succeeds {
-    is_permutation(result.catalog.features, features) and result.options == options
+    every written: Snapshot {
+      if json.spells(text, written) { result.resumes(written, now, calendar) }
+    }
   }
 
   today = Catalog(features)
@@ -169,13 +182,26 @@ pub fn Fallback.restore(
   restart = Restart(saved, today, options, now, calendar)
   var troubled = Map<Text, Peer>()
   for name, saved_peer in saved.peers {
+    invariant every peer, known in troubled {
+      peers.are_resumed(known.blames, saved.blames(peer), options, now, restart.downtime)
+    }
+
     known = Peer.restore(saved_peer, today, options, restart)
       else fail InvalidSave.damaged("what's known about {name} is impossible")
     if not known.is_healthy() { troubled[name] = known }
   }
 
   attempt_count = saved.attempt_count
-  Fallback { catalog: today, options, attempt_count, earlier_count: attempt_count, troubled }
+  restored = Fallback {
+    catalog: today,
+    options,
+    attempt_count,
+    earlier_count: attempt_count,
+    troubled,
+  }
+
+  proof restored.resumes_all_alike(saved, now, calendar)
+  restored
 }
 
 internal spec fn Fallback.is_searching(self, peer: Str) -> Bool { @known(peer).is_searching() }
@@ -240,6 +266,11 @@ internal spec fn Fallback.has_proposed(self, attempt: Attempt) -> Bool {
   not peers.is_foreign(attempt, @earlier_count, @attempt_count)
 }
 
+// Whether an attempt is foreign, however many more are made.
+internal spec fn Fallback.has_lost(self, attempt: Attempt) -> Bool {
+  peers.is_foreign(attempt, @earlier_count, Int.max_value())
+}
+
 internal spec fn Fallback.has_same_search(self, peer: Str, before: Fallback) -> Bool {
   @known(peer).has_same_search(before.known(peer))
 }
@@ -259,5 +290,31 @@ spec fn Fallback.known(self, peer: Str) -> Peer { @troubled.get(peer) else Peer(
 spec fn Fallback.differs_only_for(self, peer: Str, before: Fallback) -> Bool {
   every other: Text {
     other == peer or identical(@troubled.get(other), before.troubled.get(other))
+  }
+}
+
+spec fn Fallback.is_saved_as(self, saved: Snapshot, now: MonotonicTime, calendar: Moment) -> Bool {
+  saved.saved_at == calendar
+    and saved.attempt_count == @attempt_count
+    and every peer: Text { @known(peer).has_saved_blames(saved.blames(peer), now) }
+}
+
+spec fn Fallback.resumes(self, saved: Snapshot, now: MonotonicTime, calendar: Moment) -> Bool {
+  downtime = max(calendar - saved.saved_at, 0s)
+  @earlier_count == saved.attempt_count and every peer: Text {
+    peers.are_resumed(@known(peer).blames, saved.blames(peer), @options, now, downtime)
+  }
+}
+
+proof fn Fallback.resumes_all_alike(self, saved: Snapshot, now: MonotonicTime, calendar: Moment) {
+  require @resumes(saved, now, calendar)
+  claim every other: Snapshot {
+    if saved.agrees_with(other) { @resumes(other, now, calendar) }
+  } by {
+    prove every peer: Text {
+      if saved.agrees_with(other) {
+        every i, blame in saved.blames(peer) { blame == other.blames(peer)[i] }
+      }
+    }
   }
 }

@@ -1,6 +1,6 @@
 // Laws about several calls. Each is a function that makes them, and is only here to be proved.
 
-import ./fallback { Attempt, Fallback, Outcome }
+import ./fallback { Attempt, Fallback, Feature, Options, Outcome }
 import ./core/catalog { Names }
 
 pub type Call =
@@ -127,4 +127,40 @@ pub fn recover(edit learner: Fallback, peer: Str, now: MonotonicTime, count: Siz
 
 spec fn has_waited(learner: Fallback, peer: Str, now: MonotonicTime) -> Bool {
   every blame in learner.blames(peer) { now - blame.waiting_since >= learner.longest_wait() }
+}
+
+pub data Clocks { now: MonotonicTime, calendar: Moment }
+
+// Whatever has changed in the client, each restored blame is one that its peer had. Its wait has
+// the nearest length that's allowed, and has gone on by just the time between the two calls.
+pub fn restart(
+  learner: Fallback,
+  saved: Clocks,
+  restored: Clocks,
+  features: [Feature],
+  options: Options,
+) -> Fallback {
+  spec downtime = max(restored.calendar - saved.calendar, 0s)
+  claim if succeeds {
+    every peer: Text {
+      every blame in result.blames(peer) {
+        any earlier in learner.blames(peer) {
+          blame.features == earlier.features
+            and blame.combination == earlier.combination
+            and blame.wait == options.nearest_wait(earlier.wait)
+            and blame.has_age(restored.now, earlier.age(saved.now) + downtime)
+        }
+      }
+    }
+  }
+
+  // So `report` ignores the attempts from before the save.
+  claim if succeeds {
+    every attempt: Attempt {
+      if learner.has_proposed(attempt) { result.has_lost(attempt) }
+    }
+  }
+
+  text = learner.save(saved.now, saved.calendar)
+  Fallback.restore(text, features, restored.now, restored.calendar, options)
 }

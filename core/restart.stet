@@ -3,6 +3,8 @@
 part of peer
 
 pub fn Peer.save(self, now: MonotonicTime) -> SavedPeer {
+  claim @has_saved_blames(result.blames, now)
+
   SavedPeer {
     blames: @blames.map(blame => blame.save(now)),
     search: @search.map(search => search.save()),
@@ -33,11 +35,11 @@ pub type Restart {
   before: Catalog,
   unchanged: Names,
   keeps_searches: Bool,
-  attempt_count: Int,
-  now: MonotonicTime,
+  pub readonly attempt_count: Int,
+  pub readonly now: MonotonicTime,
 
   // The time between the save and now.
-  downtime: Duration,
+  pub readonly downtime: Duration,
 }
 
 pub fn Restart.new(
@@ -72,21 +74,14 @@ pub fn Peer.restore(
     known.is_valid(catalog) and known.is_within(options, restart.attempt_count)
   }
 
+  claim if result is some(known) {
+    are_resumed(known.blames, saved.blames, options, restart.now, restart.downtime)
+  }
+
   (:up_since(number) | :down_at(number)) = saved.status
   if number > restart.attempt_count { return none }
 
-  var blames = List<Blame>()
-  for index, blame in saved.blames {
-    invariant are_valid(catalog, blames)
-    invariant every kept in blames {
-      not kept.features.has_any(catalog.minimum)
-        and any older in saved.blames[..index] { identical(older.features, kept.features) }
-    }
-
-    if not restart.is_possible(blame, saved.blames[..index]) { return none }
-    if restart.keeps(blame, catalog) { blames.push(Blame.restore(blame, options, restart)) }
-  }
-
+  blames = try restore_blames(saved.blames, catalog, options, restart)
   var known = Peer {
     best: best_set(catalog, blames),
     blames,
@@ -104,6 +99,36 @@ pub fn Peer.restore(
   known
 }
 
+fn restore_blames(
+  saved: [SavedBlame],
+  catalog: Catalog,
+  options: Options,
+  restart: Restart,
+) -> List<Blame>? {
+  proved require restart.leads_to(catalog)
+  claim if result is some(blames) {
+    are_valid(catalog, blames)
+      and are_resumed(blames, saved, options, restart.now, restart.downtime)
+      and every blame in blames { blame.last_attempt <= restart.attempt_count }
+  }
+
+  var blames = List<Blame>()
+  for index, blame in saved {
+    invariant are_valid(catalog, blames)
+    invariant are_resumed(blames, saved, options, restart.now, restart.downtime)
+    invariant every kept in blames {
+      not kept.features.has_any(catalog.minimum)
+        and any older in saved[..index] { identical(older.features, kept.features) }
+    }
+
+    if not restart.is_possible(blame, saved[..index]) { return none }
+    prove every kept in blames { not blame.combination.has_all(kept.features) }
+    if restart.keeps(blame, catalog) { blames.push(Blame.restore(blame, options, restart)) }
+  }
+
+  blames
+}
+
 fn Restart.is_possible(self, blame: SavedBlame, older: [SavedBlame]) -> Bool {
   not @before.minimum.has_all(blame.features)
     and blame.combination.has_all(blame.features)
@@ -117,6 +142,8 @@ fn Restart.keeps(self, blame: SavedBlame, catalog: Catalog) -> Bool {
 }
 
 fn Blame.restore(saved: SavedBlame, options: Options, restart: Restart) -> Blame {
+  claim resumes(result, saved, options, restart.now, restart.downtime)
+
   var blame = Blame {
     features: saved.features,
     combination: saved.combination,
@@ -143,4 +170,49 @@ spec fn Restart.leads_to(self, catalog: Catalog) -> Bool {
       stands_alone(catalog.features, names)
     }
   }
+}
+
+pub spec fn Peer.has_saved_blames(self, saved: [SavedBlame], now: MonotonicTime) -> Bool {
+  saved.size == @blames.size and every i, blame in @blames {
+    saved[i].features == blame.features
+      and saved[i].combination == blame.combination
+      and saved[i].wait == blame.wait
+      and saved[i].waited == blame.age(now)
+  }
+}
+
+// Whether each blame is a saved one, with a wait that the options allow, and that has gone on.
+pub spec fn are_resumed(
+  blames: [Blame],
+  saved: [SavedBlame],
+  options: Options,
+  now: MonotonicTime,
+  downtime: Duration,
+) -> Bool {
+  every blame in blames {
+    any earlier in saved { resumes(blame, earlier, options, now, downtime) }
+  }
+}
+
+spec fn resumes(
+  blame: Blame,
+  saved: SavedBlame,
+  options: Options,
+  now: MonotonicTime,
+  downtime: Duration,
+) -> Bool {
+  blame.features == saved.features
+    and blame.combination == saved.combination
+    and blame.wait == options.nearest_wait(saved.wait)
+    and blame.has_age(now, saved.waited + downtime)
+}
+
+pub spec fn Options.nearest_wait(self, wait: Duration) -> Duration {
+  longest = max(@first_wait, @longest_wait)
+  if wait < @first_wait { @first_wait } else if wait > longest { longest } else { wait }
+}
+
+// A wait whose start is still to come can't start after the distant future.
+pub spec fn Blame.has_age(self, now: MonotonicTime, age: Duration) -> Bool {
+  @age(now) == max(age, now - MonotonicTime.distant_future())
 }

@@ -71,6 +71,12 @@ pub data SavedSearch {
 }
 
 pub fn Snapshot.read(text: [u8]) -> Snapshot fails InvalidSave {
+  claim if succeeds {
+    every written: Snapshot {
+      if json.spells(text, written) { result.agrees_with(written) }
+    }
+  }
+
   header = json.decode<Header>(text) catch e { fail :damaged("{e}") }
   if header.fallback_format != current_format { fail :unknown_format(header.fallback_format) }
 
@@ -80,4 +86,12 @@ pub fn Snapshot.read(text: [u8]) -> Snapshot fails InvalidSave {
   }
 
   snapshot
+}
+
+pub spec fn Snapshot.blames(self, name: Str) -> [SavedBlame] { @peers.get(name)?.blames else [] }
+
+pub spec fn Snapshot.agrees_with(self, other: Snapshot) -> Bool {
+  @saved_at == other.saved_at
+    and @attempt_count == other.attempt_count
+    and every name: Text { @blames(name) == other.blames(name) }
 }
