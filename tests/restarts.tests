@@ -2,6 +2,7 @@
 
 import fallback { Attempt, Fallback, Options, Outcome }
 import random
+import tasks
 import /core/samples { Letter, Sample, names }
 import ./client { answer, blamed, boot, peer, settle, start, today, try_once }
 import ./traffic { busy_features }
@@ -161,4 +162,24 @@ test "restarts change nothing, beside a learner that never stops" (
     expect seen(learner, name, now, now - start) == seen(lasting, name, start + time, now - start)
     expect learner.troubled_peers() == lasting.troubled_peers()
   }
+}
+
+shared port Learner = Fallback { propose, report, save }
+
+test "a save amid other tasks' attempts goes on to find the fault"
+    with Learner = Fallback(busy_features) {
+  simulate(() => {
+    texts = tasks.map_index(4, task => List.filled_by(10, _ => {
+      attempt = Learner.propose(peer, Clock.monotonic())
+      text = Learner.save(Clock.monotonic(), today)
+      _ = tasks.sleep(10ms * (task + 1))
+      Learner.report(attempt, answer(attempt, [gzip]), Clock.monotonic())
+      text
+    }))
+
+    for text in texts.flat_map(saves => saves) {
+      var learner = Fallback.restore(text, busy_features, start, today + 10s)
+      expect settle(edit learner, [gzip]) == all_but_gzip
+    }
+  })
 }
