@@ -1,7 +1,9 @@
 # Notes
 
 ## Open questions
-None.
+- Should restoring refuse a text that's too costly to use? It works out the exact best set, so an
+  edited text can take very long, and with thousands of features it can run out of memory, against
+  rule 12. The ticket gives no limit, so there's none. README.md has the measurements.
 
 ## Rules that must always hold
 1. My required features are in every attempt.

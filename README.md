@@ -42,11 +42,13 @@ demo/main.stet prints a longer story, with a bad pair, a repair and an outage. B
 | `blames(peer)` | Lists the features, pairs and groups that are known to be bad, and their waits. |
 | `troubled_peers()` | Lists the peers with blame or an open search. Others take no memory. |
 | `forget(peer)` | Drops all that's known about a peer. Call it for one that has gone for good. |
+| `save(now, calendar)` | Returns all that's known about the troubled peers, as text. |
+| `Fallback.restore(text, features, now, calendar, options)` | Makes a learner from that text. Fails with `InvalidFeatures` or `InvalidSave`. |
 
 Attempts may overlap, and a report may come late, twice or never. Tasks can share one learner with
 `shared port Learner = Fallback { propose, report }`. Names are compared exactly, so spell each peer
-one way. What's learned is kept in memory only. Call `forget` after a peer's last report, since a
-late failure of the best set makes it troubled again.
+one way. Call `forget` after a peer's last report, since a late failure of the best set makes it
+troubled again.
 
 ## How it learns
 An attempt's purpose is `:best` until that set fails. Then:
@@ -111,9 +113,79 @@ If failures come sooner than successes, each extra caller of a step makes it lik
 failure decides it. So keep `report_timeout` near the time that a slow attempt takes, or above. With
 successes of 2m in the second row, the mean value was 131, and with a timeout of 3m it was 160.
 
+## Restarts
+Save a learner as text, store that where you like, and restore it in a later run. The monotonic
+clock starts afresh with the machine, so both calls take the calendar time as well. This client,
+which is demo/short_lived.stet, makes one attempt in each run:
+
+```stet
+import local/fallback { Fallback, Feature, InvalidSave, Outcome }
+import io
+
+const features: List<Feature> = [
+  Feature { name: "tls", is_required: true },
+  Feature { name: "gzip", value: 40 },
+]
+
+// Your own request goes here. This peer mishandles gzip.
+fn fetch(chosen: Set<Text>) -> Outcome {
+  if chosen.has("gzip") { :failed } else { :worked }
+}
+
+fn load() -> Fallback {
+  // The first run has no file.
+  text = io.read("learned.json") catch io.Error { reason: :missing, .. } {
+    return Fallback(features)
+  }
+
+  // A refused text only costs what was learned. A bad list of features is a bug, and isn't caught.
+  Fallback.restore(text, features, Clock.monotonic(), Clock.now()) catch InvalidSave(why) {
+    Log.line("starting afresh: {why}")
+    Fallback(features)
+  }
+}
+
+fn main() {
+  var learner = load()
+  attempt = learner.propose("mirror", Clock.monotonic())
+  outcome = fetch(attempt.features)
+  learner.report(attempt, outcome, Clock.monotonic())
+  io.save("learned.json", learner.save(Clock.monotonic(), Clock.now()))
+  Console.print("{attempt.features.keys().join(" and ")} {outcome.name}")
+}
+```
+
+You can save at any moment. Attempts that are in flight are lost, and the restored learner ignores
+their reports. The time between saving and restoring counts towards every wait and towards
+`report_timeout`, or as zero if the calendar has gone back. Otherwise a restart changes nothing.
+
+A text is refused whole, as `:damaged(reason)` if it's empty, cut short or not a saved learner, and
+as `:unknown_format(number)` if a later version wrote it. An edit that leaves a possible learner
+isn't noticed. Saving and restoring 50,000 peers with one blame each takes 0.2 s, and the text is 10
+MB.
+
+If your features or options have changed:
+- A blame is dropped if one of its features is now in the bare minimum, or if a feature of the
+  combination that it failed in is gone or has different prerequisites.
+- Other blame stays, and its retest has the new bare minimum. Its wait keeps its start, and moves to
+  the nearest length that `first_wait` and `longest_wait` allow.
+- The best set follows the new list and values, so a new feature is offered at once.
+- Open searches are dropped, with nothing blamed, unless all that has changed is the order of
+  features or prerequisites.
+
+There are three limits:
+- A calendar that jumps forward between a save and its restore brings retests early.
+- Saves from several processes aren't merged. If they share a file, the last one wins.
+- Restoring works out each peer's best set again, at the cost given above. So a text that's been
+  edited to hold many overlapping blames can take very long. With thousands of features it can also
+  run out of memory: one blame of 1,000 features took 0.4 s and 225 MB, and one of 3,000 took 5 s
+  and 2.2 GB.
+
 ## What's proved
-These hold for any calls in any order, provided that the calls return. The claims are in
-fallback.stet and proved.stet, and core/rules.stet spells out their terms.
+These hold for any calls on a learner in any order, provided that the calls return. It may be new,
+or restored from any text that's accepted, however that was edited. What was reported before a
+restore is taken from the text. The claims are in fallback.stet and proved.stet, and core/rules.stet
+and core/restart.stet spell out their terms.
 
 **What you're told to try**
 - Every proposal has all the required features, the prerequisites of each of its features, and
@@ -151,13 +223,19 @@ fallback.stet and proved.stet, and core/rules.stet spells out their terms.
   blame. A pair isn't retested alone while the peer has as many blamed groups as there are features.
 - A retest of the whole combination that works lifts its blame, unless it's older than the blame, or
   no newer than a retest of it that failed, or names a pair that its group has since replaced.
-  Nothing else but `forget` can take the blame off a combination.
+  Nothing else but `forget`, or a restore, can take the blame off a combination.
 - When a group takes a pair's place, it's due at once, unless the wait has restarted since the
-  pair's retest. Nothing else shortens a wait.
+  pair's retest. Nothing else but a restore shortens a wait.
 - A repaired peer gets every feature back, in at most two attempts for each blame, or four for a
   pair that stands for a group. This proof, in proved.stet, starts with no search open and the
   longest wait over. It covers attempts that are made one after another, and are all given the same
   time.
+
+**When you save and restore**
+- Whatever has changed in your client, each restored blame is one that its peer had, with the same
+  features and combination. Its wait has the nearest length that the new options allow, and has gone
+  on by just the calendar's time between the two calls, or by none if that went back.
+- The restored learner ignores reports of the attempts that the saved one had proposed.
 
 ## What's only tested
 The proofs limit when a search can place blame, but they don't say that it finds the fault.
@@ -176,6 +254,11 @@ The proofs limit when a search can place blame, but they don't say that it finds
 - A busy client gets the results above, and its search takes the same steps as a lone caller's.
 - A caller that reports each attempt before it asks for the next gets a recorded run of proposals.
 - Tasks that share a learner find the fault together.
+- A saved text is accepted, names no healthy peer, and keeps every name. The first version's text is
+  still read.
+- With the same features and options, a restart changes no proposal or blame, even in a search.
+- After an upgrade, just the blames and searches that are listed above are dropped.
+- A text that's cut short or impossible is refused, and no damaged or edited text causes a panic.
 - Calls end and don't panic, and a list of features is refused only for the reasons above.
 
 ## What's checked at run time

@@ -2,7 +2,8 @@
 // tries the dropped features again later.
 //
 // Call `propose` before each attempt, and `report` after it. Both take the time, as from
-// `Clock.monotonic()`, since the package itself uses no clock and no network.
+// `Clock.monotonic()`, since the package itself uses no clock and no network. To keep what's
+// learned for a later run, store the text that `save` returns, and give it to `Fallback.restore`.
 
 pub module
 
