@@ -1,14 +1,15 @@
 # Notes
 
 ## Open questions
-- Should restoring refuse a text that's too costly to use? It works out the exact best set, so an
-  edited text can take very long, and with thousands of features it can run out of memory, against
-  rule 12. The ticket gives no limit, so there's none. README.md has the measurements.
+- What should blaming a feature of the bare minimum do? Rules 1 and 2 keep it in every attempt, so
+  the call is refused, with an error of its own that gives the name.
+- May I blame a feature while the peer is down? The ticket says "whenever I like", so I may. Rule 3
+  is taken as SPEC.md words it, to be about what a failure can blame.
 
 ## Rules that must always hold
 1. My required features are in every attempt.
 2. I'm never told to use a feature without its prerequisites.
-3. When a peer fails even with the bare minimum, no feature gets the blame.
+3. When a peer fails even with the bare minimum, no feature gets the blame, unless I give it myself.
 4. I'm only sent back to a known bad combination by a marked retest, after its waiting period.
 5. Once the blame is placed, I get the most valuable set that avoids it.
 6. However busy I am, a repaired peer gets its features back.
@@ -22,10 +23,13 @@
     in flight.
 11. Whatever has changed in my client, blame that's kept only comes back as a marked retest, after
     its wait.
-12. However a text has been damaged or edited, restoring it never crashes my program. If it's
-    accepted, every proposal still has my required features and all prerequisites, and nothing that
-    isn't listed.
+12. However a text has been damaged or edited, restoring it never crashes my program, apart from the
+    accepted limit on its cost. If the text is accepted, every proposal still has my required
+    features and all prerequisites, and nothing that isn't listed.
 13. Later versions of the package can read a saved text.
+14. Blaming a feature for one peer changes nothing for another, and a call that's refused changes
+    nothing at all.
+15. A program that never blames a feature itself behaves as it did before it could.
 
 ## Other rules
 The owner has settled these:
@@ -48,14 +52,25 @@ The owner has settled these:
 - An attempt should be reported to the Fallback that proposed it. Another's is ignored if its number
   gives it away, and is otherwise taken for one of this Fallback's own.
 - README.md's limits are accepted: a late failure after `forget`, the worst time for the best set,
-  and the blame of innocent features by a peer that fails every second attempt.
+  the blame of innocent features by a peer that fails every second attempt, and the time and memory
+  that restoring can take.
+- I can blame a listed feature myself, at any time. Its combination is the feature, all that it
+  needs and the bare minimum, and it waits `first_wait` from the time that I give. From then on it's
+  like any other blame. The peer's other blames stay, with their waits.
+- That ends the peer's open search, with nothing else blamed, and late reports of its steps don't
+  bring it back. If the feature is already blamed by itself, nothing changes, and a search goes on.
+- Blaming a name that isn't listed is refused, with an error that gives the name.
 
 The rest are as built:
 - The bare minimum is the required features and all that they need, and none of those is blamed.
 - While a peer is down, a lone caller alternates between the best set and the bare minimum, and
   retests still come due. So a peer that starts to insist on an optional feature isn't lost.
 - A retest is today's bare minimum, the blamed combination and its prerequisites, and no other
-  blame. So a pair's retest waits while one of its features is blamed alone.
+  blame. So a pair's retest waits while one of its features is blamed alone, and a feature's waits
+  while what it needs is blamed, even if I blamed it myself and `first_wait` has passed.
+- Blames are listed oldest first, except that a feature that I blame goes before any blame on what
+  it needs.
+- A retest that was proposed before I blamed its feature anew doesn't lift that blame.
 - Retests never come twice in a row, or during a search. The one that's been due longest goes first.
 - A retest restarts its wait when it's proposed, and again when it's reported to have failed.
 - Only an attempt at the best set that's proposed after a failed retest decides whether its wait
