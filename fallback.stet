@@ -24,6 +24,19 @@ pub type Purpose = peers.Purpose
 pub type Outcome = peers.Outcome
 pub type Blame = peers.Blame
 
+pub type InvalidBlame =
+  | unknown_feature(Text)
+  | in_bare_minimum(Text)  // It's required, or a required feature needs it, so it can't be dropped.
+
+pub InvalidBlame is Shown {
+  fn text(self) -> Text {
+    match self {
+      :unknown_feature(name) => "can't blame {name}, which isn't listed"
+      :in_bare_minimum(name) => "can't blame {name}, which is part of the bare minimum"
+    }
+  }
+}
+
 pub type Fallback {
   catalog: Catalog,
   options: Options,
@@ -117,6 +130,16 @@ pub fn Fallback.report(edit self, attempt: Attempt, outcome: Outcome, now: Monot
   var known = @troubled.swap_remove(attempt.peer) else Peer(@catalog)
   known.report(@catalog, @options, attempt, outcome, now)
   if not known.is_healthy() { @troubled[attempt.peer] = known }
+}
+
+// Blames a feature at once, as when the peer's error names it, and ends any open search. Nothing
+// changes if the feature is already blamed by itself.
+pub fn Fallback.blame(edit self, peer: Str, feature: Str, now: MonotonicTime) fails InvalidBlame {
+  if not @catalog.everything.has(feature) { fail :unknown_feature(feature) }
+  if @catalog.minimum.has(feature) { fail :in_bare_minimum(feature) }
+
+  edit known = @troubled.get_or_insert_by(peer, () => Peer(@catalog))
+  known.blame(@catalog, @options, feature, @attempt_count, now)
 }
 
 // What's known to break with a peer, oldest first.

@@ -62,7 +62,8 @@ pub type Blame {
   // which takes its place if the pair passes a retest alone.
   pub readonly features: Names,
 
-  // The smallest whole set that was seen to fail. The bare minimum may have grown since.
+  // The smallest whole set that was seen to fail, or that has the feature which the user blamed.
+  // The bare minimum may have grown since.
   pub readonly combination: Names,
 
   // The waiting period, which starts when the blame is placed, and again with each retest.
@@ -370,6 +371,31 @@ fn Blame.widen(edit self, catalog: Catalog, retest: Attempt) {
   // The retest restarted the wait without trying the combination, which has to stay due.
   @has_failed_retest = false
   if @waiting_since == retest.time { @set_waited(retest.time, @wait) }
+}
+
+// Takes the user's word that an optional feature breaks.
+pub fn Peer.blame(
+  edit self,
+  catalog: Catalog,
+  options: Options,
+  name: Text,
+  attempt_count: Int,
+  now: MonotonicTime,
+) {
+  features = Set.of([name])
+  if @blames.any(blame => blame.features == features) { return }
+
+  @blames.push(Blame {
+    features,
+    combination: catalog.completed(features),
+    wait: options.first_wait,
+    waiting_since: now,
+    last_attempt: attempt_count,
+  })
+
+  @best = best_set(catalog, @blames)
+  @search = none
+  @handout = none
 }
 
 fn best_set(catalog: Catalog, blames: [Blame]) -> Names {

@@ -1,0 +1,174 @@
+// The user blames a feature, with no search.
+
+import fallback { Attempt, Fallback, Feature, InvalidBlame, Options }
+import /core/catalog { Names }
+import /core/samples { names, score, web_features }
+import ./client { blamed, boot, peer, settle, start, today, try_once }
+import ./traffic { busy_features }
+
+const gzip = names(["gzip"])
+const h2 = names(["h2"])
+const pipelining = names(["pipelining"])
+const everything = Set.of(busy_features.map(feature => feature.name))
+
+fn blaming(features: [Text]) -> Fallback {
+  var learner = Fallback(busy_features)
+  for name in features { learner.blame(peer, name, start) }
+  learner
+}
+
+fn expect_best(attempt: Attempt, left_out: Names, value: Int) {
+  expect attempt.purpose == :best and attempt.features == everything.difference(left_out)
+  expect score(busy_features, attempt.features).0 == value
+}
+
+test "a feature is dropped at once, for just that peer, until its retest works" {
+  var learner = blaming(["gzip"])
+  expect learner.troubled_peers() == [peer]
+  expect learner.blames(peer).map(blame => (blame.features, blame.combination, blame.wait))
+    == [(gzip, names(["tls", "gzip"]), 10m)]
+
+  expect_best(learner.propose(peer, start + 599_999ms), gzip, 124)
+  expect learner.propose("other", start + 599_999ms).features == everything
+
+  retest = try_once(edit learner, [], 600s)
+  expect retest.purpose == :retest(gzip) and retest.features == names(["tls", "gzip"])
+  expect learner.troubled_peers().is_empty()
+}
+
+test "the combination has what the feature needs, which isn't dropped" {
+  var learner = blaming(["pipelining"])
+  expect learner.blames(peer)[0].combination == names(["tls", "keep-alive", "pipelining"])
+  expect_best(learner.propose(peer, start), pipelining, 134)
+}
+
+test "the first retest comes first_wait after the time that was given" {
+  var learner = Fallback(busy_features, Options { first_wait: 3m })
+  _ = try_once(edit learner, [], 1h)
+  given = each(5m, 2h)
+  learner.blame(peer, "gzip", start + given)
+  expect learner.propose(peer, start + given + 3m - 1us).purpose == :best
+  expect learner.propose(peer, start + given + 3m).purpose == :retest(gzip)
+}
+
+test "blaming after each failure takes no search, and the wait still doubles" {
+  var learner = Fallback(busy_features), failures = List<Int>()
+  for minute in 0..100 {
+    attempt = try_once(edit learner, [gzip], 1m * minute)
+    expect attempt.purpose is :best | :retest(_)
+    if attempt.features.has("gzip") {
+      failures.push(minute)
+      learner.blame(peer, "gzip", start + 1m * minute)
+    }
+  }
+
+  expect failures == [0, 10, 30, 70]
+  expect learner.blames(peer).map(blame => blame.wait) == [80m]
+}
+
+test "new blame ends a search, and repeated blame doesn't" {
+  var learner = Fallback(busy_features)
+  _ = try_once(edit learner, [gzip, h2])
+  a = learner.propose(peer, start)
+  expect a.purpose == :baseline
+
+  learner.blame(peer, "gzip", start)
+  learner.report(a, :worked, start)
+  expect_best(try_once(edit learner, [gzip, h2]), gzip, 124)
+
+  learner.blame(peer, "gzip", start)
+  expect try_once(edit learner, [gzip, h2]).purpose == :baseline
+  expect score(busy_features, settle(edit learner, [gzip, h2])).0 == 66
+  expect blamed(learner) == [gzip, h2]
+}
+
+test "a late report of any step of the ended search blames nothing, and moves no other search" {
+  var learner = Fallback(busy_features)
+  for _ in 0..each(1..12) { _ = try_once(edit learner, [gzip]) }
+  step = learner.propose(peer, start)
+  expect step.purpose is :baseline | :probe
+  learner.blame(peer, "ranges", start)
+
+  outcome: fallback.Outcome = each(:worked, :failed)
+  learner.report(step, outcome, start)
+  expect_best(try_once(edit learner, [gzip]), names(["ranges"]), 154)
+
+  expect learner.propose(peer, start).purpose == :baseline
+  learner.report(step, outcome, start)
+  expect learner.propose(peer, start + 10s).purpose == :baseline
+  expect blamed(learner) == [names(["ranges"])]
+}
+
+test "a pair's blame stays, with its wait" {
+  pair = gzip.union(pipelining)
+  var learner = Fallback(busy_features)
+  expect settle(edit learner, [pair]) == everything.difference(pipelining)
+
+  learner.blame(peer, "gzip", start + 1m)
+  expect learner.blames(peer).map(blame => (blame.features, blame.wait, blame.waiting_since))
+    == [(pair, 10m, start), (gzip, 10m, start + 1m)]
+
+  expect_best(learner.propose(peer, start + 1m), gzip, 124)
+}
+
+test "blaming what a search has blamed changes nothing" {
+  var learner = Fallback(busy_features)
+  _ = settle(edit learner, [gzip])
+  learner.blame("other", "h2", start)
+  before = learner.save(start + 5m, today)
+  learner.blame(peer, "gzip", start + 5m)
+  expect learner.save(start + 5m, today) == before
+}
+
+test "an old retest doesn't settle new blame" {
+  var learner = blaming(["gzip"])
+  retest = try_once(edit learner, [], 10m)
+  learner.blame(peer, "gzip", start + 11m)
+  learner.report(retest, each(:worked, :failed), start + 12m)
+  expect learner.blames(peer).map(blame => blame.waiting_since) == [start + 11m]
+}
+
+test "a feature can be blamed while the peer is down" {
+  var learner = blaming(["h2"])
+  for _ in 0..2 { _ = try_once(edit learner, [names([])]) }
+  learner.blame(peer, "gzip", start)
+  expect blamed(learner) == [h2, gzip]
+}
+
+test "a name that isn't listed is refused, and nothing changes" {
+  name: Text = each("brotli", "GZIP", "")
+  var learner = Fallback(busy_features)
+  expect learner.blame(peer, name, start) fails InvalidBlame.unknown_feature(name)
+  expect learner.troubled_peers().is_empty()
+
+  _ = try_once(edit learner, [gzip])
+  before = learner.save(start, today)
+  expect learner.blame(peer, name, start) fails InvalidBlame.unknown_feature(name)
+  expect learner.save(start, today) == before
+  expect learner.propose(peer, start).purpose == :baseline
+}
+
+test "a required feature, or one that it needs, is refused, and nothing changes" {
+  name: Text = each("tls", "tcp")
+  var learner = Fallback(web_features())
+  if each(false, true) { _ = try_once(edit learner, [gzip]) }
+  before = learner.save(start, today)
+  expect learner.blame(peer, name, start) fails InvalidBlame.in_bare_minimum(name)
+  expect learner.save(start, today) == before
+}
+
+expect "{InvalidBlame.unknown_feature("brotli")}" == "can't blame brotli, which isn't listed"
+
+expect "{InvalidBlame.in_bare_minimum("tls")}"
+  == "can't blame tls, which is part of the bare minimum"
+
+test "the blame is saved and restored, even before any attempt" {
+  text = blaming(["gzip"]).save(start + 4m, today)
+  var learner = Fallback.restore(text, busy_features, boot, today + 5m)
+  expect_best(learner.propose(peer, boot + 59_999ms), gzip, 124)
+
+  retest = learner.propose(peer, boot + 60s)
+  expect retest.purpose == :retest(gzip)
+  learner.report(retest, :worked, boot + 60s)
+  expect learner.troubled_peers().is_empty()
+}
