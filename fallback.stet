@@ -142,7 +142,8 @@ pub fn Fallback.blame(edit self, peer: Str, feature: Str, now: MonotonicTime) fa
   known.blame(@catalog, @options, feature, @attempt_count, now)
 }
 
-// What's known to break with a peer, oldest first.
+// What's known to break with a peer. It's oldest first, except that a feature which the user blames
+// goes before any blame on what it needs.
 pub fn Fallback.blames(self, peer: Str) -> List<Blame> {
   claim every blame in result { blame.combination.has_all(blame.features) }
   claim every i, blame in result {

@@ -100,6 +100,7 @@ data Handout { first_number: Int, last_time: MonotonicTime, head_start: Duration
 fn Handout.waited(self, now: MonotonicTime) -> Duration { now - @last_time + @head_start }
 
 pub type Peer {
+  // A blame comes before any that can hold up its retest.
   pub readonly blames: List<Blame> = [],
 
   // This is costly to work out, so it's kept until the blames change.
@@ -184,7 +185,7 @@ fn next_retest(catalog: Catalog, blames: [Blame], now: MonotonicTime) -> (Int, N
     none_is_ready(catalog, blames, now)
   }
 
-  claim if result is none and blames.last() is some(newest) { newest.age(now) < newest.wait }
+  claim if result is none and blames.last() is some(last) { last.age(now) < last.wait }
 
   due = List.filled_by(blames.size, index => index).filter(index => blames[index].is_due(now))
   for index in due.sorted_by(each => blames[each].wait - blames[each].waited(now)) {
@@ -383,11 +384,14 @@ pub fn Peer.blame(
   now: MonotonicTime,
 ) {
   features = Set.of([name])
-  if @blames.any(blame => blame.features == features) { return }
+  combination = catalog.completed(features)
+  if @blames.any(blame => blame.singles_out(name, combination)) { return }
 
-  @blames.push(Blame {
+  // Its retest has to wait for any blame on what it needs, so it goes before those.
+  index = @blames.find_where(blame => combination.has_all(blame.features)) else @blames.size
+  @blames.insert(index, Blame {
     features,
-    combination: catalog.completed(features),
+    combination,
     wait: options.first_wait,
     waiting_since: now,
     last_attempt: attempt_count,
@@ -396,6 +400,12 @@ pub fn Peer.blame(
   @best = best_set(catalog, @blames)
   @search = none
   @handout = none
+}
+
+// Whether this is the blame of just one feature, given the smallest set that has it. An edited text
+// may name its prerequisites here instead, and a second blame and this would block each other.
+fn Blame.singles_out(self, name: Text, smallest: Names) -> Bool {
+  @combination.has(name) and smallest.has_all(@features)
 }
 
 fn best_set(catalog: Catalog, blames: [Blame]) -> Names {

@@ -296,11 +296,11 @@ spec fn Proposal.offers_retest(self, attempt: Attempt, catalog: Catalog) -> Bool
   }
 }
 
-// One blame can hold up another's retest, but nothing holds up the newest.
+// One blame can hold up another's retest, but nothing holds up the last in the list.
 spec fn Proposal.never_stalls(self, attempt: Attempt) -> Bool {
-  newest = @before.blames.last() else return true
+  last = @before.blames.last() else return true
   if attempt.purpose is :best and not @before.is_searching() {
-    @before.was_just_retested or newest.age(@now) < newest.wait
+    @before.was_just_retested or last.age(@now) < last.wait
   }
 }
 
@@ -422,14 +422,14 @@ pub spec fn Peer.has_given_step_since(self, time: MonotonicTime) -> Bool {
   @handout is some(handout) and handout.last_time >= time and handout.head_start == 0s
 }
 
-// No combination holds an older blame, even with the bare minimum added. So blames can't all be in
-// the way of each other's retests.
+// No combination holds a blame that's listed before it, even with the bare minimum added. So blames
+// can't all be in the way of each other's retests.
 spec fn are_valid(catalog: Catalog, blames: [Blame]) -> Bool {
   every index, blame in blames {
     stands_alone(catalog.features, blame.combination)
       and blame.combination.has_all(blame.features)
-      and every older in 0..index {
-        any name in blames[older].features {
+      and every earlier in 0..index {
+        any name in blames[earlier].features {
           not blame.combination.has(name) and not catalog.minimum.has(name)
         }
       }

@@ -172,3 +172,50 @@ test "the blame is saved and restored, even before any attempt" {
   learner.report(retest, :worked, boot + 60s)
   expect learner.troubled_peers().is_empty()
 }
+
+test "a feature's retest waits while its prerequisite is blamed, whichever was blamed first" {
+  var learner = blaming(each(["keep-alive", "pipelining"], ["pipelining", "keep-alive"]))
+  if each(false, true) {
+    learner = Fallback.restore(learner.save(start, today), busy_features, start, today)
+  }
+
+  keep_alive = names(["keep-alive"])
+  expect blamed(learner) == [pipelining, keep_alive]
+  expect try_once(edit learner, [keep_alive], 10m).features == names(["tls", "keep-alive"])
+  for _ in 0..2 {
+    expect_best(try_once(edit learner, [], 29m), keep_alive.union(pipelining), 114)
+  }
+
+  expect try_once(edit learner, [], 30m).purpose == :retest(keep_alive)
+  expect_best(try_once(edit learner, [], 30m), pipelining, 134)
+  expect try_once(edit learner, [], 30m).purpose == :retest(pipelining)
+  expect learner.troubled_peers().is_empty()
+}
+
+test "a feature's retest waits while a pair of its prerequisites is blamed" {
+  features = busy_features + [Feature { name: "push", prerequisites: ["gzip", "h2"] }]
+  pair = gzip.union(h2)
+  var learner = Fallback(features)
+  learner.blame(peer, "ranges", start + 1h)
+  _ = settle(edit learner, [pair], 5m)
+  learner.blame(peer, "push", start)
+  learner = Fallback.restore(learner.save(start + 5m, today), features, start + 5m, today)
+  expect blamed(learner) == [names(["ranges"]), names(["push"]), pair]
+
+  expect try_once(edit learner, [], 10m).purpose == :best
+  expect try_once(edit learner, [], 15m).purpose == :retest(pair)
+  expect not try_once(edit learner, [], 15m).features.has("push")
+  expect try_once(edit learner, [], 15m).purpose == :retest(names(["push"]))
+}
+
+test "an edited blame that already stands for the feature isn't left in its way" {
+  edited = each(`"features":["keep-alive"]`, `"features":["keep-alive","pipelining"]`)
+  text = blaming(["pipelining"]).save(start, today).replace(`"features":["pipelining"]`, edited)
+  var learner = Fallback.restore(text, busy_features, start, today)
+  expect blamed(learner) != [pipelining]
+
+  learner.blame(peer, "pipelining", start)
+  expect not learner.propose(peer, start).features.has("pipelining")
+  expect try_once(edit learner, [], 10m).features == names(["tls", "keep-alive", "pipelining"])
+  expect learner.troubled_peers().is_empty()
+}
