@@ -52,6 +52,12 @@ pub fn allowed_sets(features: [Feature]) -> List<Names> {
   sets.filter(set => is_allowed(features, set))
 }
 
+// The features that some allowed set does without.
+pub fn optional_names(features: [Feature]) -> List<Text> {
+  sets = allowed_sets(features)
+  features.map(feature => feature.name).filter(name => sets.any(set => not set.has(name)))
+}
+
 // What a set is worth, and then its size, which breaks ties.
 pub fn score(features: [Feature], set: Names) -> (Int, Int) {
   (features.filter(feature => set.has(feature.name)).sum(feature => Int(feature.value)), set.size)

@@ -1,9 +1,11 @@
 // The user blames a feature, with no search.
 
 import fallback { Attempt, Fallback, Feature, InvalidBlame, Options }
+import random
+import tasks
 import /core/catalog { Names }
-import /core/samples { names, score, web_features }
-import ./client { blamed, boot, peer, settle, start, today, try_once }
+import /core/samples { Sample, allowed_sets, is_best, names, score, web_features }
+import ./client { answer, blamed, boot, peer, settle, start, today, try_once }
 import ./traffic { busy_features }
 
 const gzip = names(["gzip"])
@@ -218,4 +220,76 @@ test "an edited blame that already stands for the feature isn't left in its way"
   expect not learner.propose(peer, start).features.has("pipelining")
   expect try_once(edit learner, [], 10m).features == names(["tls", "keep-alive", "pipelining"])
   expect learner.troubled_peers().is_empty()
+}
+
+// What a caller can see of each blame, in no particular order.
+fn seen(learner: Fallback) -> Set<(List<Text>, List<Text>, Duration, Duration)> {
+  Set.of(learner.blames(peer).map(blame => {
+    combination = blame.combination.keys().sorted()
+    (blame.features.keys().sorted(), combination, blame.wait, blame.waiting_since - start)
+  }))
+}
+
+test "amid any faults, a call adds just its own blame, and a repair lifts them all" (
+  sample: Sample,
+  seed: u16,
+) {
+  features = sample.features()
+  sets = allowed_sets(features)
+  var learner = Fallback(features), rng = random.new(seed), faults = List<Names>()
+  for minute in 0..200 {
+    if minute % 30 == 0 {
+      faults.retain(_ => rng.below(2) == 0)
+      faults.push(Set.of(List.filled_by(1 + rng.below(4), _ => features[rng.below(6)].name)))
+    }
+
+    _ = try_once(edit learner, faults, 1m * minute)
+    if rng.below(10) > 0 { continue }
+
+    now = start + 1m * minute
+    name = features[rng.below(6)].name
+    before = learner.save(now, today)
+    if sets.all(set => set.has(name)) {
+      expect learner.blame(peer, name, now) fails InvalidBlame.in_bare_minimum(name)
+      expect learner.save(now, today) == before
+    } else if blamed(learner).has(names([name])) {
+      learner.blame(peer, name, now)
+      expect learner.save(now, today) == before
+    } else {
+      smallest = sets.filter(set => set.has(name)).min_by(set => set.size) else panic("it's listed")
+      var expected = seen(learner)
+      expected.add(([name], smallest.keys().sorted(), 10m, 1m * minute))
+      learner.blame(peer, name, now)
+      expect seen(learner) == expected
+
+      next = try_once(edit learner, [], 1m * minute)
+      expect next.purpose is :best | :retest(_) and not next.features.has(name)
+      if next.purpose is :best { expect is_best(features, blamed(learner), next.features) }
+    }
+  }
+
+  _ = settle(edit learner, [], 200m)
+  for _ in 0..64 { _ = settle(edit learner, [], 48h) }
+  expect learner.troubled_peers().is_empty()
+}
+
+shared port Learner = Fallback { propose, report, blame, blames }
+
+test "tasks that all get the same error blame it once, and still find another fault"
+    with Learner = Fallback(busy_features) {
+  simulate(() => {
+    _ = tasks.map_index(
+      8,
+      task => for _ in 0..40 {
+        attempt = Learner.propose(peer, Clock.monotonic())
+        _ = tasks.sleep(10ms * (task + 1))
+        Learner.report(attempt, answer(attempt, [gzip, h2]), Clock.monotonic())
+        if attempt.features.has("gzip") { Learner.blame(peer, "gzip", Clock.monotonic()) }
+        expect Learner.blame(peer, "brotli", Clock.monotonic()) fails :unknown_feature("brotli")
+        expect Learner.blame(peer, "tls", Clock.monotonic()) fails :in_bare_minimum("tls")
+      },
+    )
+  })
+
+  expect Learner.blames(peer).map(blame => blame.features) == [gzip, h2]
 }

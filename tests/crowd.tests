@@ -4,7 +4,7 @@
 import fallback { Attempt, Fallback, Feature, Options, Outcome, Purpose }
 import random
 import /core/catalog { Names }
-import /core/samples { Letter, Sample, score }
+import /core/samples { Letter, Sample, optional_names, score }
 import ./client { answer, blamed, peer, start }
 
 type Model {
@@ -67,6 +67,17 @@ fn Model.report(edit self, caller: Int, features: Names, outcome: Outcome) {
   }
 }
 
+// New blame ends the search, and with it the steps that callers hold.
+fn Model.blame(edit self, name: Text) {
+  if blamed(@lone).has(Set.of([name])) { return }
+
+  @lone.blame(peer, name, start)
+  @next = @lone.propose(peer, start)
+  @best = @next.features
+  @holders.clear()
+  @steps.clear()
+}
+
 test "a crowd is given what the model says, in any order of calls" (
   sample: Sample,
   pairs: List<(Letter, Letter)>,
@@ -74,6 +85,8 @@ test "a crowd is given what the model says, in any order of calls" (
 ) {
   var rng = random.new(seed)
   faults = sample.faults(pairs)
+  is_user_blaming = each(false, true)
+  optional = optional_names(sample.features())
   options = Options { first_wait: 24h, report_timeout: 1s * (1 + rng.below(10)), confirmations: 1 }
   var learner = Fallback(sample.features(), options), model = Model(sample.features(), options)
   var attempts = List<Attempt>(), clock = 1s
@@ -84,6 +97,10 @@ test "a crowd is given what the model says, in any order of calls" (
     attempt = learner.propose(peer, start + time)
     expect (attempt.purpose, attempt.features) == model.propose(caller, time)
     attempts.push(attempt)
+    if is_user_blaming and rng.below(30) == 0 and rng.choice(optional) is some(name) {
+      learner.blame(peer, name, start + time)
+      model.blame(name)
+    }
 
     // Most reports are of a recent attempt. Some are repeated, and some never come.
     while rng.below(3) > 0 {

@@ -5,7 +5,7 @@ import fallback { Fallback, Feature, InvalidSave, Options }
 import json
 import random
 import /core/catalog { Names }
-import /core/samples { Letter, Sample, is_allowed, names }
+import /core/samples { Letter, Sample, is_allowed, names, optional_names }
 import /core/search { Stage }
 import /core/snapshot { SavedPeer, Snapshot }
 import ./client { boot, peer, start, today, try_once }
@@ -105,6 +105,7 @@ test "an edited text is refused, or its learner only proposes allowed sets and c
 ) {
   var rng = random.new(seed), earlier = Fallback(sample.features())
   features = (upgrade else sample).features()
+  optional = optional_names(features)
   faults = sample.faults(pairs) + [names([Letter.all[rng.below(6)].name])]
   for minute in 0..60 {
     _ = try_once(edit earlier, faults, 1m * minute)
@@ -124,6 +125,12 @@ test "an edited text is refused, or its learner only proposes allowed sets and c
     }
 
     expect Fallback.restore(learner.save(boot, today), features, boot, today) succeeds
+    if rng.choice(optional) is some(name) {
+      var blaming = copy learner
+      blaming.blame(peer, name, boot)
+      expect Fallback.restore(blaming.save(boot, today), features, boot, today) succeeds
+    }
+
     answer_at_random(edit learner, features, edit rng)
     _ = learner.save(boot, today)
   }

@@ -3,7 +3,7 @@
 import fallback { Attempt, Fallback, Options, Outcome }
 import random
 import tasks
-import /core/samples { Letter, Sample, names }
+import /core/samples { Letter, Sample, names, optional_names }
 import ./client { answer, blamed, boot, peer, settle, start, today, try_once }
 import ./traffic { busy_features }
 
@@ -121,6 +121,8 @@ test "restarts change nothing, beside a learner that never stops" (
 ) {
   var rng = random.new(seed), faults = sample.faults(pairs)
   features = sample.features()
+  is_user_blaming = each(false, true)
+  optional = optional_names(features)
   options = Options { first_wait: 1m, longest_wait: 5m, confirmations: 1 + rng.below(2) }
   var lasting = Fallback(features, options), learner = Fallback(features, options)
 
@@ -144,6 +146,11 @@ test "restarts change nothing, beside a learner that never stops" (
     time += pause
     now += pause
     name = if rng.below(5) == 0 { "other" } else { peer }
+    if is_user_blaming and rng.below(20) == 0 and rng.choice(optional) is some(feature) {
+      lasting.blame(name, feature, start + time)
+      learner.blame(name, feature, now)
+    }
+
     expected = lasting.propose(name, start + time)
     attempt = learner.propose(name, now)
     expect (attempt.purpose, attempt.features) == (expected.purpose, expected.features)

@@ -3,7 +3,9 @@
 import fallback { Fallback, Feature, Options }
 import random
 import /core/catalog { Names }
-import /core/samples { Letter, Sample, allowed_sets, is_allowed, is_best, names, score }
+import /core/samples {
+  Letter, Sample, allowed_sets, is_allowed, is_best, names, optional_names, score,
+}
 import ./client { answer, blamed, boot, peer, settle, start, today, try_once }
 import ./traffic { busy_features }
 
@@ -182,6 +184,7 @@ test "over many upgrades, blame stays just as the rules say, and only comes back
   seed: u16,
 ) {
   var features = sample.features(), learner = Fallback(features), rng = random.new(seed), time = 0s
+  is_user_blaming = each(false, true)
   for change in changes {
     before = copy features
     change.apply(edit features)
@@ -201,8 +204,14 @@ test "over many upgrades, blame stays just as the rules say, and only comes back
       Set.of(List.filled_by(1 + rng.below(3), _ => "{Letter.all[rng.below(6)].name}"))
     })
 
+    optional = optional_names(features)
     for _ in 0..40 {
       time += 1m
+      if is_user_blaming and rng.below(10) == 0 and rng.choice(optional) is some(name) {
+        learner.blame(peer, name, start + time)
+        expect blamed(learner).has(names([name]))
+      }
+
       blames = learner.blames(peer)
       attempt = try_once(edit learner, faults, time)
       expect is_allowed(features, attempt.features)
