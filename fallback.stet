@@ -9,7 +9,7 @@ pub module
 
 import json
 import ./core/catalog { Catalog, Names, is_allowed, worth }
-import ./core/peer as peers { Peer, Proposal, Report, Request, Restart }
+import ./core/peer as peers { Blaming, Peer, Proposal, Report, Request, Restart }
 import ./core/search
 import ./core/snapshot { SavedPeer, Snapshot, current_format }
 
@@ -135,6 +135,26 @@ pub fn Fallback.report(edit self, attempt: Attempt, outcome: Outcome, now: Monot
 // Blames a feature at once, as when the peer's error names it, and ends any open search. Nothing
 // changes if the feature is already blamed by itself.
 pub fn Fallback.blame(edit self, peer: Str, feature: Str, now: MonotonicTime) fails InvalidBlame {
+  claim if not @catalog.features.any(listed => listed.name == feature) {
+    fails InvalidBlame.unknown_feature(feature)
+  } else if @catalog.minimum.has(feature) {
+    fails InvalidBlame.in_bare_minimum(feature)
+  } else {
+    succeeds
+  }
+
+  spec blaming = Blaming {
+    before: (old self).known(peer),
+    options: old @options,
+    name: feature,
+    attempt_count: old @attempt_count,
+    now,
+  }
+
+  claim if succeeds { blaming.keeps_rules(@known(peer), @catalog) }
+  claim if fails or blaming.is_repeat() { identical(self, old self) }
+  claim @differs_only_for(peer, old self) and @attempt_count == old @attempt_count
+
   if not @catalog.everything.has(feature) { fail :unknown_feature(feature) }
   if @catalog.minimum.has(feature) { fail :in_bare_minimum(feature) }
 

@@ -6,12 +6,14 @@ import ./core/catalog { Names }
 pub type Call =
   | propose(Text, MonotonicTime)
   | report(Attempt, Outcome, MonotonicTime)
+  | blame(peer: Text, feature: Text, time: MonotonicTime)
   | forget(Text)
 
 fn Call.make(self, edit learner: Fallback) {
   match self {
     :propose(peer, time) => _ = learner.propose(peer, time)
     :report(attempt, outcome, time) => learner.report(attempt, outcome, time)
+    :blame(peer, feature, time) => learner.blame(peer, feature, time) catch _ {}
     :forget(peer) => learner.forget(peer)
   }
 }
@@ -45,7 +47,7 @@ spec fn Call.may_decide_step(self, peer: Str) -> Bool {
   match self {
     :propose(_, _) => false
     :report(attempt, _, _) => attempt.peer == peer and attempt.is_step()
-    :forget(forgotten) => forgotten == peer
+    :blame(named, _, _) | :forget(named) => named == peer
   }
 }
 
@@ -102,6 +104,38 @@ pub fn report_late(
   spec blame_count = learner.blames(earlier.peer).size
   learner.report(earlier, :worked, now)
   proof_only(not has_moved_on or learner.blames(earlier.peer).size <= blame_count)
+}
+
+// Once the user has added a blame, no report of a step from before that can change the peer's
+// blame or its search, whatever calls come between.
+pub fn report_after_blame(
+  edit learner: Fallback,
+  step: Attempt,
+  feature: Str,
+  calls: [Call],
+  outcome: Outcome,
+  now: MonotonicTime,
+) -> ProofOnly<Bool> {
+  proved require learner.has_proposed(step) and step.is_step()
+  claim if succeeds { result }
+
+  spec blame_count = learner.blames(step.peer).size
+  learner.blame(step.peer, feature, now)
+  spec is_new = learner.blames(step.peer).size > blame_count
+  for call in calls {
+    invariant learner.has_proposed(step)
+    invariant if is_new { learner.is_out_of_date(step) }
+
+    call.make(edit learner)
+  }
+
+  spec before = learner
+  learner.report(step, outcome, now)
+  proof_only(
+    not is_new
+      or (learner.has_same_search(step.peer, before)
+        and identical(learner.blames(step.peer), before.blames(step.peer)))
+  )
 }
 
 // A repaired peer gets all its features back. Once the longest wait has passed, that takes at most

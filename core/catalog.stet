@@ -365,3 +365,23 @@ pub spec fn is_part_of(set: SpecNames, names: Names) -> Bool {
     if set.has(name) { names.has(name) }
   }
 }
+
+// Whether these features come with the bare minimum, one more feature and what that needs.
+pub spec fn Catalog.entails(self, name: Text, names: Names) -> Bool {
+  every set: SpecNames {
+    if is_closed(@features, set) and holds(set, @minimum) and set.has(name) { holds(set, names) }
+  }
+}
+
+pub proof fn Catalog.brings_along(self, set: Names, name: Text, names: Names) {
+  require stands_alone(@features, set), @entails(name, names)
+  claim if set.has(name) {
+    every other in names { set.has(other) or @minimum.has(other) }
+  }
+
+  whole = SpecSet.of(set.keys()).union(SpecSet.of(@minimum.keys()))
+  prove every other: Text { whole.has(other) == (set.has(other) or @minimum.has(other)) }
+  prove is_closed(@features, whole)
+  prove holds(whole, @minimum)
+  prove if set.has(name) { holds(whole, names) }
+}

@@ -374,6 +374,68 @@ spec fn Proposal.restarts_wait(self, attempt: Attempt, after: Peer) -> Bool {
   }
 }
 
+// The user's call to blame a feature, and what was known about its peer before it.
+pub spec data Blaming {
+  before: Peer,
+  options: Options,
+  name: Text,
+  attempt_count: Int,
+  now: MonotonicTime,
+}
+
+pub spec fn Blaming.keeps_rules(self, after: Peer, catalog: Catalog) -> Bool {
+  not after.best.has(@name)
+    and if @is_repeat() or @is_covered(catalog) {
+      identical(after, @before)
+    } else {
+      @adds_blame(after, catalog)
+        and after.search is none
+        and after.handout is none
+        and after.status == @before.status
+        and after.was_just_retested == @before.was_just_retested
+    }
+}
+
+// Whether the feature is already blamed by itself.
+pub spec fn Blaming.is_repeat(self) -> Bool {
+  any blame in @before.blames { is_only(blame.features, @name) }
+}
+
+// Whether some blame's combination has the feature, and every set with the feature holds that
+// blame. Only an edited text should make this differ from `is_repeat`.
+spec fn Blaming.is_covered(self, catalog: Catalog) -> Bool {
+  any blame in @before.blames {
+    blame.combination.has(@name) and comes_with(catalog, blame.features, @name)
+  }
+}
+
+// The other blames stay just as they were. The new one has the smallest set with the feature, waits
+// `first_wait`, and learns nothing from the attempts that have been made.
+spec fn Blaming.adds_blame(self, after: Peer, catalog: Catalog) -> Bool {
+  any index, blame in after.blames {
+    identical(after.blames.without(index), @before.blames)
+      and is_only(blame.features, @name)
+      and is_allowed(catalog.features, blame.combination)
+      and comes_with(catalog, blame.combination, @name)
+      and blame.wait == @options.first_wait
+      and blame.waiting_since == @now
+      and blame.head_start == 0s
+      and not blame.has_failed_retest
+      and blame.last_attempt == @attempt_count
+  }
+}
+
+spec fn is_only(names: Names, name: Text) -> Bool {
+  names.has(name) and every other in names { other == name }
+}
+
+// Whether every allowed set that has a feature has all of these too.
+spec fn comes_with(catalog: Catalog, names: Names, name: Text) -> Bool {
+  every set: Names {
+    if is_allowed(catalog.features, set) and set.has(name) { set.has_all(names) }
+  }
+}
+
 spec fn Peer.is_at_baseline(self) -> Bool { @search is some(search) and search.is_at_baseline() }
 
 // Whether this is the same blame as an earlier one, and is due no sooner.
