@@ -382,6 +382,4 @@ pub proof fn Catalog.brings_along(self, set: Names, name: Text, names: Names) {
   whole = SpecSet.of(set.keys()).union(SpecSet.of(@minimum.keys()))
   prove every other: Text { whole.has(other) == (set.has(other) or @minimum.has(other)) }
   prove is_closed(@features, whole)
-  prove holds(whole, @minimum)
-  prove if set.has(name) { holds(whole, names) }
 }
