@@ -39,6 +39,7 @@ demo/main.stet prints a longer story, with a bad pair, a repair and an outage. B
 | `Fallback(features, options)` | Fails on a repeated name, an unknown prerequisite or a cycle of them. |
 | `propose(peer, now)` | Returns an attempt, with the `features` to use and its `purpose`. |
 | `report(attempt, outcome, now)` | Learns whether the attempt `:worked` or `:failed`. |
+| `blame(peer, feature, now)` | Blames a feature at once, with no search. Fails with `InvalidBlame`. |
 | `blames(peer)` | Lists the features, pairs and groups that are known to be bad, and their waits. |
 | `troubled_peers()` | Lists the peers with blame or an open search. Others take no memory. |
 | `forget(peer)` | Drops all that's known about a peer. Call it for one that has gone for good. |
@@ -81,9 +82,53 @@ A peer that fails every second attempt, as a balancer with one of two servers do
 innocent features blamed, whatever `confirmations` is. Its baselines can all work while its suspects
 all fail.
 
-The best set is exact, and is worked out again in the report that changes the blame. That can take
+The best set is exact, and is worked out again in the call that changes the blame. That can take
 exponential time if many bad pairs overlap. The worst that we measured was 3 ms for 30 features,
 0.3 s for 64, and 15 s for 100 features with 390 bad pairs.
+
+## Blaming a feature yourself
+If a peer tells you what's wrong, `blame` saves you the search. You can call it at any time, even
+before your first attempt. Report the attempt as well, since that's how a retest's failure doubles
+its wait. This client is demo/named_fault.stet:
+
+```stet
+import local/fallback { Fallback, Feature }
+
+type Reply = ok | unsupported(Text)
+
+// Your own request goes here. This peer can't read gzip, and says so.
+fn fetch(features: Set<Text>) -> Reply {
+  if features.has("gzip") { :unsupported("gzip") } else { :ok }
+}
+
+fn main() {
+  var learner =
+    Fallback([Feature { name: "tls", is_required: true }, Feature { name: "gzip", value: 40 }])
+
+  // This prints "tls and gzip", and then "tls".
+  for _ in 0..2 {
+    attempt = learner.propose("mirror", Clock.monotonic())
+    Console.print(attempt.features.keys().join(" and "))
+    reply = fetch(attempt.features)
+    learner.report(attempt, if reply is :ok { :worked } else { :failed }, Clock.monotonic())
+    if reply is :unsupported(name) {
+      // A peer can name anything. If the name is refused, the search looks into the failure.
+      learner.blame("mirror", name, Clock.monotonic()) catch e { Log.line("{e}") }
+    }
+  }
+}
+```
+
+- The best set leaves the feature out at once. The blame's combination is the feature, all that it
+  needs and the bare minimum, and that's retested `first_wait` after the time that you gave. From
+  then on it's like any other blame.
+- The peer's other blames stay, with their waits. If one is on what the feature needs, the feature's
+  retest waits until that's lifted, and `blames` lists the feature before it.
+- An open search ends, with nothing else blamed, and late reports of its steps don't bring it back.
+- If the feature is already blamed by itself, nothing changes, and an open search goes on. So every
+  caller that gets the same error can make the call.
+- A name that isn't listed is refused as `:unknown_feature(name)`. A required feature, or one that
+  it needs, can't be dropped, and is refused as `:in_bare_minimum(name)`. Neither changes anything.
 
 ## Busy clients
 When attempts overlap, a search's step goes to one caller. Once `report_timeout` has passed since it
@@ -200,19 +245,30 @@ and core/restart.stet spell out their terms.
   as that blame's retest, and the blame's wait is over.
 - A call about one peer changes nothing that's known about another.
 
-**When blame is placed**
+**When a search places blame**
 - A search opens when the current best set fails, unless that's the bare minimum or the attempt was
   proposed during a search, and at no other time. Its first step is a baseline.
 - A step goes to the first caller that asks, and to another just when `report_timeout` has passed
   since it was last given out.
 - Only the first report from those callers moves a search on. If that's a baseline's failure, the
   search ends with nothing blamed.
-- Only a report that the current step's baseline worked can add blame. Once a failure has moved a
-  search on, no attempt that was proposed before that report can.
-- New blame is one or two features of a set that was reported to have failed.
+- The only report that can add blame is that the current step's baseline worked. Once a failure has
+  moved a search on, no attempt that was proposed before that report can.
+- A search's blame is one or two features of a set that was reported to have failed.
+
+**When you blame a feature**
+- The call is refused just if the name isn't listed or is in the bare minimum. The error gives the
+  name, and nothing changes. Otherwise the best set then leaves the feature out.
+- If the feature is already blamed by itself, nothing changes. Nor does it if some blame's
+  combination has the feature, and every set with the feature holds that blame. That this takes an
+  edited text is only tested.
+- Otherwise the feature is blamed by itself, with the smallest set that has it as its combination,
+  and waits `first_wait` from the time that you gave. The other blames stay just as they were.
+- That ends any open search. No report of a step from before the call can then change the peer's
+  blame, or open or move a search.
 
 **When blame is lifted**
-- New blame waits `first_wait`, from the report that places it. The wait restarts when its retest is
+- New blame waits `first_wait`, from the call that places it. The wait restarts when its retest is
   proposed, and when that's reported to have failed. It doubles, up to `longest_wait`, just when the
   best set then works, and the peer has been up since before the retest. That's decided by the first
   report, outside a search, of a later attempt.
@@ -253,7 +309,7 @@ The proofs limit when a search can place blame, but they don't say that it finds
   client is.
 - A busy client gets the results above, and its search takes the same steps as a lone caller's.
 - A caller that reports each attempt before it asks for the next gets a recorded run of proposals.
-- Tasks that share a learner find the fault together.
+- Tasks that share a learner find the fault together, even if they all blame another feature.
 - A saved text is accepted, names no healthy peer, and keeps every name. The first version's text is
   still read.
 - With the same features and options, a restart changes no proposal or blame, even in a search.
