@@ -259,39 +259,50 @@ and core/restart.stet spell out their terms.
 **When you blame a feature**
 - The call is refused just if the name isn't listed or is in the bare minimum. The error gives the
   name, and nothing changes. Otherwise the best set then leaves the feature out.
-- If the feature is already blamed by itself, nothing changes. Nor does it if some blame's
-  combination has the feature, and every set with the feature holds that blame. That this takes an
-  edited text is only tested.
-- Otherwise the feature is blamed by itself, with the smallest set that has it as its combination,
-  and waits `first_wait` from the time that you gave. The other blames stay just as they were.
+- If the feature is already blamed by itself, nothing changes. The same goes for a blame that names
+  only what the feature needs, but has the feature in its combination. It should take an edited text
+  to make such a blame, which is only tested.
+- Otherwise the feature is blamed by itself, and waits `first_wait` from the time that you gave. Its
+  combination is the feature, all that it needs and the bare minimum. Other blames are unchanged.
 - That ends any open search. No report of a step from before the call can then change the peer's
   blame, or open or move a search.
 
 **When blame is lifted**
 - New blame waits `first_wait`, from the call that places it. The wait restarts when its retest is
-  proposed, and when that's reported to have failed. It doubles, up to `longest_wait`, just when the
-  best set then works, and the peer has been up since before the retest. That's decided by the first
-  report, outside a search, of a later attempt.
-- A peer with blame is taken to be down from any attempt at the bare minimum that fails, until a
-  later attempt works.
+  proposed, and when that's reported to have failed.
+- After a failed retest, the wait doubles, up to `longest_wait`, just if a later attempt at the best
+  set works, and the peer has been marked as up since before the retest. The first such attempt
+  that's reported outside a search decides, whether it worked or failed.
+- A peer with blame is marked as down when the bare minimum fails, and as up when a later attempt
+  works. That the mark lasts from one report to the next is only tested.
 - Outside a search, a retest that's due is offered, and the one that's been due longest goes first.
   It's only held back until the best set has had a turn, or while it can't be tried without other
-  blame. A pair isn't retested alone while the peer has as many blamed groups as there are features.
-- A retest of the whole combination that works lifts its blame, unless it's older than the blame, or
-  no newer than a retest of it that failed, or names a pair that its group has since replaced.
-  Nothing else but `forget`, or a restore, can take the blame off a combination.
+  blame, or by the limit on groups below.
+- A retest of the whole combination that works lifts its blame, unless the retest is stale. Nothing
+  else but `forget`, or a restore, can take the blame off a combination.
+- A retest is stale if it's older than the blame, or no newer than a retest of it that failed, or
+  names a pair that its group has since replaced. That one from before a search's blame can't lift
+  that blame is only tested.
 - When a group takes a pair's place, it's due at once, unless the wait has restarted since the
   pair's retest. Nothing else but a restore shortens a wait.
-- A repaired peer gets every feature back, in at most two attempts for each blame, or four for a
-  pair that stands for a group. This proof, in proved.stet, starts with no search open and the
-  longest wait over. It covers attempts that are made one after another, and are all given the same
-  time.
+- A peer with which every attempt now works gets every feature back, in at most two attempts for
+  each blame, or four for a pair that stands for a group. This proof starts with no search open and
+  the longest wait over. It covers attempts that are made one after another, and are all given the
+  same time.
+
+A partly repaired peer isn't proved to get its working features back, and may never do so. A pair
+that stands for a group isn't retested alone while the peer has as many blamed groups as there are
+features, which can last as long as one feature stays broken. REVIEWS.md has the case. The size of
+that limit is only tested.
 
 **When you save and restore**
 - Whatever has changed in your client, each restored blame is one that its peer had, with the same
   features and combination. Its wait has the nearest length that the new options allow, and has gone
   on by just the calendar's time between the two calls, or by none if that went back.
-- The restored learner ignores reports of the attempts that the saved one had proposed.
+- The restored learner ignores reports of the attempts that were proposed before the save.
+
+So a restore invents no blame. That it accepts your saved text, and keeps the blames and searches
+that it should, is only tested.
 
 ## What's only tested
 The proofs limit when a search can place blame, but they don't say that it finds the fault.
