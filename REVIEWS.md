@@ -65,3 +65,74 @@ none of them.
   code.
 - A search's new blame can be lifted by a retest from before it was placed.
 - `restore` drops every blame that hasn't just failed a retest.
+
+## 2027-01-08, at d832a7e
+This review looked where the one above didn't, and found one more bug. The code is the same, so the
+bug above is still open. The cases have the same defaults.
+
+### Bug: a search takes minutes of computing if a peer limits how many features it takes
+**Input.** List 257 optional features, f1 to f257, worth 1 to 257, with no prerequisites. An attempt
+works just if it has at most 256 features. Make attempts until the best set works, in a program from
+`stet build`.
+
+**Right answer.** All but f1, in seconds at most. It takes 1,904 attempts and one blame, and a bad
+pair among the same features costs 0.1 ms an attempt. README.md speaks of up to 1,000 features. The
+only slow jobs that it and NOTES.md allow are restoring, and the best set when many blames overlap.
+
+**What it did.** The set was right, but `propose` and `report` took 312 s in all, and up to 0.9 s
+for one attempt. The peer had no blame until the end. The time grows steeply:
+
+| Features | The peer takes | Attempts | Time in the calls |
+|-|-|-|-|
+| 64 | 63 | 357 | 0.5 s |
+| 100 | 99 | 621 | 3 s |
+| 200 | 199 | 1,427 | 97 s |
+| 257 | 256 | 1,904 | 312 s |
+| 1,000 | 999 | stopped at 945, with no blame yet | 243 s, and up to 1.6 s for one attempt |
+| 150 | 128 | stopped at 29,218, with the best set still failing | 480 s |
+
+A client with a few dozen features wouldn't notice.
+
+### For the owner to decide
+Each of these follows the rules as written, and costs a user something. They use the web features,
+and their numbers go on from the list above.
+
+5. **A feature that crashes the peer is never blamed, and goes on crashing it.** An attempt with
+   gzip fails, and if the peer was up, takes it down for 90 s. Each baseline finds it down, and each
+   best set crashes it again. All 10,080 attempts of a week failed, with 5,040 crashes and no blame.
+   If it's down for 30 s, gzip is blamed and 20 fail. With an attempt each second and 5 s down, nine
+   in ten failed. Should the baseline be repeated until the peer is back?
+6. **Retests can keep landing on a failure that no feature causes.** A search has blamed gzip, and
+   the peer is then repaired. Should rule 6 cover these two peers?
+   - The client makes 20 attempts, 100 ms apart, after each random pause of 30 to 90 minutes. Just
+     the first fails, as on a stale connection, and that's the one that gets a retest. In 17 of 20
+     runs, gzip wasn't back after a year.
+   - The client makes an attempt each second. The peer's rate limit allows 0.6 a second, in bursts
+     of up to 5. gzip wasn't back after 30 days. With 5 ms of jitter, ten runs took from 10 minutes
+     to 16 days.
+7. **Retests that overlap each double the wait.** Set `first_wait` to 2s, blame gzip, and make an
+   attempt each second. For one minute, those with gzip fail after 30 s, and then the peer is
+   repaired. The wait had doubled 15 times by 90 s, and gzip was lost for 18 hours. With 30s it was
+   back in 2 minutes, so the shorter wait gave the far later recovery.
+8. **A client that runs once a day fails every second run, for good.** With gzip broken, 184 of 365
+   attempts failed, since the retest is always due by its turn. A higher `longest_wait` should help,
+   but README.md's short-lived client has the default, and no warning.
+9. **A feature that only sometimes fails mostly gets the wrong blame.** Half of the attempts with
+   gzip fail, at random. In 60 days, 653 of the 781 blames named another feature, and a quarter of
+   all attempts failed. If a fifth fail, gzip was never blamed by itself. README.md only gives the
+   case of 9 in 10.
+
+### What else was tried, with nothing found
+All of this was from a separate program, which added the package by `stet add`.
+- Every possible peer with four features: all 65,536 choices of which sets work, under three layouts
+  of prerequisites, with a tie and a value of 0. Each settled on a set that works if its bare minimum
+  did, with no blame on a combination that works. Each was healthy again after a full repair.
+- In those runs, the version from before `blame` (4d22c18) proposed the same sets, and the two
+  swapped their saved texts midway (rules 13 and 15). The proposals were also the same with the
+  features in reverse, beside a second peer that was searched, blamed and forgotten (7 and 14).
+- 50 tasks on five peers, with `blame`, its refusals and `save` all going through one shared port.
+- Peers named by an empty text, a NUL, both spellings of "é", 3 MB of text, and a saved text. Each
+  kept its blame and its search, even after another JSON writer had sorted the keys and added CR LF,
+  or with a byte order mark. A text that's doubled, quoted, nested or followed by junk is refused.
+- Blaming every feature, one by one, and then recovering. That took 0.05 s with 100 features, and
+  34 s with 1,000.
