@@ -1,10 +1,10 @@
 // A client works in bursts, and the first attempt after each pause fails on a stale connection.
 
-import fallback { Fallback, Purpose }
+import fallback { Fallback, Feature, Purpose }
 import random
 import /core/catalog { Names }
-import /core/samples { names }
-import ./client { blamed, boot, peer, settle, start, today, try_once }
+import /core/samples { Letter, Sample, names, optional_names }
+import ./client { blamed, peer, settle, start, today, try_once }
 import ./traffic { busy_features }
 
 const gzip = names(["gzip"])
@@ -12,6 +12,7 @@ const outage = names([])
 const week = 24h * 7
 
 type Client {
+  features: List<Feature> = busy_features,
   learner: Fallback,
   rng: random.Rng,
   burst_size: Int = 20,
@@ -33,7 +34,7 @@ fn Client.run(edit self, faults: [Names], until: Duration) {
     if @time + pause + 100ms * @burst_size > until { return }
     if @restarts {
       text = @learner.save(start + @time, today)
-      @learner = Fallback.restore(text, busy_features, start + @time + pause, today + pause)
+      @learner = Fallback.restore(text, @features, start + @time + pause, today + pause)
     }
 
     @time += pause
@@ -62,4 +63,26 @@ test "so does one that's repaired after a week, and restarts change no proposal"
   restarting.run([], week * 2)
   expect blamed(lasting.learner).is_empty()
   expect restarting.proposals == lasting.proposals
+}
+
+test "a repaired peer gets every feature back, whatever was blamed, and by whom" (
+  sample: Sample,
+  pairs: List<(Letter, Letter)>,
+  seed: u16,
+) {
+  var rng = random.new(seed), learner = Fallback(sample.features())
+  faults = sample.faults(pairs)
+  _ = settle(edit learner, faults)
+  if rng.below(2) == 0 and rng.choice(optional_names(sample.features())) is some(name) {
+    learner.blame(peer, name, start)
+  }
+
+  // A burst has room for the stale attempt, the two steps of its search, and a retest.
+  burst_size = 4 + rng.below(17)
+  restarts = rng.below(2) == 0
+  repaired_at = 1h * rng.below(72)
+  var client = Client { features: sample.features(), learner, rng, burst_size, restarts }
+  client.run(faults, repaired_at)
+  client.run([], repaired_at + week)
+  expect blamed(client.learner).is_empty()
 }
