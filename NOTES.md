@@ -1,10 +1,7 @@
 # Notes
 
 ## Open questions
-- What should blaming a feature of the bare minimum do? Rules 1 and 2 keep it in every attempt, so
-  the call is refused, with an error of its own that gives the name.
-- May I blame a feature while the peer is down? The ticket says "whenever I like", so I may. Rule 3
-  is taken as SPEC.md words it, to be about what a failure can blame.
+None.
 
 ## Rules that must always hold
 1. My required features are in every attempt.
@@ -29,7 +26,8 @@
 13. Later versions of the package can read a saved text.
 14. Blaming a feature for one peer changes nothing for another, and a call that's refused changes
     nothing at all.
-15. A program that never blames a feature itself behaves as it did before it could.
+15. A program that never blames a feature itself behaves as it did before it could, except where
+    a rule below has changed a retest or a wait for every program.
 
 ## Other rules
 The owner has settled these:
@@ -59,7 +57,9 @@ The owner has settled these:
   like any other blame. The peer's other blames stay, with their waits.
 - That ends the peer's open search, with nothing else blamed, and late reports of its steps don't
   bring it back. If the feature is already blamed by itself, nothing changes, and a search goes on.
-- Blaming a name that isn't listed is refused, with an error that gives the name.
+- Blaming a name that isn't listed, or a feature of the bare minimum, is refused. Each has its own
+  error, which gives the name. I may blame a feature while the peer is down.
+- Once a blame has failed a retest, a later retest may let one more attempt go first.
 
 The rest are as built:
 - The bare minimum is the required features and all that they need, and none of those is blamed.
@@ -72,6 +72,8 @@ The rest are as built:
   it needs.
 - A retest that was proposed before I blamed its feature anew doesn't lift that blame.
 - Retests never come twice in a row, or during a search. The one that's been due longest goes first.
+- Each retest of a blame that has failed one comes after an attempt at the best set that was
+  proposed outside a search, while a retest was ready. The one between two retests counts.
 - A retest restarts its wait when it's proposed, and again when it's reported to have failed.
 - Only an attempt at the best set that's proposed after a failed retest decides whether its wait
   doubles. Any caller's failure of the bare minimum can prevent that, even as a stopgap.
@@ -84,5 +86,7 @@ The rest are as built:
 - A blame's combination stays as it failed, though its retest has a newer bare minimum. So a feature
   that one upgrade requires and the next removes costs no other blame.
 - A prerequisite that a feature lists twice is the same as one that it lists once.
+- A text is still of format 1, and only has a newer field where it's needed. An earlier version
+  refuses such a text as damaged. A blame that it saved gives way from its next failed retest.
 - If both the list of features and the text are bad, restoring fails for the list.
 - An attempt that the old learner proposes after a save is another Fallback's, to the restored one.

@@ -63,6 +63,12 @@ An attempt's purpose is `:best` until that set fails. Then:
 4. After a wait, one attempt is marked `:retest(features)`. If it works, the blame is lifted. If it
    fails and the best set then works, the wait doubles, unless the peer was seen to be down.
 
+Once a blame has failed a retest, each later one *gives way*: an attempt at the best set goes first.
+So a client whose first attempt after each pause fails, as on a stale connection, still gets its
+features back. That failure's search takes two attempts, and the retest is the fourth. The rule
+doesn't help if your bursts are shorter than that, or if the first three attempts of each one fail.
+Then retry on a fresh connection before you report, or call `forget` after a repair.
+
 If a fault takes three or more features, the two cheapest are blamed, and stand for the group. Their
 retest has the whole group. If other blame rules that out, they're retested alone, and if they work,
 the group is blamed in their place.
@@ -276,8 +282,9 @@ and core/restart.stet spell out their terms.
 - A peer with blame is marked as down when the bare minimum fails, and as up when a later attempt
   works. That the mark lasts from one report to the next is only tested.
 - Outside a search, a retest that's due is offered, and the one that's been due longest goes first.
-  It's only held back until the best set has had a turn, or while it can't be tried without other
-  blame, or by the limit on groups below.
+  It's only held back while it can't be tried without other blame, or by the limit on groups below,
+  or for one attempt at the best set. That one goes first just if a retest has come since the last,
+  or the blame has failed a retest and none has yet gone ahead of a retest that was ready.
 - A retest of the whole combination that works lifts its blame, unless the retest is stale. Nothing
   else but `forget`, or a restore, can take the blame off a combination.
 - A retest is stale if it's older than the blame, or no newer than a retest of it that failed, or
@@ -317,7 +324,7 @@ The proofs limit when a search can place blame, but they don't say that it finds
 - An outage in which the bare minimum is reported to have failed lengthens no wait, in whatever
   order the reports come.
 - Repaired peers recover while time passes, after a search that was still open, and however busy the
-  client is.
+  client is. So they do if the first attempt after each pause fails.
 - A busy client gets the results above, and its search takes the same steps as a lone caller's.
 - A caller that reports each attempt before it asks for the next gets a recorded run of proposals.
 - Tasks that share a learner find the fault together, even if they all blame another feature.

@@ -76,6 +76,10 @@ pub type Blame {
   // Its retest has failed, but an outage may be why. The next attempt at the best set will tell.
   has_failed_retest: Bool = false,
 
+  // Once a retest has failed, each later one lets an attempt at the best set go first. A wait tends
+  // to end in a pause, and the attempt after a pause may always fail, as on a stale connection.
+  gives_way: Bool = false,
+
   // The number of the last attempt that it has learned from.
   last_attempt: Int,
 }
@@ -99,6 +103,12 @@ data Handout { first_number: Int, last_time: MonotonicTime, head_start: Duration
 
 fn Handout.waited(self, now: MonotonicTime) -> Duration { now - @last_time + @head_start }
 
+// Which goes first if a retest is ready.
+type Turn =
+  | best_set  // Retests never come twice in a row, or a client that seldom connects gets no other.
+  | either    // The retest does, unless it gives way.
+  | retest    // The best set has already gone ahead of one.
+
 pub type Peer {
   // A blame comes before any that can hold up its retest.
   pub readonly blames: List<Blame> = [],
@@ -110,9 +120,7 @@ pub type Peer {
 
   // This is none until some caller has been given the search's current step.
   handout: Handout? = none,
-
-  // Retests never come twice in a row, or a client that seldom connects would get nothing else.
-  was_just_retested: Bool = false,
+  turn: Turn = :either,
 }
 
 pub fn Peer.new(catalog: Catalog) -> Peer { Peer { best: catalog.everything } }
@@ -159,16 +167,21 @@ fn Peer.hand_out(
     }
 
     if search.stopgap is some(features) { return (:stopgap, features) }
-  } else if not @was_just_retested
-      and next_retest(catalog, @blames, time) is some((index, features)) {
-    @was_just_retested = true
+    if @turn is :best_set { @turn = :either }
+  } else if next_retest(catalog, @blames, time) is some((index, features)) {
+    if @turn is :retest or (@turn is :either and not @blames[index].gives_way) {
+      @turn = :best_set
 
-    // Starting the wait now gives the retest to one caller, and repeats it if it's never reported.
-    @blames[index].set_waited(time, 0s)
-    return (:retest(@blames[index].features), features)
+      // Starting the wait now gives the retest to one caller, and repeats it if it's not reported.
+      @blames[index].set_waited(time, 0s)
+      return (:retest(@blames[index].features), features)
+    }
+
+    @turn = :retest
+  } else {
+    @turn = :either
   }
 
-  @was_just_retested = false
   (:best, @best)
 }
 
@@ -359,6 +372,7 @@ fn Peer.report_retest(
     :failed => {
       edit blame = @blames[index]
       blame.has_failed_retest = true
+      blame.gives_way = true
       blame.last_attempt = attempt.number
       blame.set_waited(max(blame.waiting_since, now), 0s)
     }

@@ -18,10 +18,10 @@ pub spec fn retests_needed(catalog: Catalog, blames: [Blame]) -> Int {
   blames.size + blames.count(blame => stands_for_more(catalog, blame))
 }
 
-// The best set comes between the retests.
+// The best set may go before each retest.
 pub spec fn Peer.attempts_needed(self, catalog: Catalog) -> Int {
   count = retests_needed(catalog, @blames)
-  if count == 0 or @was_just_retested { 2 * count } else { 2 * count - 1 }
+  if count > 0 and @turn is :retest { 2 * count - 1 } else { 2 * count }
 }
 
 // Whether no search is open, and every blame is due, even if its wait is about to double.

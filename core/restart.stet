@@ -10,7 +10,8 @@ pub fn Peer.save(self, now: MonotonicTime) -> SavedPeer {
     search: @search.map(search => search.save()),
     status: @status,
     handout: @handout.map(handout => handout.save(now)),
-    was_just_retested: @was_just_retested,
+    was_just_retested: @turn is :best_set,
+    is_retest_next: @turn is :retest,
   }
 }
 
@@ -21,6 +22,7 @@ fn Blame.save(self, now: MonotonicTime) -> SavedBlame {
     wait: @wait,
     waited: @waited(now),
     has_failed_retest: @has_failed_retest,
+    gives_way: @gives_way and not @has_failed_retest,
     last_attempt: @last_attempt,
   }
 }
@@ -82,12 +84,14 @@ pub fn Peer.restore(
   if number > restart.attempt_count { return none }
 
   blames = try restore_blames(saved.blames, catalog, options, restart)
-  var known = Peer {
-    best: best_set(catalog, blames),
-    blames,
-    status: saved.status,
-    was_just_retested: saved.was_just_retested,
+  turn: Turn = match (saved.was_just_retested, saved.is_retest_next) {
+    (true, false) => :best_set
+    (false, false) => :either
+    (false, true) => :retest
+    (true, true) => return none
   }
+
+  var known = Peer { best: best_set(catalog, blames), blames, status: saved.status, turn }
 
   if restart.keeps_searches and saved.search is some(saved_search) {
     search = try Search.restore(saved_search, catalog, options.confirmations)
@@ -150,6 +154,7 @@ fn Blame.restore(saved: SavedBlame, options: Options, restart: Restart) -> Blame
     wait: max(options.first_wait, min(saved.wait, options.longest_wait)),
     waiting_since: restart.now,
     has_failed_retest: saved.has_failed_retest,
+    gives_way: saved.gives_way or saved.has_failed_retest,
     last_attempt: saved.last_attempt,
   }
 

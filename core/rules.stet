@@ -87,7 +87,7 @@ pub spec fn Report.keeps_rules(self, after: Peer, catalog: Catalog) -> Bool {
     and @ends_search_if_down(after)
     and @blames_by_current_baseline(after)
     and @blames_what_failed(after)
-    and (after.was_just_retested == @before.was_just_retested or after.is_healthy())
+    and (after.turn == @before.turn or after.is_healthy())
 }
 
 // A search leaves old blame alone. New blame waits `first_wait`, from the report that places it.
@@ -102,6 +102,7 @@ spec fn Report.times_new_blame(self, after: Peer) -> Bool {
             and blame.waiting_since == @now
             and blame.head_start == 0s
             and not blame.has_failed_retest
+            and not blame.gives_way
         }
       }
   }
@@ -131,6 +132,7 @@ spec fn Report.settles_retest(self, after: Peer, catalog: Catalog) -> Bool {
     waiting_since: max(blame.waiting_since, @now),
     head_start: 0s,
     has_failed_retest: true,
+    gives_way: true,
     last_attempt: @attempt.number,
   }
 
@@ -274,12 +276,12 @@ pub spec fn Proposal.keeps_rules(self, attempt: Attempt, after: Peer, catalog: C
     and @follows_search(attempt, after)
     and @restarts_wait(attempt, after)
     and @offers_retest(attempt, catalog)
-    and @never_stalls(attempt)
-    and @takes_turns(attempt, after)
+    and @never_stalls(attempt, after)
+    and @takes_turns(attempt, after, catalog)
 }
 
-// Outside a search, a retest that's ready is offered, unless one just was. Otherwise the best set
-// is.
+// Outside a search, a retest that's ready is offered, unless it has to let the best set go first.
+// Otherwise the best set is.
 spec fn Proposal.offers_retest(self, attempt: Attempt, catalog: Catalog) -> Bool {
   blames = @before.blames
   match attempt.purpose {
@@ -287,29 +289,44 @@ spec fn Proposal.offers_retest(self, attempt: Attempt, catalog: Catalog) -> Bool
       blame.features == features
         and attempt.features.has_all(features)
         and is_first_due(catalog, blames, index, @now)
+        and not @lets_best_go_first(blame)
     }
     :best => attempt.features == @before.best
       and (@before.is_searching()
-        or @before.was_just_retested
-        or none_is_ready(catalog, blames, @now))
+        or none_is_ready(catalog, blames, @now)
+        or any index, blame in blames {
+          is_ready(catalog, blames, index, @now)
+            and is_first_due(catalog, blames, index, @now)
+            and @lets_best_go_first(blame)
+        })
     :baseline | :probe | :stopgap => true
   }
 }
 
+// The best set goes between two retests, and before any retest of a blame that has failed one.
+spec fn Proposal.lets_best_go_first(self, blame: Blame) -> Bool {
+  @before.turn is :best_set or (blame.gives_way and @before.turn is not :retest)
+}
+
 // One blame can hold up another's retest, but nothing holds up the last in the list.
-spec fn Proposal.never_stalls(self, attempt: Attempt) -> Bool {
+spec fn Proposal.never_stalls(self, attempt: Attempt, after: Peer) -> Bool {
   last = @before.blames.last() else return true
   if attempt.purpose is :best and not @before.is_searching() {
-    @before.was_just_retested or last.age(@now) < last.wait
+    last.age(@now) < last.wait or (@before.turn is not :retest and after.turn is :retest)
   }
 }
 
-// Retests never come twice in a row.
-spec fn Proposal.takes_turns(self, attempt: Attempt, after: Peer) -> Bool {
+// Retests never come twice in a row. One that has let the best set go first keeps its turn, even
+// through a search.
+spec fn Proposal.takes_turns(self, attempt: Attempt, after: Peer, catalog: Catalog) -> Bool {
   match attempt.purpose {
-    :retest(_) => after.was_just_retested and not @before.was_just_retested
-    :best => not after.was_just_retested
-    :baseline | :probe | :stopgap => after.was_just_retested == @before.was_just_retested
+    :retest(_) => after.turn is :best_set and @before.turn is not :best_set
+    :best => if @before.is_searching() {
+      after.turn == if @before.turn is :retest { :retest } else { :either }
+    } else {
+      after.turn == if none_is_ready(catalog, @before.blames, @now) { :either } else { :retest }
+    }
+    :baseline | :probe | :stopgap => after.turn == @before.turn
   }
 }
 
@@ -392,7 +409,7 @@ pub spec fn Blaming.keeps_rules(self, after: Peer, catalog: Catalog) -> Bool {
         and after.search is none
         and after.handout is none
         and after.status == @before.status
-        and after.was_just_retested == @before.was_just_retested
+        and after.turn == @before.turn
     }
 }
 
@@ -421,6 +438,7 @@ spec fn Blaming.adds_blame(self, after: Peer, catalog: Catalog) -> Bool {
       and blame.waiting_since == @now
       and blame.head_start == 0s
       and not blame.has_failed_retest
+      and not blame.gives_way
       and blame.last_attempt == @attempt_count
   }
 }

@@ -45,7 +45,13 @@ pub data SavedPeer {
   status: Status,
   handout: SavedHandout?,
   was_just_retested: Bool,
+  is_retest_next: Bool = false,
 }
+
+// Fields that have a default were added later. An earlier version refuses a text that has one, so
+// they're only written when they're needed.
+pub SavedPeer is Json { omits_defaults = true }
+pub SavedBlame is Json { omits_defaults = true }
 
 // A reading of the monotonic clock means nothing in another run. So `waited`, here and below, is
 // how much of the wait had passed at the save.
@@ -55,6 +61,7 @@ pub data SavedBlame {
   wait: Wait,
   waited: Seconds,
   has_failed_retest: Bool,
+  gives_way: Bool = false,  // It does too if `has_failed_retest`.
   last_attempt: Int,
 }
 

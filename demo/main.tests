@@ -19,8 +19,8 @@ test "the client finds the bad pair, recovers, and rides out the outage" {
     0:11  tls gzip keep-alive .          ranges  worked  best
     0:18  tls gzip keep-alive pipelining .       failed  retest of pipelining with gzip
     0:19  tls gzip keep-alive .          ranges  worked  best
-    0:34  tls gzip keep-alive pipelining .       worked  retest of pipelining with gzip
-    0:35  tls gzip keep-alive pipelining ranges  worked  best
+    0:35  tls gzip keep-alive pipelining .       worked  retest of pipelining with gzip
+    0:36  tls gzip keep-alive pipelining ranges  worked  best
     0:41  tls gzip keep-alive pipelining ranges  failed  best
     0:42  tls .    .          .          .       failed  baseline
     0:43  tls gzip keep-alive pipelining ranges  worked  best

@@ -64,7 +64,7 @@ test "blaming after each failure takes no search, and the wait still doubles" {
     }
   }
 
-  expect failures == [0, 10, 30, 70]
+  expect failures == [0, 10, 31, 72]
   expect learner.blames(peer).map(blame => blame.wait) == [80m]
 }
 
@@ -188,6 +188,7 @@ test "a feature's retest waits while its prerequisite is blamed, whichever was b
     expect_best(try_once(edit learner, [], 29m), keep_alive.union(pipelining), 114)
   }
 
+  expect_best(try_once(edit learner, [], 30m), keep_alive.union(pipelining), 114)
   expect try_once(edit learner, [], 30m).purpose == :retest(keep_alive)
   expect_best(try_once(edit learner, [], 30m), pipelining, 134)
   expect try_once(edit learner, [], 30m).purpose == :retest(pipelining)

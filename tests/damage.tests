@@ -39,6 +39,7 @@ test "a text that no learner could have saved is refused" {
     (`"working":[["tls"]`, `"working":[["tls","gzip"]`),
     (`"working":[["tls"]`, `"working":[[]`),
     (`"has_stopgap":true`, `"has_stopgap":false`),
+    (`"was_just_retested":true`, `"was_just_retested":true,"is_retest_next":true`),
   )
 
   expect restore_edited(old_part, new_part) fails InvalidSave.damaged(_)

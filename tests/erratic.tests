@@ -110,5 +110,5 @@ test "a lone caller's proposals stay exactly as they are" {
     digest = xxh.xxh32("{attempt.purpose} {attempt.features.keys().sorted()}", digest)
   }
 
-  expect digest == 3724775957
+  expect digest == 1326128182
 }

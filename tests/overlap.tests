@@ -161,6 +161,7 @@ test "a retest that's slow to fail restarts the wait" {
     expect learner.propose(peer, start + 23m - 1us).purpose == :best
   }
 
+  expect learner.propose(peer, start + 23m).purpose == :best
   expect learner.propose(peer, start + 23m).purpose == :retest(gzip)
 }
 

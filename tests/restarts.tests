@@ -88,7 +88,7 @@ test "a client that makes one attempt in each run learns as one that lasts does"
     if run == 100 { expect learner.blames(peer)[0].wait == 80m }
   }
 
-  expect failures == 10 and retests == [22, 42, 82]
+  expect failures == 10 and retests == [22, 43, 84]
 }
 
 test "a step in flight is lost, and is given out again after report_timeout" {

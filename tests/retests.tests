@@ -14,6 +14,16 @@ fn taught(faults: [Names], options: Options = Options {}) -> Fallback {
   learner
 }
 
+// The retest is of gzip, and fails.
+fn expect_retest_due_at(edit learner: Fallback, time: Duration, gives_way: Bool) {
+  for _ in 0..2 {
+    expect try_once(edit learner, [gzip], time - 1us).purpose == :best
+  }
+
+  if gives_way { expect try_once(edit learner, [gzip], time).purpose == :best }
+  expect try_once(edit learner, [gzip], time).purpose == :retest(gzip)
+}
+
 test "a repaired peer gets its feature back after the wait, and no sooner" {
   var learner = taught([gzip])
   expect dropped(try_once(edit learner, [], 10m - 1us).features) == gzip
@@ -28,10 +38,26 @@ test "each failed retest doubles the wait, up to the longest" {
   var learner = taught([gzip], Options { first_wait: 1m, longest_wait: 5m }), time = 0s
   for wait in [1m, 2m, 4m, 5m, 5m] {
     time += wait
-    expect try_once(edit learner, [gzip], time - 1us).purpose == :best
-    expect try_once(edit learner, [gzip], time).purpose == :retest(gzip)
+    expect_retest_due_at(edit learner, time, gives_way: wait != 1m)
     expect dropped(try_once(edit learner, [gzip], time).features) == gzip
   }
+}
+
+test "a retest gives way just once, though that attempt is lost or opens a search" {
+  var learner = taught([gzip])
+  _ = settle(edit learner, [gzip], 10m)
+  first = learner.propose(peer, start + 30m)
+  expect first.purpose == :best
+  if each(false, true) {
+    learner.report(first, :failed, start + 30m)
+    for _ in 0..2 {
+      step = learner.propose(peer, start + 30m)
+      expect learner.propose(peer, start + 30m).purpose == :best
+      learner.report(step, :worked, start + 30m)
+    }
+  }
+
+  expect learner.propose(peer, start + 30m).purpose == :retest(gzip)
 }
 
 test "a first wait that's longer than the longest isn't cut short" {
@@ -139,9 +165,10 @@ test "the retest that's been due for longest goes first" {
   var learner = taught([gzip])
   _ = settle(edit learner, [gzip], 10m)
 
-  // Now gzip is due at 30m, and ranges will be due 10m after it's blamed.
+  // Now gzip is due at 30m, and gives way. And ranges will be due 10m after it's blamed.
   (blamed_at, first) = each((19m, ranges), (21m, gzip))
   _ = settle(edit learner, [gzip, ranges], blamed_at)
+  if first == gzip { expect learner.propose(peer, start + 1h).purpose == :best }
   expect learner.propose(peer, start + 1h).purpose == :retest(first)
 }
 
@@ -149,10 +176,9 @@ test "waits of thousands of years still double exactly" {
   forever = Duration.from_ms(Int.max_value())
   var wait = 24h * 365 * 100, time = 0s
   var learner = taught([gzip], Options { first_wait: wait, longest_wait: forever })
-  for _ in 0..8 {
+  for round in 0..8 {
     time += wait
-    expect try_once(edit learner, [gzip], time - 1us).purpose == :best
-    expect try_once(edit learner, [gzip], time).purpose == :retest(gzip)
+    expect_retest_due_at(edit learner, time, gives_way: round > 0)
     _ = try_once(edit learner, [gzip], time)
     wait = wait * 2
   }

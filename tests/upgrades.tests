@@ -93,7 +93,10 @@ test "a feature that's required and later removed costs no other blame" {
 
 test "a wait moves to the nearest length that the options allow, and keeps its start" {
   var earlier = Fallback(busy_features)
-  for time in [0m, 10m, 30m, 70m] { _ = settle(edit earlier, [gzip], time) }
+  for time in [0m, 10m, 30m, 70m] {
+    for _ in 0..2 { _ = settle(edit earlier, [gzip], time) }
+  }
+
   expect earlier.blames(peer)[0].wait == 80m
 
   (options, left) = each(
@@ -106,9 +109,12 @@ test "a wait moves to the nearest length that the options allow, and keeps its s
   var learner = upgraded(earlier.save(start + 110m, today), busy_features, options)
   expect learner.blames(peer)[0].wait == 40m + left
   if left > 0s {
-    expect learner.propose(peer, boot + left - 1us).purpose == :best
+    for _ in 0..2 {
+      expect learner.propose(peer, boot + left - 1us).purpose == :best
+    }
   }
 
+  expect learner.propose(peer, boot + max(left, 0s)).purpose == :best
   expect learner.propose(peer, boot + max(left, 0s)).purpose == :retest(gzip)
 }
 
