@@ -1,8 +1,9 @@
 // A peer takes only a few features at once, and is then repaired in part.
 
-import fallback { Fallback }
+import fallback { Fallback, Feature, Options }
+import random
 import /core/catalog { Names }
-import /core/samples { avoids, names, numbered_features, score }
+import /core/samples { avoids, is_best, names, numbered_features, score }
 import ./client { peer, start }
 
 const day = 1440
@@ -28,4 +29,59 @@ test "a peer that took two features gets all back but the one that's still broke
   _ = run(edit learner, 0, day, set => set.size <= 2)
   best = run(edit learner, day, 8 * day, set => not set.has(broken))
   expect score(features, best) == (value, count - 1)
+}
+
+test "so does one that took any few, whichever feature is still broken" {
+  features = numbered_features(8)
+  limit = each(1..=4)
+  faults = [names([features[each(0..8)].name])]
+  var learner = Fallback(features)
+  _ = run(edit learner, 0, day, set => set.size <= limit)
+  expect is_best(features, faults, run(edit learner, day, 8 * day, set => avoids(set, faults)))
+}
+
+// Up to ten features, whose values and prerequisites are drawn.
+fn draw_features(edit rng: random.Rng) -> List<Feature> {
+  var features = numbered_features(5 + rng.below(6))
+  for at, edit feature in features {
+    feature.value = u32(rng.below(20))
+    if at > 0 and rng.below(8) == 0 { feature.prerequisites = ["f{rng.below(at)}"] }
+  }
+
+  features
+}
+
+test "whatever was blamed before, all that works comes back once the rest is blamed" (seed: u16) {
+  set_time_limit(120s)
+  var rng = random.new(seed)
+  features = draw_features(edit rng)
+  var learner = Fallback(features, Options { longest_wait: 1h })
+  for round in 0..2 {
+    limit = 1 + rng.below(4)
+    _ = run(edit learner, 2 * round * day, (2 * round + 1) * day, set => set.size <= limit)
+
+    // A feature that other blame keeps out of the best set is never searched for.
+    broken = List.filled_by(1 + rng.below(2), _ => features[rng.below(features.size)].name)
+    for name in broken { learner.blame(peer, name, start + 24h * (2 * round + 1)) }
+    faults = broken.map(name => names([name]))
+    best =
+      run(edit learner, (2 * round + 1) * day, (2 * round + 2) * day, set => avoids(set, faults))
+    expect is_best(features, faults, best)
+  }
+}
+
+test "groups don't pile up for a peer that stays as it is, even on a lossy link" (seed: u16) {
+  set_time_limit(120s)
+  var rng = random.new(seed)
+  features = draw_features(edit rng)
+  limit = 1 + rng.below(4)
+  loss_percent = rng.below(11)
+  var learner = Fallback(features, Options { longest_wait: 1h })
+  for hour in 0..48 {
+    _ = run(edit learner, 60 * hour, 60 * (hour + 1), set => {
+      set.size <= limit and rng.below(100) >= loss_percent
+    })
+
+    expect learner.blames(peer).count(blame => blame.features.size > 2) <= features.size
+  }
 }
