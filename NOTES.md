@@ -34,6 +34,8 @@ The owner has settled these:
 - A fault of three or more features is blamed on its cheapest pair, and on the whole group once that
   pair has passed a retest alone.
 - "Known to be bad" means blamed. Until then a set that has failed may be proposed again.
+- However much has been blamed before, a partly repaired peer gets its working features back. Blamed
+  groups mustn't pile up.
 - Expiry only makes a retest due. It takes a retest that works to lift the blame.
 - The report that decides a baseline step says whether the peer is up, even if the bare minimum goes
   otherwise for another caller.
@@ -68,6 +70,8 @@ The rest are as built:
 - A retest is today's bare minimum, the blamed combination and its prerequisites, and no other
   blame. So a pair's retest waits while one of its features is blamed alone, and a feature's waits
   while what it needs is blamed, even if I blamed it myself and `first_wait` has passed.
+- While a peer has as many blamed groups as there are features, a pair is only retested alone if a
+  smaller blamed combination inside its own has failed five retests.
 - Blames are listed oldest first, except that a feature that I blame goes before any blame on what
   it needs.
 - A retest that was proposed before I blamed its feature anew doesn't lift that blame.
@@ -87,6 +91,7 @@ The rest are as built:
   that one upgrade requires and the next removes costs no other blame.
 - A prerequisite that a feature lists twice is the same as one that it lists once.
 - A text is still of format 1, and only has a newer field where it's needed. An earlier version
-  refuses such a text as damaged. A blame that it saved gives way from its next failed retest.
+  refuses such a text as damaged. In one that it saved, a blame's earlier failed retests count as
+  none.
 - If both the list of features and the text are bad, restoring fails for the list.
 - An attempt that the old learner proposes after a save is another Fallback's, to the restored one.

@@ -73,6 +73,11 @@ If a fault takes three or more features, the two cheapest are blamed, and stand 
 retest has the whole group. If other blame rules that out, they're retested alone, and if they work,
 the group is blamed in their place.
 
+So that groups don't pile up, that stops once a peer has as many as there are features. The
+exception is a pair whose group holds a smaller blamed combination, once that has failed five
+retests, which takes about five hours by default. So a partly repaired peer gets back what works.
+Those groups stay listed, and cost you nothing, until the smaller fault is repaired.
+
 | Option | Default | Meaning |
 |-|-|-|
 | `first_wait` | 10m | How long new blame waits for its retest. |
@@ -282,7 +287,7 @@ and core/restart.stet spell out their terms.
 - A peer with blame is marked as down when the bare minimum fails, and as up when a later attempt
   works. That the mark lasts from one report to the next is only tested.
 - Outside a search, a retest that's due is offered, and the one that's been due longest goes first.
-  It's only held back while it can't be tried without other blame, or by the limit on groups below,
+  It's only held back while it can't be tried without other blame, or by the limit on groups above,
   or for one attempt at the best set. That one goes first just if a retest has come since the last,
   or the blame has failed a retest and none has yet gone ahead of a retest that was ready.
 - A retest of the whole combination that works lifts its blame, unless the retest is stale. Nothing
@@ -296,11 +301,6 @@ and core/restart.stet spell out their terms.
   each blame, or four for a pair that stands for a group. This proof starts with no search open and
   the longest wait over. It covers attempts that are made one after another, and are all given the
   same time.
-
-A partly repaired peer isn't proved to get its working features back, and may never do so. A pair
-that stands for a group isn't retested alone while the peer has as many blamed groups as there are
-features, which can last as long as one feature stays broken. REVIEWS.md has the case. The size of
-that limit is only tested.
 
 **When you save and restore**
 - Whatever has changed in your client, each restored blame is one that its peer had, with the same
@@ -320,7 +320,8 @@ The proofs limit when a search can place blame, but they don't say that it finds
 - A suspect has to fail as often as `confirmations` says.
 - Of two sets with the same value, the best set or the stopgap is the one with more features.
 - A retest has the whole combination that failed, where other blame allows that.
-- Blamed groups don't pile up.
+- Blamed groups don't pile up while a peer stays as it is, even on a lossy link.
+- A partly repaired peer gets its working features back, however many groups it has.
 - An outage in which the bare minimum is reported to have failed lengthens no wait, in whatever
   order the reports come.
 - Repaired peers recover while time passes, after a search that was still open, and however busy the

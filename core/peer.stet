@@ -76,15 +76,18 @@ pub type Blame {
   // Its retest has failed, but an outage may be why. The next attempt at the best set will tell.
   has_failed_retest: Bool = false,
 
-  // Once a retest has failed, each later one lets an attempt at the best set go first. A wait tends
-  // to end in a pause, and the attempt after a pause may always fail, as on a stale connection.
-  gives_way: Bool = false,
+  // How many of its retests have failed in all.
+  failure_count: Int = 0,
 
   // The number of the last attempt that it has learned from.
   last_attempt: Int,
 }
 
 pub fn Blame.is_due(self, now: MonotonicTime) -> Bool { @waited(now) >= @wait }
+
+// Once a retest has failed, each later one lets an attempt at the best set go first. A wait tends
+// to end in a pause, and the attempt after a pause may always fail, as on a stale connection.
+fn Blame.gives_way(self) -> Bool { @failure_count > 0 }
 
 fn Blame.waited(self, now: MonotonicTime) -> Duration { now - @waiting_since + @head_start }
 
@@ -169,7 +172,7 @@ fn Peer.hand_out(
     if search.stopgap is some(features) { return (:stopgap, features) }
     if @turn is :best_set { @turn = :either }
   } else if next_retest(catalog, @blames, time) is some((index, features)) {
-    if @turn is :retest or (@turn is :either and not @blames[index].gives_way) {
+    if @turn is :retest or (@turn is :either and not @blames[index].gives_way()) {
       @turn = :best_set
 
       // Starting the wait now gives the retest to one caller, and repeats it if it's not reported.
@@ -222,7 +225,7 @@ fn retest_set(catalog: Catalog, blames: [Blame], index: Int) -> Names? {
   if avoids_others(whole, blames, index) { return whole }
 
   // A pair that needed a third feature to fail can come back alone, once the third is ruled out.
-  if not has_room_for_group(catalog, blames) { return none }
+  if not has_room_for_group(catalog, blames) and not blame.is_explained(blames) { return none }
   alone = catalog.completed(blame.features)
   if avoids_others(alone, blames, index) { alone } else { none }
 }
@@ -231,6 +234,20 @@ fn retest_set(catalog: Catalog, blames: [Blame], index: Int) -> Names? {
 // as many as there are features, and then its pairs go on standing for the rest.
 fn has_room_for_group(catalog: Catalog, blames: [Blame]) -> Bool {
   blames.count(blame => blame.features.size > 2) < catalog.features.size
+}
+
+// On a lossy link, chance gets features blamed, and makes some of their retests fail. With fewer
+// failures than this, such blames would let groups pile up.
+const convincing_failures = 5
+
+// Whether a smaller part of its combination is bad by itself. That takes a change in the peer, and
+// no search finds more such combinations while the part is blamed. So these need no limit.
+fn Blame.is_explained(self, blames: [Blame]) -> Bool {
+  blames.any(other => {
+    other.failure_count >= convincing_failures
+      and other.combination.size < @combination.size
+      and @combination.has_all(other.combination)
+  })
 }
 
 fn avoids_others(set: Names, blames: [Blame], index: Int) -> Bool {
@@ -372,7 +389,7 @@ fn Peer.report_retest(
     :failed => {
       edit blame = @blames[index]
       blame.has_failed_retest = true
-      blame.gives_way = true
+      blame.failure_count += 1
       blame.last_attempt = attempt.number
       blame.set_waited(max(blame.waiting_since, now), 0s)
     }

@@ -22,7 +22,7 @@ fn Blame.save(self, now: MonotonicTime) -> SavedBlame {
     wait: @wait,
     waited: @waited(now),
     has_failed_retest: @has_failed_retest,
-    gives_way: @gives_way and not @has_failed_retest,
+    earlier_failures: @failure_count - (if @has_failed_retest { 1 } else { 0 }),
     last_attempt: @last_attempt,
   }
 }
@@ -139,6 +139,7 @@ fn Restart.is_possible(self, blame: SavedBlame, older: [SavedBlame]) -> Bool {
     and @before.is_complete(blame.combination)
     and not older.any(other => blame.combination.has_all(other.features))
     and blame.last_attempt <= @attempt_count
+    and 0 <= blame.earlier_failures <= @attempt_count
 }
 
 fn Restart.keeps(self, blame: SavedBlame, catalog: Catalog) -> Bool {
@@ -154,7 +155,7 @@ fn Blame.restore(saved: SavedBlame, options: Options, restart: Restart) -> Blame
     wait: max(options.first_wait, min(saved.wait, options.longest_wait)),
     waiting_since: restart.now,
     has_failed_retest: saved.has_failed_retest,
-    gives_way: saved.gives_way or saved.has_failed_retest,
+    failure_count: saved.earlier_failures + (if saved.has_failed_retest { 1 } else { 0 }),
     last_attempt: saved.last_attempt,
   }
 

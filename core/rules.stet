@@ -102,7 +102,7 @@ spec fn Report.times_new_blame(self, after: Peer) -> Bool {
             and blame.waiting_since == @now
             and blame.head_start == 0s
             and not blame.has_failed_retest
-            and not blame.gives_way
+            and blame.failure_count == 0
         }
       }
   }
@@ -132,7 +132,7 @@ spec fn Report.settles_retest(self, after: Peer, catalog: Catalog) -> Bool {
     waiting_since: max(blame.waiting_since, @now),
     head_start: 0s,
     has_failed_retest: true,
-    gives_way: true,
+    failure_count: blame.failure_count + 1,
     last_attempt: @attempt.number,
   }
 
@@ -305,7 +305,7 @@ spec fn Proposal.offers_retest(self, attempt: Attempt, catalog: Catalog) -> Bool
 
 // The best set goes between two retests, and before any retest of a blame that has failed one.
 spec fn Proposal.lets_best_go_first(self, blame: Blame) -> Bool {
-  @before.turn is :best_set or (blame.gives_way and @before.turn is not :retest)
+  @before.turn is :best_set or (blame.failure_count > 0 and @before.turn is not :retest)
 }
 
 // One blame can hold up another's retest, but nothing holds up the last in the list.
@@ -336,11 +336,19 @@ spec fn is_ready(catalog: Catalog, blames: [Blame], index: Int, now: MonotonicTi
   blame.age(now) >= blame.wait and any set: Names { isolates(catalog, set, blames, index) }
 }
 
-// A retest may only leave out some of its combination while there's room to remember another group.
+// A retest may only leave out some of its combination while there's room to remember another group,
+// or once a smaller part of that has failed five retests of its own.
 spec fn isolates(catalog: Catalog, set: Names, blames: [Blame], index: Int) -> Bool {
   retested = blames.get(index) else return false
+  has_room = blames.count(blame => blame.features.size > 2) < catalog.features.size
+  has_bad_part = any part in blames {
+    part.failure_count >= 5
+      and part.combination.size < retested.combination.size
+      and retested.combination.has_all(part.combination)
+  }
+
   is_allowed(catalog.features, set)
-    and (set.has_all(retested.combination) or has_room_for_group(catalog, blames))
+    and (set.has_all(retested.combination) or has_room or has_bad_part)
     and every at, blame in blames { set.has_all(blame.features) == (at == index) }
 }
 
@@ -438,7 +446,7 @@ spec fn Blaming.adds_blame(self, after: Peer, catalog: Catalog) -> Bool {
       and blame.waiting_since == @now
       and blame.head_start == 0s
       and not blame.has_failed_retest
-      and not blame.gives_way
+      and blame.failure_count == 0
       and blame.last_attempt == @attempt_count
   }
 }

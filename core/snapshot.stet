@@ -61,7 +61,7 @@ pub data SavedBlame {
   wait: Wait,
   waited: Seconds,
   has_failed_retest: Bool,
-  gives_way: Bool = false,  // It does too if `has_failed_retest`.
+  earlier_failures: Int = 0,  // Its failed retests, apart from one for `has_failed_retest`.
   last_attempt: Int,
 }
 

@@ -24,6 +24,8 @@ test "a text that no learner could have saved is refused" {
     (`"attempt_count":21`, `"attempt_count":9223372036854775807`),
     (`"attempt_count":21`, `"attempt_count":20`),
     (`"last_attempt":17`, `"last_attempt":22`),
+    (`"last_attempt":17`, `"last_attempt":17,"earlier_failures":22`),
+    (`"last_attempt":17`, `"last_attempt":17,"earlier_failures":-1`),
     (`"up_since":18`, `"up_since":22`),
     (`"name":"trailers"`, `"name":"gzip"`),
     (`"features":["gzip"]`, `"features":[]`),
@@ -67,11 +69,12 @@ fn edit_peer(edit saved: SavedPeer, edit rng: random.Rng) {
       else => for edit set in search.working { edit_set(edit set, edit rng) }
     }
   } else if edit saved.blames.get(rng.below(3)) is some(blame) {
-    match rng.below(5) {
+    match rng.below(6) {
       0 => edit_set(edit blame.features, edit rng)
       1 => edit_set(edit blame.combination, edit rng)
       2 => blame.wait = Duration.from_ms(max(odd_number(edit rng), 1))
       3 => blame.waited = Duration.from_ms(odd_number(edit rng))
+      4 => blame.earlier_failures = odd_number(edit rng)
       else => blame.last_attempt = odd_number(edit rng)
     }
   } else {

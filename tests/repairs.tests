@@ -1,10 +1,12 @@
 // A peer takes only a few features at once, and is then repaired in part.
 
 import fallback { Fallback, Feature, Options }
+import json
 import random
 import /core/catalog { Names }
 import /core/samples { avoids, is_best, names, numbered_features, score }
-import ./client { peer, start }
+import /core/snapshot { Snapshot }
+import ./client { peer, start, today }
 
 const day = 1440
 
@@ -38,6 +40,27 @@ test "so does one that took any few, whichever feature is still broken" {
   var learner = Fallback(features)
   _ = run(edit learner, 0, day, set => set.size <= limit)
   expect is_best(features, faults, run(edit learner, day, 8 * day, set => avoids(set, faults)))
+}
+
+test "a learner that an earlier version left at the limit recovers too, over restarts" {
+  // With waits of a day it's still at the limit when it's saved. That version counted no failures.
+  features = numbered_features(12)
+  var learner = Fallback(features, Options { first_wait: 24h })
+  _ = run(edit learner, 0, 3 * day, set => set.size <= 2)
+  _ = run(edit learner, 3 * day, 5 * day, set => not set.has("f11"))
+  var saved = Snapshot.read(learner.save(start + 24h * 5, today))
+  edit known = saved.peers.get(peer) else panic("it's troubled")
+  expect known.blames.count(blame => blame.features.size > 2) == 12
+  for edit blame in known.blames { blame.earlier_failures = 0 }
+
+  var text = json.encode(saved), best = names([])
+  for days in 5..12 {
+    learner = Fallback.restore(text, features, start + 24h * days, today, saved.options)
+    best = run(edit learner, days * day, (days + 1) * day, set => not set.has("f11"))
+    text = learner.save(start + 24h * (days + 1), today)
+  }
+
+  expect score(features, best).0 == 66
 }
 
 // Up to ten features, whose values and prerequisites are drawn.
