@@ -1,9 +1,10 @@
 // How a wait grows when the user blames a feature again.
 
-import fallback { Fallback, Purpose }
+import fallback { Attempt, Fallback, Options, Outcome, Purpose }
+import random
 import /core/catalog { Names }
-import /core/samples { avoids, names }
-import ./client { peer, start, today, try_once }
+import /core/samples { Letter, Sample, avoids, names, optional_names }
+import ./client { answer, peer, start, today, try_once }
 import ./traffic { busy_features }
 
 const gzip = names(["gzip"])
@@ -52,4 +53,71 @@ test "once a best set has worked, the peer is healthy and new blame waits first_
 
   learner.blame(peer, "gzip", start + 12m)
   expect waits(learner) == [10m]
+}
+
+// A plain model of how long the user's blames wait, from what a caller can see.
+type Model {
+  options: Options,
+  placed: Set<Text> = Set(),
+
+  // The wait of each that a retest has lifted, and the first attempt that can clear it.
+  lifted: Map<Text, (Duration, Int)> = Map(),
+}
+
+fn Model.blame(edit self, name: Text) -> Duration {
+  @placed.add(name)
+  (wait, _) = @lifted.swap_remove(name) else return @options.first_wait
+  if wait * 2 <= @options.longest_wait { wait * 2 } else { max(wait, @options.longest_wait) }
+}
+
+fn wait_of(learner: Fallback, name: Text) -> Duration? {
+  learner.blames(peer)
+    .first_where(blame => blame.features == names([name]))
+    .map(blame => blame.wait)
+}
+
+test "the user's blame waits what the model says, in any order of calls" (
+  sample: Sample,
+  pairs: List<(Letter, Letter)>,
+  seed: u16,
+) {
+  var rng = random.new(seed)
+  features = sample.features()
+  faults = sample.faults(pairs)
+  suspects = optional_names(features).first_items(1 + rng.below(3))
+  options = Options { first_wait: 1m * (1 + rng.below(3)), longest_wait: 1m * (1 + rng.below(20)) }
+  var learner = Fallback(features, options), model = Model { options }
+  var attempts = List<Attempt>(), lost_count = 0
+  for minute in 0..300 {
+    now = start + 1m * minute
+    attempts.push(learner.propose(peer, now))
+    while rng.below(3) > 0 {
+      index = attempts.size - 1 - rng.below(min(attempts.size, 1 + rng.below(4)))
+      reported = attempts[index]
+      outcome = if rng.below(10) == 0 { Outcome.failed } else { answer(reported, faults) }
+      before = copy learner
+      learner.report(reported, outcome, now)
+      for name in model.placed.keys() {
+        if wait_of(learner, name) is none and wait_of(before, name) is some(wait) {
+          model.placed.swap_remove(name)
+          model.lifted[name] = (wait, attempts.size)
+        }
+      }
+
+      if reported.purpose is :best and outcome is :worked and index >= lost_count {
+        model.lifted.retain((_, lift) => index < lift.1)
+      }
+    }
+
+    if rng.below(3) == 0 and rng.choice(suspects) is some(name) {
+      expected = wait_of(learner, name) else model.blame(name)
+      learner.blame(peer, name, now)
+      expect wait_of(learner, name) == expected
+    }
+
+    if rng.below(20) == 0 {
+      learner = Fallback.restore(learner.save(now, today), features, now, today, options)
+      lost_count = attempts.size
+    }
+  }
 }
