@@ -57,6 +57,9 @@ The owner has settled these:
 - I can blame a listed feature myself, at any time. Its combination is the feature, all that it
   needs and the bare minimum, and it waits `first_wait` from the time that I give. From then on it's
   like any other blame. The peer's other blames stay, with their waits.
+- If a retest lifts a blame that I placed, and I blame that feature again before any best set
+  proposed since has worked, the new wait is instead twice the lifted one, up to `longest_wait`, and
+  never shorter than it was. The peer stays troubled until such a best set works.
 - That ends the peer's open search, with nothing else blamed, and late reports of its steps don't
   bring it back. If the feature is already blamed by itself, nothing changes, and a search goes on.
 - Blaming a name that isn't listed, or a feature of the bare minimum, is refused. Each has its own
@@ -74,6 +77,9 @@ The rest are as built:
   smaller blamed combination inside its own has failed five retests.
 - Blames are listed oldest first, except that a feature that I blame goes before any blame on what
   it needs.
+- For a lifted blame of mine, any attempt that's marked `:best` counts, even one in a search or
+  without the feature. A restore moves the lifted wait to the nearest length that's allowed, and
+  forgets it if the feature is gone, is in the bare minimum or has different prerequisites.
 - A retest that was proposed before I blamed its feature anew doesn't lift that blame.
 - Retests never come twice in a row, or during a search. The one that's been due longest goes first.
 - Each retest of a blame that has failed one comes after an attempt at the best set that was
@@ -92,6 +98,6 @@ The rest are as built:
 - A prerequisite that a feature lists twice is the same as one that it lists once.
 - A text is still of format 1, and only has a newer field where it's needed. An earlier version
   refuses such a text as damaged. In one that it saved, a blame's earlier failed retests count as
-  none.
+  none, and no blame counts as mine.
 - If both the list of features and the text are bad, restoring fails for the list.
 - An attempt that the old learner proposes after a save is another Fallback's, to the restored one.

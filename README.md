@@ -41,7 +41,7 @@ demo/main.stet prints a longer story, with a bad pair, a repair and an outage. B
 | `report(attempt, outcome, now)` | Learns whether the attempt `:worked` or `:failed`. |
 | `blame(peer, feature, now)` | Blames a feature at once, with no search. Fails with `InvalidBlame`. |
 | `blames(peer)` | Lists the features, pairs and groups that are known to be bad, and their waits. |
-| `troubled_peers()` | Lists the peers with blame or an open search. Others take no memory. |
+| `troubled_peers()` | Lists the peers with blame, an open search or a blame of yours that has just been lifted. Others take no memory. |
 | `forget(peer)` | Drops all that's known about a peer. Call it for one that has gone for good. |
 | `save(now, calendar)` | Returns all that's known about the troubled peers, as text. |
 | `Fallback.restore(text, features, now, calendar, options)` | Makes a learner from that text. Fails with `InvalidFeatures` or `InvalidSave`. |
@@ -133,6 +133,9 @@ fn main() {
 - The best set leaves the feature out at once. The blame's combination is the feature, all that it
   needs and the bare minimum, and that's retested `first_wait` after the time that you gave. From
   then on it's like any other blame.
+- A feature can pass its retest and still fail with others. So if a retest lifts your blame, and you
+  blame that feature again before any best set proposed since has worked, the new wait is twice the
+  lifted one, up to `longest_wait`, and never shorter. The peer is troubled until one has worked.
 - The peer's other blames stay, with their waits. If one is on what the feature needs, the feature's
   retest waits until that's lifted, and `blames` lists the feature before it.
 - An open search ends, with nothing else blamed, and late reports of its steps don't bring it back.
@@ -225,6 +228,8 @@ If your features or options have changed:
   combination that it failed in is gone or has different prerequisites.
 - Other blame stays, and its retest has the new bare minimum. Its wait keeps its start, and moves to
   the nearest length that `first_wait` and `longest_wait` allow.
+- So does the wait of a blame of yours that has just been lifted. That's forgotten if its feature is
+  gone, is in the bare minimum or has different prerequisites.
 - The best set follows the new list and values, so a new feature is offered at once.
 - Open searches are dropped, with nothing blamed, unless all that has changed is the order of
   features or prerequisites.
@@ -273,14 +278,16 @@ and core/restart.stet spell out their terms.
 - If the feature is already blamed by itself, nothing changes. The same goes for a blame that names
   only what the feature needs, but has the feature in its combination. It should take an edited text
   to make such a blame, which is only tested.
-- Otherwise the feature is blamed by itself, and waits `first_wait` from the time that you gave. Its
-  combination is the feature, all that it needs and the bare minimum. Other blames are unchanged.
+- Otherwise the feature is blamed by itself, and waits from the time that you gave. Its combination
+  is the feature, all that it needs and the bare minimum. Other blames are unchanged.
+- It waits `first_wait`, unless a retest has lifted your last blame of that feature, and no best set
+  proposed since has worked. Then the lifted wait doubles, up to `longest_wait`, and never shrinks.
 - That ends any open search. No report of a step from before the call can then change the peer's
   blame, or open or move a search.
 
 **When blame is lifted**
-- New blame waits `first_wait`, from the call that places it. The wait restarts when its retest is
-  proposed, and when that's reported to have failed.
+- A search's blame waits `first_wait`, from the report that places it. Any wait restarts when its
+  retest is proposed, and when that's reported to have failed.
 - After a failed retest, the wait doubles, up to `longest_wait`, just if a later attempt at the best
   set works, and the peer has been marked as up since before the retest. The first such attempt
   that's reported outside a search decides, whether it worked or failed.

@@ -80,7 +80,10 @@ pub fn Fallback.propose(edit self, peer: Str, now: MonotonicTime) -> Attempt {
     }
   }
 
-  claim if not (old @troubled).has(peer) { result.features == @catalog.everything }
+  claim if (old self).blames(peer).is_empty() and not (old self).is_searching(peer) {
+    result.features == @catalog.everything
+  }
+
   claim @differs_only_for(peer, old self)
 
   spec proposal = Proposal {
@@ -116,6 +119,7 @@ pub fn Fallback.report(edit self, attempt: Attempt, outcome: Outcome, now: Monot
     options: old @options,
     attempt,
     outcome,
+    attempt_count: old @attempt_count,
     now,
   }
 
@@ -128,12 +132,13 @@ pub fn Fallback.report(edit self, attempt: Attempt, outcome: Outcome, now: Monot
   if peers.is_foreign(attempt, @earlier_count, @attempt_count) { return }
 
   var known = @troubled.swap_remove(attempt.peer) else Peer(@catalog)
-  known.report(@catalog, @options, attempt, outcome, now)
+  known.report(@catalog, @options, attempt, outcome, @attempt_count, now)
   if not known.is_healthy() { @troubled[attempt.peer] = known }
 }
 
 // Blames a feature at once, as when the peer's error names it, and ends any open search. Nothing
-// changes if the feature is already blamed by itself.
+// changes if the feature is already blamed by itself. If a retest has lifted the user's last blame
+// of it, and no best set has worked since, the wait is twice that one's.
 pub fn Fallback.blame(edit self, peer: Str, feature: Str, now: MonotonicTime) fails InvalidBlame {
   claim if not @catalog.features.any(listed => listed.name == feature) {
     fails InvalidBlame.unknown_feature(feature)
@@ -173,7 +178,8 @@ pub fn Fallback.blames(self, peer: Str) -> List<Blame> {
   @troubled.get(peer)?.blames else []
 }
 
-// The peers that have some blame, or a failure that's still being looked into.
+// The peers that have some blame, or a failure that's still being looked into, or whose best set
+// hasn't worked since a blame of the user's was lifted.
 pub fn Fallback.troubled_peers(self) -> List<Text> { @troubled.keys() }
 
 // Drops all that's known about a peer, as when it has been upgraded or has gone for good.
@@ -284,6 +290,7 @@ internal proof fn Fallback.gains_by_success(
     options: @options,
     attempt,
     outcome: :worked,
+    attempt_count: @attempt_count + 1,
     now,
   }
 

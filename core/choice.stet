@@ -11,6 +11,7 @@ import ./catalog {
 pub fn most_valuable(catalog: Catalog, conflicts: [Names]) -> Names {
   claim is_allowed(catalog.features, result)
   claim every conflict in conflicts { not result.has_all(conflict) }
+  claim if conflicts.is_empty() { result == catalog.everything }
   claim every rival: Names {
     if is_allowed(catalog.features, rival) and avoids(rival, conflicts) {
       worth(catalog.features, rival) <= worth(catalog.features, result)
@@ -31,6 +32,7 @@ pub fn most_valuable(catalog: Catalog, conflicts: [Names]) -> Names {
 fn best_part(catalog: Catalog, offered: Names, kept: Names, conflicts: [Names]) -> Names? {
   proved require are_bounds(catalog, offered, kept)
   claim (result is not none) == avoids(kept, conflicts)
+  claim if conflicts.is_empty() { result == offered }
   claim if result is some(part) { is_best_part(catalog, part, offered, kept, conflicts) }
 
   if conflicts.any(conflict => kept.has_all(conflict)) { return none }

@@ -55,6 +55,8 @@ pub data Options {
   confirmations: Confirmations = 2,
 }
 
+fn Options.doubled(self, wait: Wait) -> Wait { max(wait, min(wait * 2, @longest_wait)) }
+
 type HeadStart = Duration where it >= 0s
 
 pub type Blame {
@@ -65,6 +67,9 @@ pub type Blame {
   // The smallest whole set that was seen to fail, or that has the feature which the user blamed.
   // The bare minimum may have grown since.
   pub readonly combination: Names,
+
+  // The feature that the user named, unless a search placed this.
+  named: Text? = none,
 
   // The waiting period, which starts when the blame is placed, and again with each retest.
   pub readonly wait: Wait,
@@ -106,6 +111,9 @@ data Handout { first_number: Int, last_time: MonotonicTime, head_start: Duration
 
 fn Handout.waited(self, now: MonotonicTime) -> Duration { now - @last_time + @head_start }
 
+// The wait of a blame of the user's, and how many attempts had been made when a retest lifted it.
+data Lift { wait: Wait, attempt_count: Int }
+
 // Which goes first if a retest is ready.
 type Turn =
   | best_set  // Retests never come twice in a row, or a client that seldom connects gets no other.
@@ -115,6 +123,10 @@ type Turn =
 pub type Peer {
   // A blame comes before any that can hold up its retest.
   pub readonly blames: List<Blame> = [],
+
+  // A feature can pass its retest and still fail among others. So the user's lifted blames are
+  // remembered until a later attempt at the best set works, and blaming one again doubles its wait.
+  lifts: Map<Text, Lift> = Map(),
 
   // This is costly to work out, so it's kept until the blames change.
   best: Names,
@@ -129,7 +141,9 @@ pub type Peer {
 pub fn Peer.new(catalog: Catalog) -> Peer { Peer { best: catalog.everything } }
 
 // Whether there's nothing to remember about it.
-pub fn Peer.is_healthy(self) -> Bool { @blames.is_empty() and @search is none }
+pub fn Peer.is_healthy(self) -> Bool {
+  @blames.is_empty() and @search is none and @lifts.is_empty()
+}
 
 pub fn Peer.propose(
   edit self,
@@ -260,6 +274,7 @@ pub fn Peer.report(
   options: Options,
   attempt: Attempt,
   outcome: Outcome,
+  attempt_count: Int,
   now: MonotonicTime,
 ) {
   proved require @is_valid(catalog)
@@ -268,7 +283,7 @@ pub fn Peer.report(
   claim keeps_combinations(old @blames, @blames, attempt, outcome)
   claim blames_fairly(old @blames, @blames, catalog, attempt, outcome)
 
-  spec report = Report { before: old self, options, attempt, outcome, now }
+  spec report = Report { before: old self, options, attempt, outcome, attempt_count, now }
   claim report.keeps_rules(self, catalog) by {
     prove report.settles_retest(self, catalog)
     prove report.doubles_waits(self)
@@ -280,7 +295,7 @@ pub fn Peer.report(
     :best => @report_best(catalog, options, attempt, outcome)
     :baseline | :probe => @report_probe(catalog, options, attempt, outcome, now)
     :stopgap => {}
-    :retest(_) => @report_retest(catalog, attempt, outcome, now)
+    :retest(_) => @report_retest(catalog, attempt, outcome, attempt_count, now)
   }
 
   @status = @status.after(catalog, attempt, outcome)
@@ -307,6 +322,10 @@ fn Peer.report_best(
   claim @blames.size == old @blames.size
   claim every i, blame in old @blames { @blames[i].continues(blame) }
 
+  if outcome is :worked {
+    @lifts.retain((_, lift) => attempt.number <= lift.attempt_count)
+  }
+
   if @search is not none or attempt.features != @best { return }
 
   for edit blame in @blames {
@@ -314,7 +333,7 @@ fn Peer.report_best(
     if not blame.has_failed_retest or attempt.number < blame.last_attempt { continue }
     blame.has_failed_retest = false
     if outcome is :worked and @status is :up_since(number) and number < blame.last_attempt {
-      blame.wait = max(blame.wait, min(blame.wait * 2, options.longest_wait))
+      blame.wait = options.doubled(blame.wait)
     }
   }
 
@@ -365,6 +384,7 @@ fn Peer.report_retest(
   catalog: Catalog,
   attempt: Attempt,
   outcome: Outcome,
+  attempt_count: Int,
   now: MonotonicTime,
 ) {
   proved require @is_valid(catalog)
@@ -379,7 +399,8 @@ fn Peer.report_retest(
   match outcome {
     :worked => {
       if attempt.features.has_all(@blames[index].combination) {
-        _ = @blames.remove(index)
+        lifted = @blames.remove(index)
+        if lifted.named is some(name) { @lifts[name] = Lift { wait: lifted.wait, attempt_count } }
       } else {
         @blames[index].widen(catalog, attempt)
       }
@@ -425,11 +446,14 @@ pub fn Peer.blame(
   combination = catalog.completed(features)
   if @blames.any(blame => blame.singles_out(name, combination)) { return }
 
+  lift = @lifts.swap_remove(name)
+  wait = if lift is some(last) { options.doubled(last.wait) } else { options.first_wait }
   index = place_for(catalog, @blames, name, combination)
   @blames.insert(index, Blame {
     features,
     combination,
-    wait: options.first_wait,
+    named: name,
+    wait,
     waiting_since: now,
     last_attempt: attempt_count,
   })
@@ -469,6 +493,7 @@ fn place_for(catalog: Catalog, blames: [Blame], name: Text, smallest: Names) -> 
 fn best_set(catalog: Catalog, blames: [Blame]) -> Names {
   claim is_allowed(catalog.features, result) and avoids(result, blames)
   claim is_unbeaten(catalog, result, blames)
+  claim if blames.is_empty() { result == catalog.everything }
 
   choice.most_valuable(catalog, blames.map(blame => blame.features))
 }

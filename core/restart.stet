@@ -12,6 +12,7 @@ pub fn Peer.save(self, now: MonotonicTime) -> SavedPeer {
     handout: @handout.map(handout => handout.save(now)),
     was_just_retested: @turn is :best_set,
     is_retest_next: @turn is :retest,
+    lifted_waits: Map.of_pairs(@lifts.map((name, lift) => (name, lift.wait))),
   }
 }
 
@@ -19,6 +20,7 @@ fn Blame.save(self, now: MonotonicTime) -> SavedBlame {
   SavedBlame {
     features: @features,
     combination: @combination,
+    named: @named,
     wait: @wait,
     waited: @waited(now),
     has_failed_retest: @has_failed_retest,
@@ -91,7 +93,8 @@ pub fn Peer.restore(
     (true, true) => return none
   }
 
-  var known = Peer { best: best_set(catalog, blames), blames, status: saved.status, turn }
+  lifts = try restore_lifts(saved.lifted_waits, catalog, options, restart)
+  var known = Peer { best: best_set(catalog, blames), blames, lifts, status: saved.status, turn }
 
   if restart.keeps_searches and saved.search is some(saved_search) {
     search = try Search.restore(saved_search, catalog, options.confirmations)
@@ -133,9 +136,29 @@ fn restore_blames(
   blames
 }
 
+fn restore_lifts(
+  saved: Map<Text, Wait>,
+  catalog: Catalog,
+  options: Options,
+  restart: Restart,
+) -> Map<Text, Lift>? {
+  var lifts = Map<Text, Lift>()
+  for name, wait in saved {
+    if not restart.before.everything.has(name) { return none }
+    if restart.unchanged.has(name) and not catalog.minimum.has(name) {
+      lifts[name] = Lift { wait: options.fitted(wait), attempt_count: restart.attempt_count }
+    }
+  }
+
+  lifts
+}
+
+fn Options.fitted(self, wait: Wait) -> Wait { max(@first_wait, min(wait, @longest_wait)) }
+
 fn Restart.is_possible(self, blame: SavedBlame, older: [SavedBlame]) -> Bool {
   not @before.minimum.has_all(blame.features)
     and blame.combination.has_all(blame.features)
+    and (blame.named.map(name => blame.combination.has(name)) else true)
     and @before.is_complete(blame.combination)
     and not older.any(other => blame.combination.has_all(other.features))
     and blame.last_attempt <= @attempt_count
@@ -152,7 +175,8 @@ fn Blame.restore(saved: SavedBlame, options: Options, restart: Restart) -> Blame
   var blame = Blame {
     features: saved.features,
     combination: saved.combination,
-    wait: max(options.first_wait, min(saved.wait, options.longest_wait)),
+    named: saved.named,
+    wait: options.fitted(saved.wait),
     waiting_since: restart.now,
     has_failed_retest: saved.has_failed_retest,
     failure_count: saved.earlier_failures + (if saved.has_failed_retest { 1 } else { 0 }),

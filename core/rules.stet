@@ -73,6 +73,7 @@ pub spec data Report {
   options: Options,
   attempt: Attempt,
   outcome: Outcome,
+  attempt_count: Int,
   now: MonotonicTime,
 }
 
@@ -80,6 +81,7 @@ pub spec fn Report.keeps_rules(self, after: Peer, catalog: Catalog) -> Bool {
   @times_new_blame(after)
     and @settles_retest(after, catalog)
     and @doubles_waits(after)
+    and @tracks_lifts(after)
     and (@tracks_outages(after, catalog) or after.is_healthy())
     and @opens_search(after, catalog)
     and @closes_step(after)
@@ -103,6 +105,7 @@ spec fn Report.times_new_blame(self, after: Peer) -> Bool {
             and blame.head_start == 0s
             and not blame.has_failed_retest
             and blame.failure_count == 0
+            and blame.named is none
         }
       }
   }
@@ -172,6 +175,35 @@ spec fn Report.doubles_waits(self, after: Peer) -> Bool {
         has_failed_retest: blame.has_failed_retest and not decides,
       })
     }
+  }
+}
+
+// A blame of the user's is remembered from when a retest lifts it, until an attempt at the best set
+// that's proposed after that has worked.
+spec fn Report.tracks_lifts(self, after: Peer) -> Bool {
+  if @lifted_blame() is some(blame) and blame.named is some(name) {
+    return after.lifts.get(name) == Lift { wait: blame.wait, attempt_count: @attempt_count }
+      and after.has_other_lifts_of(@before, name)
+  }
+
+  is_success = @attempt.purpose is :best and @outcome is :worked
+  every name: Text {
+    lift = @before.lifts.get(name)
+    is_cleared = is_success and lift is some(last) and @attempt.number > last.attempt_count
+    after.lifts.get(name) == if is_cleared { none } else { lift }
+  }
+}
+
+spec fn Report.lifted_blame(self) -> Blame? {
+  index = try @before.blames.find_where(blame => @attempt.purpose == :retest(blame.features))
+  blame = @before.blames[index]
+  passes = @outcome is :worked and @attempt.features.has_all(blame.combination)
+  if passes and @attempt.number > blame.last_attempt { blame } else { none }
+}
+
+spec fn Peer.has_other_lifts_of(self, before: Peer, name: Text) -> Bool {
+  every other: Text {
+    other == name or @lifts.get(other) == before.lifts.get(other)
   }
 }
 
@@ -273,6 +305,7 @@ pub spec data Proposal { before: Peer, options: Options, number: Int, now: Monot
 pub spec fn Proposal.keeps_rules(self, attempt: Attempt, after: Peer, catalog: Catalog) -> Bool {
   attempt.time == @now
     and attempt.is_during_search == @before.is_searching()
+    and identical(after.lifts, @before.lifts)
     and @follows_search(attempt, after)
     and @restarts_wait(attempt, after)
     and @offers_retest(attempt, catalog)
@@ -414,6 +447,8 @@ pub spec fn Blaming.keeps_rules(self, after: Peer, catalog: Catalog) -> Bool {
       identical(after, @before)
     } else {
       @adds_blame(after, catalog)
+        and not after.lifts.has(@name)
+        and after.has_other_lifts_of(@before, @name)
         and after.search is none
         and after.handout is none
         and after.status == @before.status
@@ -434,20 +469,30 @@ spec fn Blaming.is_covered(self, catalog: Catalog) -> Bool {
   }
 }
 
-// The other blames stay just as they were. The new one has the smallest set with the feature, waits
-// `first_wait`, and learns nothing from the attempts that have been made.
+// The other blames stay just as they were. The new one has the smallest set with the feature, and
+// learns nothing from the attempts that have been made.
 spec fn Blaming.adds_blame(self, after: Peer, catalog: Catalog) -> Bool {
   any index, blame in after.blames {
     identical(after.blames.without(index), @before.blames)
       and is_only(blame.features, @name)
       and is_allowed(catalog.features, blame.combination)
       and comes_with(catalog, blame.combination, @name)
-      and blame.wait == @options.first_wait
+      and blame.named == @name
+      and blame.wait == @new_wait()
       and blame.waiting_since == @now
       and blame.head_start == 0s
       and not blame.has_failed_retest
       and blame.failure_count == 0
       and blame.last_attempt == @attempt_count
+  }
+}
+
+spec fn Blaming.new_wait(self) -> Duration {
+  lift = @before.lifts.get(@name) else return @options.first_wait
+  if lift.wait < @options.longest_wait {
+    min(lift.wait * 2, @options.longest_wait)
+  } else {
+    lift.wait
   }
 }
 
@@ -476,6 +521,7 @@ pub spec fn Peer.is_valid(self, catalog: Catalog) -> Bool {
   is_allowed(catalog.features, @best)
     and avoids(@best, @blames)
     and is_unbeaten(catalog, @best, @blames)
+    and (not @blames.is_empty() or @best == catalog.everything)
     and (@handout is none or @search is not none)
     and are_valid(catalog, @blames)
     and if @search is some(search) {
@@ -489,10 +535,17 @@ pub spec fn Peer.is_valid(self, catalog: Catalog) -> Bool {
 
 // Each wait is within the options' limits, and each number is of an attempt that has been made.
 pub spec fn Peer.is_within(self, options: Options, attempt_count: Int) -> Bool {
-  (@handout?.first_number else attempt_count) <= attempt_count and every blame in @blames {
-    options.first_wait <= blame.wait <= max(options.first_wait, options.longest_wait)
-      and blame.last_attempt <= attempt_count
-  }
+  (@handout?.first_number else attempt_count) <= attempt_count
+    and (every blame in @blames {
+      options.allows(blame.wait) and blame.last_attempt <= attempt_count
+    })
+    and every _, lift in @lifts {
+      options.allows(lift.wait) and lift.attempt_count <= attempt_count
+    }
+}
+
+spec fn Options.allows(self, wait: Duration) -> Bool {
+  @first_wait <= wait <= max(@first_wait, @longest_wait)
 }
 
 pub spec fn Peer.is_searching(self) -> Bool { @search is not none }

@@ -46,6 +46,7 @@ pub data SavedPeer {
   handout: SavedHandout?,
   was_just_retested: Bool,
   is_retest_next: Bool = false,
+  lifted_waits: Map<Text, Wait> = Map(),
 }
 
 // Fields that have a default were added later. An earlier version refuses a text that has one, so
@@ -58,6 +59,7 @@ pub SavedBlame is Json { omits_defaults = true }
 pub data SavedBlame {
   features: Names,
   combination: Names,
+  named: Text? = none,
   wait: Wait,
   waited: Seconds,
   has_failed_retest: Bool,

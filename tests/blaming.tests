@@ -5,6 +5,7 @@ import random
 import tasks
 import /core/catalog { Names }
 import /core/samples { Sample, allowed_sets, is_best, names, score, web_features }
+import /core/snapshot { Snapshot }
 import ./client { answer, blamed, boot, peer, settle, start, today, try_once }
 import ./traffic { busy_features }
 
@@ -24,6 +25,15 @@ fn expect_best(attempt: Attempt, left_out: Names, value: Int) {
   expect score(busy_features, attempt.features).0 == value
 }
 
+// No blame is left, and the peer is healthy once the best set has worked.
+fn expect_recovered(edit learner: Fallback, now: MonotonicTime) {
+  expect blamed(learner).is_empty()
+  best = learner.propose(peer, now)
+  expect_best(best, names([]), 164)
+  learner.report(best, :worked, now)
+  expect learner.troubled_peers().is_empty()
+}
+
 test "a feature is dropped at once, for just that peer, until its retest works" {
   var learner = blaming(["gzip"])
   expect learner.troubled_peers() == [peer]
@@ -35,7 +45,7 @@ test "a feature is dropped at once, for just that peer, until its retest works" 
 
   retest = try_once(edit learner, [], 600s)
   expect retest.purpose == :retest(gzip) and retest.features == names(["tls", "gzip"])
-  expect learner.troubled_peers().is_empty()
+  expect_recovered(edit learner, start + 600s)
 }
 
 test "the combination has what the feature needs, which isn't dropped" {
@@ -172,7 +182,7 @@ test "the blame is saved and restored, even before any attempt" {
   retest = learner.propose(peer, boot + 60s)
   expect retest.purpose == :retest(gzip)
   learner.report(retest, :worked, boot + 60s)
-  expect learner.troubled_peers().is_empty()
+  expect_recovered(edit learner, boot + 60s)
 }
 
 test "a feature's retest waits while its prerequisite is blamed, whichever was blamed first" {
@@ -192,7 +202,7 @@ test "a feature's retest waits while its prerequisite is blamed, whichever was b
   expect try_once(edit learner, [], 30m).purpose == :retest(keep_alive)
   expect_best(try_once(edit learner, [], 30m), pipelining, 134)
   expect try_once(edit learner, [], 30m).purpose == :retest(pipelining)
-  expect learner.troubled_peers().is_empty()
+  expect_recovered(edit learner, start + 30m)
 }
 
 test "a feature's retest waits while a pair of its prerequisites is blamed" {
@@ -220,7 +230,7 @@ test "an edited blame that already stands for the feature isn't left in its way"
   learner.blame(peer, "pipelining", start)
   expect not learner.propose(peer, start).features.has("pipelining")
   expect try_once(edit learner, [], 10m).features == names(["tls", "keep-alive", "pipelining"])
-  expect learner.troubled_peers().is_empty()
+  expect_recovered(edit learner, start + 10m)
 }
 
 // What a caller can see of each blame, in no particular order.
@@ -259,7 +269,9 @@ test "amid any faults, a call adds just its own blame, and a repair lifts them a
     } else {
       smallest = sets.filter(set => set.has(name)).min_by(set => set.size) else panic("it's listed")
       var expected = seen(learner)
-      expected.add(([name], smallest.keys().sorted(), 10m, 1m * minute))
+      lifted = Snapshot.read(before).peers.get(peer)?.lifted_waits else Map()
+      wait = if lifted.get(name) is some(last) { last * 2 } else { 10m }
+      expected.add(([name], smallest.keys().sorted(), wait, 1m * minute))
       learner.blame(peer, name, now)
       expect seen(learner) == expected
 

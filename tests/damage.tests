@@ -26,6 +26,8 @@ test "a text that no learner could have saved is refused" {
     (`"last_attempt":17`, `"last_attempt":22`),
     (`"last_attempt":17`, `"last_attempt":17,"earlier_failures":22`),
     (`"last_attempt":17`, `"last_attempt":17,"earlier_failures":-1`),
+    (`"last_attempt":17`, `"last_attempt":17,"named":"ranges"`),
+    (`"was_just_retested":true`, `"was_just_retested":true,"lifted_waits":{"brotli":600}`),
     (`"up_since":18`, `"up_since":22`),
     (`"name":"trailers"`, `"name":"gzip"`),
     (`"features":["gzip"]`, `"features":[]`),
@@ -45,6 +47,16 @@ test "a text that no learner could have saved is refused" {
   )
 
   expect restore_edited(old_part, new_part) fails InvalidSave.damaged(_)
+}
+
+test "a text whose blame names a required feature can be saved and restored once that's lifted" {
+  var features = Snapshot.read(format_1).features
+  features.retain(feature => feature.name != "trailers")
+  named = format_1.utf8_lossy().replace(`"last_attempt":17`, `"last_attempt":17,"named":"tls"`)
+  var learner = Fallback.restore(named, features, start, today)
+  for _ in 0..2 { _ = try_once(edit learner, [], 1h) }
+  expect learner.blames(peer).is_empty()
+  expect Fallback.restore(learner.save(start + 1h, today), features, boot, today) succeeds
 }
 
 fn edit_set(edit set: Names, edit rng: random.Rng) {
@@ -69,19 +81,24 @@ fn edit_peer(edit saved: SavedPeer, edit rng: random.Rng) {
       else => for edit set in search.working { edit_set(edit set, edit rng) }
     }
   } else if edit saved.blames.get(rng.below(3)) is some(blame) {
-    match rng.below(6) {
+    match rng.below(7) {
       0 => edit_set(edit blame.features, edit rng)
       1 => edit_set(edit blame.combination, edit rng)
       2 => blame.wait = Duration.from_ms(max(odd_number(edit rng), 1))
       3 => blame.waited = Duration.from_ms(odd_number(edit rng))
       4 => blame.earlier_failures = odd_number(edit rng)
+      5 => blame.named = Letter.all[rng.below(6)].name
       else => blame.last_attempt = odd_number(edit rng)
     }
   } else {
-    match rng.below(4) {
+    match rng.below(5) {
       0 => saved.status = :down_at(odd_number(edit rng))
       1 => saved.blames.reverse()
       2 => saved.blames += saved.blames
+      3 => {
+        wait = Duration.from_ms(max(odd_number(edit rng), 1))
+        saved.lifted_waits[Letter.all[rng.below(6)].name] = wait
+      }
       else => {
         waited = Duration.from_ms(odd_number(edit rng))
         saved.handout = snapshot.SavedHandout { first_number: odd_number(edit rng), waited }

@@ -118,6 +118,29 @@ test "a wait moves to the nearest length that the options allow, and keeps its s
   expect learner.propose(peer, boot + max(left, 0s)).purpose == :retest(gzip)
 }
 
+// The user's blame of gzip has waited 20m, and has just been lifted.
+fn just_lifted() -> Text {
+  var learner = Fallback(busy_features, Options { first_wait: 20m })
+  learner.blame(peer, "gzip", start)
+  _ = try_once(edit learner, [], 20m)
+  learner.save(start + 20m, today)
+}
+
+test "a lifted blame's wait moves to the nearest length too, before it's doubled" {
+  (options, wait) =
+    each((Options {}, 40m), (Options { longest_wait: 15m }, 15m), (Options { first_wait: 1h }, 2h))
+
+  var learner = upgraded(just_lifted(), without("ranges"), options)
+  learner.blame(peer, "gzip", boot)
+  expect learner.blames(peer)[0].wait == wait
+}
+
+test "a lifted blame is forgotten if its feature is gone, required or has other prerequisites" {
+  relinked = changing("gzip", feature => feature.prerequisites = ["h2"])
+  features = each(without("gzip"), requiring("gzip"), relinked)
+  expect upgraded(just_lifted(), features).troubled_peers().is_empty()
+}
+
 fn mid_search(features: [Feature]) -> Text {
   var learner = Fallback(features)
   for _ in 0..5 { _ = try_once(edit learner, [gzip]) }
