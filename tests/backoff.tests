@@ -164,3 +164,15 @@ test "a lasting fault whose retests overlap still reaches the longest wait" {
   set_time_limit(120s)
   expect lose_gzip(Options { first_wait: 2s }, 72h, 72h, () => 30s) == Loss { longest_wait: 24h }
 }
+
+// A lone caller's waits, each twice the last, have to fit in the fault one after another.
+test "however retests overlap, no wait outlasts the fault by more than first_wait" (seed: u16) {
+  var rng = random.new(seed)
+  first_wait = 1s * (1 + rng.below(10))
+  repaired_at = 1s * (1 + rng.below(120))
+  shortest = 1s * rng.below(60)
+  spread = 1 + rng.below(60)
+  loss =
+    lose_gzip(Options { first_wait }, repaired_at, 10m, () => shortest + 1s * rng.below(spread))
+  expect loss.longest_wait <= repaired_at + first_wait and loss.back_at is not none
+}
