@@ -61,7 +61,8 @@ An attempt's purpose is `:best` until that set fails. Then:
 3. What's left has to fail again, between baselines that work. Then the feature or pair is blamed,
    and `:best` becomes the most valuable set that avoids all of the peer's blame.
 4. After a wait, one attempt is marked `:retest(features)`. If it works, the blame is lifted. If it
-   fails and the best set then works, the wait doubles, unless the peer was seen to be down.
+   fails and the best set then works, the wait doubles, unless the peer was seen to be down, or the
+   wait has already doubled since the retest was proposed.
 
 Once a blame has failed a retest, each later one *gives way*: an attempt at the best set goes first.
 So a client whose first attempt after each pause fails, as on a stale connection, still gets its
@@ -290,7 +291,8 @@ and core/restart.stet spell out their terms.
   retest is proposed, and when that's reported to have failed.
 - After a failed retest, the wait doubles, up to `longest_wait`, just if a later attempt at the best
   set works, and the peer has been marked as up since before the retest. The first such attempt
-  that's reported outside a search decides, whether it worked or failed.
+  that's reported outside a search decides, whether it worked or failed. The exception is a retest
+  that was proposed before the wait last doubled, which never doubles it.
 - A peer with blame is marked as down when the bare minimum fails, and as up when a later attempt
   works. That the mark lasts from one report to the next is only tested.
 - Outside a search, a retest that's due is offered, and the one that's been due longest goes first.
@@ -331,6 +333,8 @@ The proofs limit when a search can place blame, but they don't say that it finds
 - A partly repaired peer gets its working features back, however many groups it has.
 - An outage in which the bare minimum is reported to have failed lengthens no wait, in whatever
   order the reports come.
+- However retests overlap, no wait outlasts a fault by more than `first_wait`, and a lasting fault
+  still reaches `longest_wait`.
 - Repaired peers recover while time passes, after a search that was still open, and however busy the
   client is. So they do if the first attempt after each pause fails.
 - A busy client gets the results above, and its search takes the same steps as a lone caller's.

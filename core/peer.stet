@@ -81,6 +81,10 @@ pub type Blame {
   // Its retest has failed, but an outage may be why. The next attempt at the best set will tell.
   has_failed_retest: Bool = false,
 
+  // How many attempts had been made when the wait last doubled. Those can't double it again. This
+  // isn't saved, since a restored learner ignores them all.
+  doubled_at: Int = 0,
+
   // How many of its retests have failed in all.
   failure_count: Int = 0,
 
@@ -292,7 +296,7 @@ pub fn Peer.report(
   }
 
   match attempt.purpose {
-    :best => @report_best(catalog, options, attempt, outcome)
+    :best => @report_best(catalog, options, attempt, outcome, attempt_count)
     :baseline | :probe => @report_probe(catalog, options, attempt, outcome, now)
     :stopgap => {}
     :retest(_) => @report_retest(catalog, attempt, outcome, attempt_count, now)
@@ -316,6 +320,7 @@ fn Peer.report_best(
   options: Options,
   attempt: Attempt,
   outcome: Outcome,
+  attempt_count: Int,
 ) {
   proved require @is_valid(catalog)
   claim @is_valid(catalog)
@@ -334,6 +339,7 @@ fn Peer.report_best(
     blame.has_failed_retest = false
     if outcome is :worked and @status is :up_since(number) and number < blame.last_attempt {
       blame.wait = options.doubled(blame.wait)
+      blame.doubled_at = attempt_count
     }
   }
 
@@ -409,7 +415,7 @@ fn Peer.report_retest(
     }
     :failed => {
       edit blame = @blames[index]
-      blame.has_failed_retest = true
+      blame.has_failed_retest = attempt.number > blame.doubled_at
       blame.failure_count += 1
       blame.last_attempt = attempt.number
       blame.set_waited(max(blame.waiting_since, now), 0s)

@@ -104,6 +104,7 @@ spec fn Report.times_new_blame(self, after: Peer) -> Bool {
             and blame.waiting_since == @now
             and blame.head_start == 0s
             and not blame.has_failed_retest
+            and blame.doubled_at == 0
             and blame.failure_count == 0
             and blame.named is none
         }
@@ -112,8 +113,9 @@ spec fn Report.times_new_blame(self, after: Peer) -> Bool {
 }
 
 // A retest that works lifts its blame, or widens it if it left some of the combination out. One
-// that fails restarts its wait. Other blame is left alone, and so is blame that has already learned
-// from this attempt or a later one.
+// that fails restarts its wait, which may then double if it hasn't since the retest was proposed.
+// Other blame is left alone, and so is blame that has already learned from this attempt or a later
+// one.
 spec fn Report.settles_retest(self, after: Peer, catalog: Catalog) -> Bool {
   :retest(features) = @attempt.purpose else return true
   index = @before.blames.find_where(blame => blame.features == features)
@@ -134,7 +136,7 @@ spec fn Report.settles_retest(self, after: Peer, catalog: Catalog) -> Bool {
     ..blame,
     waiting_since: max(blame.waiting_since, @now),
     head_start: 0s,
-    has_failed_retest: true,
+    has_failed_retest: @attempt.number > blame.doubled_at,
     failure_count: blame.failure_count + 1,
     last_attempt: @attempt.number,
   }
@@ -168,11 +170,13 @@ spec fn Report.doubles_waits(self, after: Peer) -> Bool {
       decides =
         @is_about_best() and blame.has_failed_retest and @attempt.number >= blame.last_attempt
       was_up = @before.status is :up_since(number) and number < blame.last_attempt
-      doubles = decides and was_up and @outcome is :worked and blame.wait < @options.longest_wait
+      confirms = decides and was_up and @outcome is :worked
+      doubles = confirms and blame.wait < @options.longest_wait
       identical(after.blames[i], Blame {
         ..blame,
         wait: if doubles { min(blame.wait * 2, @options.longest_wait) } else { blame.wait },
         has_failed_retest: blame.has_failed_retest and not decides,
+        doubled_at: if confirms { @attempt_count } else { blame.doubled_at },
       })
     }
   }
@@ -482,6 +486,7 @@ spec fn Blaming.adds_blame(self, after: Peer, catalog: Catalog) -> Bool {
       and blame.waiting_since == @now
       and blame.head_start == 0s
       and not blame.has_failed_retest
+      and blame.doubled_at == 0
       and blame.failure_count == 0
       and blame.last_attempt == @attempt_count
   }
