@@ -1,6 +1,7 @@
 // A search that singles out hundreds of features takes under 5s.
 
 import fallback { Fallback, Feature }
+import random
 import xxh
 
 const time_limit = 5s
@@ -36,7 +37,28 @@ fn run(features: [Feature], works: fn(Set<Text>) -> Bool) -> Run? {
   none
 }
 
+// Some features need others, and a large group breaks together. A peer may also limit the count.
+fn run_drawn(seed: Int) -> Run? {
+  var rng = random.new(seed), features = numbered(150 + rng.below(50))
+  for at, edit feature in features {
+    feature.value = u32(rng.below(100))
+    while at > 0 and rng.below(10) < seed % 3 { feature.prerequisites.push("f{1 + rng.below(at)}") }
+  }
+
+  group = Set.of(features.filter(_ => rng.below(10) < 8).map(feature => feature.name))
+  limit = features.size - seed % 2 * 2
+  run(features, set => not set.has_all(group) and set.size <= limit)
+}
+
+// The digests were recorded before searches were made faster, and only a new rule may change them.
+const drawn_digests: [u32] = [3798666259, 116999966, 2375305652, 1206243759, 1539120403, 1025556054]
+
 fn main() -> u8 {
   expected = Run { attempt_count: 1427, left_out: Set.of(["f1"]), digest: 4056435492 }
-  if run(numbered(200), set => set.size <= 199) == expected { 0 } else { 1 }
+  var has_passed = run(numbered(200), set => set.size <= 199) == expected
+  for seed, digest in drawn_digests {
+    if run_drawn(seed)?.digest != digest { has_passed = false }
+  }
+
+  if has_passed { 0 } else { 1 }
 }
