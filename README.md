@@ -90,6 +90,10 @@ Finding a bad pair among 10 features takes about 14 attempts, and among 1,000 ab
 failures can get a feature blamed until its retest. With a healthy peer that failed 5% of the time
 at random, that happened 15 times in ten million attempts with 5 features, and once with 10.
 
+A search is far longer if a peer takes any of your features but not all. With 200 features
+that's 1,427 attempts, and 0.1 s of computing in all. With 1,000 it's 9,328 attempts and 4 s, and
+the search holds 500 MB by its end, since it keeps each set that has worked.
+
 A peer that fails every second attempt, as a balancer with one of two servers down does, can get
 innocent features blamed, whatever `confirmations` is. Its baselines can all work while its suspects
 all fail.
@@ -326,6 +330,7 @@ The proofs limit when a search can place blame, but they don't say that it finds
   on one of the bare minimum, and in few attempts. That's so even with an outage in the search, or
   reports out of order.
 - A search ends soon after its peer goes down, or is repaired, however many culprits it has found.
+- A search that singles out up to 200 features takes under 5 s, and makes a recorded run of proposals.
 - A suspect has to fail as often as `confirmations` says.
 - Of two sets with the same value, the best set or the stopgap is the one with more features.
 - A retest has the whole combination that failed, where other blame allows that.

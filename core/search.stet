@@ -27,6 +27,10 @@ pub type Search {
   pub readonly failing: Names,
   pub readonly working: List<Names>,
 
+  // What each of those lacks of the failing set. A gap that holds a later one says nothing more, so
+  // it's dropped. That leaves about one for each culprit, where thousands of sets may have worked.
+  gaps: List<Names> = [],
+
   // The most valuable set that has worked. It's none until the failed set has failed again.
   pub readonly stopgap: Names? = none,
 
@@ -80,6 +84,7 @@ pub fn Search.restore(
     drop_order: catalog.cheapest_first(saved.first_suspects),
   }
 
+  for set in saved.working { add_gap(edit search.gaps, saved.failing.difference(set)) }
   if saved.has_stopgap {
     search.stopgap = search.working.max_by(set => catalog.rank(set))
   }
@@ -119,7 +124,11 @@ pub fn Search.record(edit self, catalog: Catalog, worked: Bool) -> Verdict {
   claim if result is :blame(features) { @failing.has_all(features) }
   claim if (old self).is_at_baseline() and not worked { result is :no_blame }
 
-  if worked { @working.push(@probe) }
+  if worked {
+    @working.push(@probe)
+    add_gap(edit @gaps, @failing.difference(@probe))
+  }
+
   if @stopgap is some(stopgap) {
     if worked and catalog.rank(@probe) > catalog.rank(stopgap) { @stopgap = @probe }
   } else if @stage is :repeating and not worked {
@@ -129,7 +138,11 @@ pub fn Search.record(edit self, catalog: Catalog, worked: Bool) -> Verdict {
   match (@stage, worked) {
     (:first_baseline, true) => @go_to(:repeating, @failing)
     (:repeating, false) | (:narrowing, _) => {
-      if not worked { @failing = @probe }
+      if not worked {
+        @failing = @probe
+        for edit gap in @gaps { gap.retain_all(@failing) }
+      }
+
       match @smaller_probe(catalog) {
         some(_) if worked and @may_have_passed(catalog) => @go_to(:repeating, @failing)
         some(probe) => @go_to(:narrowing, probe)
@@ -151,6 +164,11 @@ pub fn Search.record(edit self, catalog: Catalog, worked: Bool) -> Verdict {
   }
 
   :undecided
+}
+
+fn add_gap(edit gaps: List<Names>, take gap: Names) {
+  gaps.retain(older => not older.has_all(gap))
+  gaps.push(gap)
 }
 
 fn Search.go_to(edit self, stage: Stage, take probe: Names) {
@@ -184,13 +202,16 @@ fn Search.may_have_passed(self, catalog: Catalog) -> Bool {
 
 // The features that the failing set has worked without, one at a time.
 fn Search.guilty(self, catalog: Catalog) -> List<Text> {
-  @leaves(catalog).filter(name => @works_without(catalog, [name]))
+  // Nothing else is lost with a leaf, so only a gap of just that feature, or of none, will do.
+  if @gaps.any(gap => gap.is_empty()) { return @leaves(catalog) }
+  singled_out = Set.of(@gaps.filter(gap => gap.size == 1).flat_map(gap => gap.keys()))
+  @leaves(catalog).filter(name => singled_out.has(name))
 }
 
 // A part of a set that worked is taken to work too.
 fn Search.works_without(self, catalog: Catalog, dropped: [Text]) -> Bool {
   lost = catalog.with_dependents(dropped)
-  @working.any(set => @failing.all(name => set.has(name) or lost.has(name)))
+  @gaps.any(gap => lost.has_all(gap))
 }
 
 // The optional features of the failing set that aren't there as a prerequisite, cheapest first.

@@ -1,6 +1,8 @@
 import random
 import ./catalog { Feature }
-import ./samples { Letter, Sample, allowed_sets, avoids, names, numbered_features, web_features }
+import ./samples {
+  Letter, Sample, allowed_sets, avoids, names, numbered_features, spelled, web_features,
+}
 
 // Searches to the end, with a peer that answers by the attempt's number and features. Returns the
 // verdict and the number of attempts.
@@ -119,6 +121,35 @@ test "whatever the peer answers, a search ends, and blames one or two optional f
   catalog = Catalog(sample.features())
   if catalog.everything == catalog.minimum { return }
   follow_every_answer(catalog, Search(catalog, catalog.everything, 1), 20)
+}
+
+// The plain version, which looks at every set that has worked.
+fn has_worked_without(search: Search, catalog: Catalog, dropped: [Text]) -> Bool {
+  search.working.any(set => set.has_all(catalog.without(search.failing, dropped)))
+}
+
+test "the gaps say what the working sets do, whatever the answers, and after a restore" (
+  sample: Sample,
+  answers: List<Bool>,
+  extra: List<Letter>,
+) {
+  catalog = Catalog(sample.features())
+  var search = Search(catalog, catalog.everything, 1)
+  for worked in [true, false][..] + answers {
+    if search.record(catalog, worked) is not :undecided { return }
+
+    // An edited text can say that any set has worked.
+    var saved = search.save()
+    saved.working.push(catalog.completed(spelled(extra)))
+    for known in [search, Search.restore(saved, catalog, 1) else search] {
+      expect known.guilty(catalog)
+        == known.leaves(catalog).filter(name => has_worked_without(known, catalog, [name]))
+      for set in allowed_sets(sample.features()) {
+        dropped = catalog.everything.difference(set).keys()
+        expect known.works_without(catalog, dropped) == has_worked_without(known, catalog, dropped)
+      }
+    }
+  }
 }
 
 test "the blame rules out just the sets that one fault breaks" (
