@@ -288,6 +288,10 @@ pub fn Peer.report(
   claim blames_fairly(old @blames, @blames, catalog, attempt, outcome)
 
   spec report = Report { before: old self, options, attempt, outcome, attempt_count, now }
+  claim if (old self).is_within(options, attempt_count) and attempt.number <= attempt_count {
+    @is_within(options, attempt_count)
+  }
+
   claim report.keeps_rules(self, catalog) by {
     prove report.settles_retest(self, catalog)
     prove report.doubles_waits(self)
@@ -326,6 +330,10 @@ fn Peer.report_best(
   claim @is_valid(catalog)
   claim @blames.size == old @blames.size
   claim every i, blame in old @blames { @blames[i].continues(blame) }
+  claim every now: MonotonicTime {
+    report = Report { before: old self, options, attempt, outcome, attempt_count, now }
+    if attempt.purpose is :best { report.doubles_waits(self) and report.tracks_lifts(self) }
+  }
 
   if outcome is :worked {
     @lifts.retain((_, lift) => attempt.number <= lift.attempt_count)
@@ -362,6 +370,14 @@ fn Peer.report_probe(
   claim @is_valid(catalog)
   claim keeps_blame(old @blames, @blames, attempt, outcome)
   claim blames_fairly(old @blames, @blames, catalog, attempt, outcome)
+  claim every attempt_count: Int {
+    report = Report { before: old self, options, attempt, outcome, attempt_count, now }
+    if attempt.is_step() {
+      report.tracks_stopgap(self)
+        and report.blames_by_current_baseline(self)
+        and report.blames_what_failed(self)
+    }
+  }
 
   handout = @handout else return
   if attempt.number < handout.first_number or @search?.probe != attempt.features { return }
@@ -398,6 +414,12 @@ fn Peer.report_retest(
   claim keeps_blame(old @blames, @blames, attempt, outcome)
   claim keeps_combinations(old @blames, @blames, attempt, outcome)
   claim blames_fairly(old @blames, @blames, catalog, attempt, outcome)
+  claim every options: Options {
+    report = Report { before: old self, options, attempt, outcome, attempt_count, now }
+    if attempt.purpose is :retest(_) {
+      report.settles_retest(self, catalog) and report.tracks_lifts(self)
+    }
+  }
 
   index = @blames.find_where(blame => attempt.purpose == :retest(blame.features)) else return
   if attempt.number <= @blames[index].last_attempt { return }
