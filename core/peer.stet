@@ -268,8 +268,13 @@ fn Blame.is_explained(self, blames: [Blame]) -> Bool {
   })
 }
 
+// What holds up a retest comes later in the list, so this starts from the end.
 fn avoids_others(set: Names, blames: [Blame], index: Int) -> Bool {
-  every other, blame in blames { other == index or not set.has_all(blame.features) }
+  for other, blame in reverse blames {
+    if other != index and set.has_all(blame.features) { return false }
+  }
+
+  true
 }
 
 pub fn Peer.report(
