@@ -26,8 +26,8 @@ None.
 13. Later versions of the package can read a saved text.
 14. Blaming a feature for one peer changes nothing for another, and a call that's refused changes
     nothing at all.
-15. A program that never blames a feature itself behaves as it did before it could, except where
-    a rule below has changed a retest or a wait for every program.
+15. A program that never blames a feature itself behaves as it did before it could, apart from the
+    rules below on retests that give way, overlap or pass the limit on groups.
 
 ## Other rules
 The owner has settled these:
@@ -53,8 +53,8 @@ The owner has settled these:
 - An attempt should be reported to the Fallback that proposed it. Another's is ignored if its number
   gives it away, and is otherwise taken for one of this Fallback's own.
 - README.md's limits are accepted: a late failure after `forget`, the worst time for the best set,
-  the blame of innocent features by a peer that fails every second attempt, and the time and memory
-  that restoring can take.
+  the blame of innocent features by a peer that fails every second attempt, the time and memory that
+  restoring can take, and those under "Other limits".
 - I can blame a listed feature myself, at any time. Its combination is the feature, all that it
   needs and the bare minimum, and it waits `first_wait` from the time that I give. From then on it's
   like any other blame. The peer's other blames stay, with their waits.

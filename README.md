@@ -102,6 +102,22 @@ The best set is exact, and is worked out again in the call that changes the blam
 exponential time if many bad pairs overlap. The worst that we measured was 3 ms for 30 features,
 0.3 s for 64, and 15 s for 100 features with 390 bad pairs.
 
+## Other limits
+- A feature that takes the peer down past the next baseline is never blamed, since the bare minimum
+  fails too, and it goes on crashing the peer. Give the peer time to come back before your next
+  attempt, or call `blame` if you know the feature.
+- A retest has just the blamed combination, so a peer that insists on an optional feature can fail
+  another's every retest. Use a learner that requires that feature for such a peer.
+- A rate limit can fail every retest too. Retry a throttled attempt, and only report how that went.
+- A pair that stands for a group can be avoided although the third feature is out anyway. Calling
+  `forget` has the peer's faults learned afresh, which may give a better set.
+- Making a required feature optional reopens no blame, even where dropping it would now be better.
+  Call `forget` for each troubled peer after such an upgrade.
+- A client that runs daily spends about every second run on a retest, and fails it while a feature
+  is broken. Give it a higher `longest_wait`, such as 30 days.
+- A feature that only sometimes fails can go unblamed, or get others blamed. A higher
+  `confirmations` spares the others, but the surest remedy is to leave the feature out of your list.
+
 ## Blaming a feature yourself
 If a peer tells you what's wrong, `blame` saves you the search. You can call it at any time, even
 before your first attempt. Report the attempt as well, since that's how a retest's failure doubles
@@ -180,7 +196,8 @@ successes of 2m in the second row, the mean value was 131, and with a timeout of
 ## Restarts
 Save a learner as text, store that where you like, and restore it in a later run. The monotonic
 clock starts afresh with the machine, so both calls take the calendar time as well. This client,
-which is demo/short_lived.stet, makes one attempt in each run:
+which is demo/short_lived.stet, makes one attempt in each run. If runs are hours apart, raise
+`longest_wait`.
 
 ```stet
 import local/fallback { Fallback, Feature, InvalidSave, Outcome }
@@ -330,7 +347,7 @@ The proofs limit when a search can place blame, but they don't say that it finds
   on one of the bare minimum, and in few attempts. That's so even with an outage in the search, or
   reports out of order.
 - A search ends soon after its peer goes down, or is repaired, however many culprits it has found.
-- A search that singles out up to 200 features takes under 5 s, and makes a recorded run of proposals.
+- A long search among 200 features takes under 5 s, and makes a recorded run of proposals.
 - A suspect has to fail as often as `confirmations` says.
 - Of two sets with the same value, the best set or the stopgap is the one with more features.
 - A retest has the whole combination that failed, where other blame allows that.
