@@ -58,11 +58,11 @@ The owner has settled these:
 - I can blame a listed feature myself, at any time. Its combination is the feature, all that it
   needs and the bare minimum, and it waits `first_wait` from the time that I give. From then on it's
   like any other blame. The peer's other blames stay, with their waits.
+- That ends the peer's open search, with nothing else blamed, and late reports of its steps don't
+  bring it back. If the feature is already blamed by itself, nothing changes, and a search goes on.
 - If a retest lifts a blame that I placed, and I blame that feature again before any best set
   proposed since has worked, the new wait is instead twice the lifted one, up to `longest_wait`, and
   never shorter than it was. The peer stays troubled until such a best set works.
-- That ends the peer's open search, with nothing else blamed, and late reports of its steps don't
-  bring it back. If the feature is already blamed by itself, nothing changes, and a search goes on.
 - Blaming a name that isn't listed, or a feature of the bare minimum, is refused. Each has its own
   error, which gives the name. I may blame a feature while the peer is down.
 - Once a blame has failed a retest, a later retest may let one more attempt go first.

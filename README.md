@@ -77,7 +77,8 @@ the group is blamed in their place.
 So that groups don't pile up, that stops once a peer has as many as there are features. The
 exception is a pair whose group holds a smaller blamed combination, once that has failed five
 retests, which takes about five hours by default. So a partly repaired peer gets back what works.
-Those groups stay listed, and cost you nothing, until the smaller fault is repaired.
+That can add a group for each blamed pair. They stay listed, and cost you no feature, until the
+smaller fault is repaired and they can be retested.
 
 | Option | Default | Meaning |
 |-|-|-|
@@ -256,7 +257,8 @@ If your features or options have changed:
 - Open searches are dropped, with nothing blamed, unless all that has changed is the order of
   features or prerequisites.
 
-There are three limits:
+There are four limits:
+- An earlier version of this package may refuse a text of this one's as `:damaged`.
 - A calendar that jumps forward between a save and its restore brings retests early.
 - Saves from several processes aren't merged. If they share a file, the last one wins.
 - Restoring works out each peer's best set again, at the cost given above. So a text that's been
@@ -318,8 +320,8 @@ and core/restart.stet spell out their terms.
   works. That the mark lasts from one report to the next is only tested.
 - Outside a search, a retest that's due is offered, and the one that's been due longest goes first.
   It's only held back while it can't be tried without other blame, or by the limit on groups above,
-  or for one attempt at the best set. That one goes first just if a retest has come since the last,
-  or the blame has failed a retest and none has yet gone ahead of a retest that was ready.
+  or for one attempt at the best set. That attempt goes between two retests, and before a retest of
+  a blame that has failed one, unless one has already gone ahead since the last retest.
 - A retest of the whole combination that works lifts its blame, unless the retest is stale. Nothing
   else but `forget`, or a restore, can take the blame off a combination.
 - A retest is stale if it's older than the blame, or no newer than a retest of it that failed, or

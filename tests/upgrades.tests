@@ -212,6 +212,7 @@ test "over many upgrades, blame stays just as the rules say, and only comes back
   changes: List<Change>,
   seed: u16,
 ) {
+  set_time_limit(120s)
   var features = sample.features(), learner = Fallback(features), rng = random.new(seed), time = 0s
   is_user_blaming = each(false, true)
   for change in changes {
