@@ -34,8 +34,8 @@ The owner has settled these:
 - A fault of three or more features is blamed on its cheapest pair, and on the whole group once that
   pair has passed a retest alone.
 - "Known to be bad" means blamed. Until then a set that has failed may be proposed again.
-- However much has been blamed before, a partly repaired peer gets its working features back. Blamed
-  groups mustn't pile up.
+- However much has been blamed before, a partly repaired peer gets its working features back. The
+  exception is the accepted limit on a pair that stands for a group. Blamed groups mustn't pile up.
 - A retest that was proposed before the wait last doubled doesn't double it again.
 - Expiry only makes a retest due. It takes a retest that works to lift the blame.
 - The report that decides a baseline step says whether the peer is up, even if the bare minimum goes
