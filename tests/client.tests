@@ -39,3 +39,25 @@ pub fn blamed(learner: Fallback) -> List<Names> {
 pub fn dropped(set: Names) -> Names {
   Set.of(web_features().map(feature => feature.name)).difference(set)
 }
+
+pub const day = 1440  // In minutes.
+
+// Makes and reports an attempt each minute, with a peer that no list of faults need describe.
+pub fn each_minute(
+  edit learner: Fallback,
+  from: Int,
+  until: Int,
+  works: fn(Names) -> Bool,
+) -> List<Attempt> {
+  List.filled_by(until - from, i => {
+    now = start + 1m * (from + i)
+    attempt = learner.propose(peer, now)
+    learner.report(attempt, if works(attempt.features) { :worked } else { :failed }, now)
+    attempt
+  })
+}
+
+pub fn last_best(attempts: [Attempt]) -> Names {
+  attempts.last_where(attempt => attempt.purpose is :best)?.features
+    else panic("no best set was proposed")
+}

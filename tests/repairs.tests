@@ -3,33 +3,17 @@
 import fallback { Fallback, Feature, Options }
 import json
 import random
-import /core/catalog { Names }
 import /core/samples { avoids, is_best, names, numbered_features, score }
 import /core/snapshot { Snapshot }
-import ./client { peer, start, today }
-
-const day = 1440
-
-// Makes an attempt each minute, and returns the last best set.
-fn run(edit learner: Fallback, from: Int, until: Int, works: fn(Names) -> Bool) -> Names {
-  var best = names([])
-  for minute in from..until {
-    now = start + 1m * minute
-    attempt = learner.propose(peer, now)
-    learner.report(attempt, if works(attempt.features) { :worked } else { :failed }, now)
-    if attempt.purpose is :best { best = attempt.features }
-  }
-
-  best
-}
+import ./client { day, each_minute, last_best, peer, start, today }
 
 test "a peer that took two features gets all back but the one that's still broken" {
   (count, value) = each((6, 15), (12, 66))
   features = numbered_features(count)
   broken = features[count - 1].name
   var learner = Fallback(features)
-  _ = run(edit learner, 0, day, set => set.size <= 2)
-  best = run(edit learner, day, 8 * day, set => not set.has(broken))
+  _ = each_minute(edit learner, 0, day, set => set.size <= 2)
+  best = last_best(each_minute(edit learner, day, 8 * day, set => not set.has(broken)))
   expect score(features, best) == (value, count - 1)
 }
 
@@ -38,16 +22,17 @@ test "so does one that took any few, whichever feature is still broken" {
   limit = each(1..=4)
   faults = [names([features[each(0..8)].name])]
   var learner = Fallback(features)
-  _ = run(edit learner, 0, day, set => set.size <= limit)
-  expect is_best(features, faults, run(edit learner, day, 8 * day, set => avoids(set, faults)))
+  _ = each_minute(edit learner, 0, day, set => set.size <= limit)
+  attempts = each_minute(edit learner, day, 8 * day, set => avoids(set, faults))
+  expect is_best(features, faults, last_best(attempts))
 }
 
 test "a learner that an earlier version left at the limit recovers too, over restarts" {
   // With waits of a day it's still at the limit when it's saved. That version counted no failures.
   features = numbered_features(12)
   var learner = Fallback(features, Options { first_wait: 24h })
-  _ = run(edit learner, 0, 3 * day, set => set.size <= 2)
-  _ = run(edit learner, 3 * day, 5 * day, set => not set.has("f11"))
+  _ = each_minute(edit learner, 0, 3 * day, set => set.size <= 2)
+  _ = each_minute(edit learner, 3 * day, 5 * day, set => not set.has("f11"))
   var saved = Snapshot.read(learner.save(start + 24h * 5, today))
   edit known = saved.peers.get(peer) else panic("it's troubled")
   expect known.blames.count(blame => blame.features.size > 2) == 12
@@ -56,7 +41,8 @@ test "a learner that an earlier version left at the limit recovers too, over res
   var text = json.encode(saved), best = names([])
   for days in 5..12 {
     learner = Fallback.restore(text, features, start + 24h * days, today, saved.options)
-    best = run(edit learner, days * day, (days + 1) * day, set => not set.has("f11"))
+    attempts = each_minute(edit learner, days * day, (days + 1) * day, set => not set.has("f11"))
+    best = last_best(attempts)
     text = learner.save(start + 24h * (days + 1), today)
   }
 
@@ -81,15 +67,15 @@ test "whatever was blamed before, all that works comes back once the rest is bla
   var learner = Fallback(features, Options { longest_wait: 1h })
   for round in 0..2 {
     limit = 1 + rng.below(4)
-    _ = run(edit learner, 2 * round * day, (2 * round + 1) * day, set => set.size <= limit)
+    repaired_at = (2 * round + 1) * day
+    _ = each_minute(edit learner, repaired_at - day, repaired_at, set => set.size <= limit)
 
     // A feature that other blame keeps out of the best set is never searched for.
     broken = List.filled_by(1 + rng.below(2), _ => features[rng.below(features.size)].name)
-    for name in broken { learner.blame(peer, name, start + 24h * (2 * round + 1)) }
+    for name in broken { learner.blame(peer, name, start + 1m * repaired_at) }
     faults = broken.map(name => names([name]))
-    best =
-      run(edit learner, (2 * round + 1) * day, (2 * round + 2) * day, set => avoids(set, faults))
-    expect is_best(features, faults, best)
+    attempts = each_minute(edit learner, repaired_at, repaired_at + day, set => avoids(set, faults))
+    expect is_best(features, faults, last_best(attempts))
   }
 }
 
@@ -101,7 +87,7 @@ test "groups don't pile up for a peer that stays as it is, even on a lossy link"
   loss_percent = rng.below(11)
   var learner = Fallback(features, Options { longest_wait: 1h })
   for hour in 0..48 {
-    _ = run(edit learner, 60 * hour, 60 * (hour + 1), set => {
+    _ = each_minute(edit learner, 60 * hour, 60 * (hour + 1), set => {
       set.size <= limit and rng.below(100) >= loss_percent
     })
 
