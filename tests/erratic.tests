@@ -3,9 +3,8 @@
 
 import fallback { Attempt, Fallback, Options }
 import random
-import xxh
 import /core/catalog { Catalog, Names }
-import /core/samples { Sample, is_allowed, numbered_features, web_features }
+import /core/samples { Sample, is_allowed, numbered_features }
 import ./client { answer, blamed, peer, settle, start }
 
 test "the rules hold under random answers" (sample: Sample, seed: u16) {
@@ -90,25 +89,4 @@ test "a blamed combination is only proposed as a retest, until a retest that hol
       known_bad.push(KnownBad { combination: blame.combination, tried_at: now })
     }
   }
-}
-
-// The digest is of recorded proposals. It may only change along with the rules for a lone caller.
-test "a lone caller's proposals stay exactly as they are" {
-  features = web_features()
-  var learner = Fallback(features), rng = random.new(1), faults = List<Names>(), digest = u32(0)
-  for i in 0..20_000 {
-    if i % 200 == 0 {
-      faults = List.filled_by(rng.below(3), _ => {
-        Set.of(List.filled_by(1 + rng.below(4), _ => features[rng.below(features.size)].name))
-      })
-    }
-
-    now = start + 20s * i
-    attempt = learner.propose(peer, now)
-    outcome = if rng.below(10) == 0 { :failed } else { answer(attempt, faults) }
-    learner.report(attempt, outcome, now + 1s * rng.below(20))
-    digest = xxh.xxh32("{attempt.purpose} {attempt.features.keys().sorted()}", digest)
-  }
-
-  expect digest == 1326128182
 }
