@@ -1,5 +1,6 @@
 // What's known about one peer, and what to attempt with it next.
 
+part peer/attempt, peer/blame, peer/options
 part recovery, restart, rules
 
 import time { Seconds }
@@ -8,102 +9,8 @@ import ./choice
 import ./search { Confirmations, Search }
 import ./snapshot { InvalidSave, SavedBlame, SavedHandout, SavedPeer, Snapshot }
 
-pub type Purpose =
-  | best           // The most valuable set that isn't known to be bad.
-  | baseline       // The bare minimum, to see whether the peer is up.
-  | probe          // A step in finding what broke.
-  | stopgap        // The most valuable step that has worked, while another caller has the next.
-  | retest(Names)  // These features are known to be bad, but may have been repaired.
-
-// A set of features to try with a peer.
-pub type Attempt {
-  pub readonly peer: Text,
-  pub readonly features: Names,
-  pub readonly purpose: Purpose,
-  number: Int,
-  time: MonotonicTime,
-  is_during_search: Bool,
-}
-
 // A call for an attempt. Calls are numbered in order, which shows when a report is out of date.
 pub data Request { number: Int, time: MonotonicTime }
-
-// Whether an attempt is from before this Fallback was restored, or can only have come from another.
-// If a higher number were remembered, this one's retests would look out of date, and blame would
-// outlast a repair.
-pub fn is_foreign(attempt: Attempt, earlier_count: Int, attempt_count: Int) -> Bool {
-  not (earlier_count < attempt.number <= attempt_count)
-}
-
-pub type Outcome = worked | failed
-
-pub type Wait = Seconds where it > 0s
-
-pub data Options {
-  // How long new blame waits for its retest.
-  first_wait: Wait = 10m,
-
-  // The wait doubles each time that a retest confirms the blame, until it reaches this. It never
-  // shrinks, so a first wait that's longer than this stays as it is.
-  longest_wait: Wait = 24h,
-
-  // How long a search waits for a step's report, before it gives the step to one more caller.
-  report_timeout: Wait = 10s,
-
-  // How many more times a suspect has to fail, once it's found. Each one costs two attempts, and
-  // makes it less likely that chance failures get a feature blamed.
-  confirmations: Confirmations = 2,
-}
-
-fn Options.doubled(self, wait: Wait) -> Wait { max(wait, min(wait * 2, @longest_wait)) }
-
-type HeadStart = Duration where it >= 0s
-
-pub type Blame {
-  // A feature that breaks, or a pair that breaks together. A pair may stand for a larger group,
-  // which takes its place if the pair passes a retest alone.
-  pub readonly features: Names,
-
-  // The smallest whole set that was seen to fail, or that has the feature which the user blamed.
-  // The bare minimum may have grown since.
-  pub readonly combination: Names,
-
-  // The feature that the user named, unless a search placed this.
-  named: Text? = none,
-
-  // The waiting period, which starts when the blame is placed, and again with each retest.
-  pub readonly wait: Wait,
-  pub readonly waiting_since: MonotonicTime,
-
-  // A restored wait may have started before the earliest MonotonicTime. This is by how much.
-  head_start: HeadStart = 0s,
-
-  // Its retest has failed, but an outage may be why. The next attempt at the best set will tell.
-  has_failed_retest: Bool = false,
-
-  // How many attempts had been made when the wait last doubled. Those can't double it again. This
-  // isn't saved, since a restored learner ignores them all.
-  doubled_at: Int = 0,
-
-  // How many of its retests have failed in all.
-  failure_count: Int = 0,
-
-  // The number of the last attempt that it has learned from.
-  last_attempt: Int,
-}
-
-pub fn Blame.is_due(self, now: MonotonicTime) -> Bool { @waited(now) >= @wait }
-
-// Once a retest has failed, each later one lets an attempt at the best set go first. A wait tends
-// to end in a pause, and the attempt after a pause may always fail, as on a stale connection.
-fn Blame.gives_way(self) -> Bool { @failure_count > 0 }
-
-fn Blame.waited(self, now: MonotonicTime) -> Duration { now - @waiting_since + @head_start }
-
-fn Blame.set_waited(edit self, now: MonotonicTime, waited: Duration) {
-  @waiting_since = now - waited
-  @head_start = max(waited - (now - @waiting_since), 0s)
-}
 
 // A peer is down from when the bare minimum fails, until a later attempt works. The number is that
 // of the attempt which showed it.

@@ -153,8 +153,6 @@ fn restore_lifts(
   lifts
 }
 
-fn Options.fitted(self, wait: Wait) -> Wait { max(@first_wait, min(wait, @longest_wait)) }
-
 fn Restart.is_possible(self, blame: SavedBlame, older: [SavedBlame]) -> Bool {
   not @before.minimum.has_all(blame.features)
     and blame.combination.has_all(blame.features)
