@@ -1,6 +1,6 @@
 // What's known about one peer, and what to attempt with it next.
 
-part peer/attempt, peer/blame, peer/options
+part peer/attempt, peer/blame, peer/groups, peer/options, peer/retesting
 part recovery, restart, rules
 
 import time { Seconds }
@@ -111,77 +111,6 @@ fn Peer.hand_out(
   }
 
   (:best, @best)
-}
-
-// Picks the blame that's been due for longest, so that each gets its turn. Returns its index, and
-// the set to attempt.
-fn next_retest(catalog: Catalog, blames: [Blame], now: MonotonicTime) -> (Int, Names)? {
-  proved require are_valid(catalog, blames)
-  claim if result is some((index, set)) {
-    0 <= index < blames.size
-      and blames[index].is_due(now)
-      and isolates(catalog, set, blames, index)
-      and is_first_due(catalog, blames, index, now)
-  } else {
-    none_is_ready(catalog, blames, now)
-  }
-
-  claim if result is none and blames.last() is some(last) { last.age(now) < last.wait }
-
-  due = List.filled_by(blames.size, index => index).filter(index => blames[index].is_due(now))
-  for index in due.sorted_by(each => blames[each].wait - blames[each].waited(now)) {
-    if retest_set(catalog, blames, index) is some(features) { return (index, features) }
-  }
-
-  none
-}
-
-// A retest holds no other blame, which would get past its own wait and spoil the answer.
-fn retest_set(catalog: Catalog, blames: [Blame], index: Int) -> Names? {
-  proved require are_valid(catalog, blames)
-  claim if result is some(set) {
-    isolates(catalog, set, blames, index)
-  } else {
-    index != blames.size - 1 and every set: Names { not isolates(catalog, set, blames, index) }
-  }
-
-  blame = blames[index]
-  whole = blame.combination.union(catalog.minimum)
-  if avoids_others(whole, blames, index) { return whole }
-
-  // A pair that needed a third feature to fail can come back alone, once the third is ruled out.
-  if not has_room_for_group(catalog, blames) and not blame.is_explained(blames) { return none }
-  alone = catalog.completed(blame.features)
-  if avoids_others(alone, blames, index) { alone } else { none }
-}
-
-// A peer that takes only a few features at once has exponentially many bad groups. So it's allowed
-// as many as there are features, and then its pairs go on standing for the rest.
-fn has_room_for_group(catalog: Catalog, blames: [Blame]) -> Bool {
-  blames.count(blame => blame.features.size > 2) < catalog.features.size
-}
-
-// On a lossy link, chance gets features blamed, and makes some of their retests fail. With fewer
-// failures than this, such blames would let groups pile up.
-const convincing_failures = 5
-
-// Whether a smaller part of its combination is bad by itself. That takes a change in the peer, and
-// no search finds more such combinations while the part is blamed. So these need no limit.
-fn Blame.is_explained(self, blames: [Blame]) -> Bool {
-  blames.any(other => {
-    other.failure_count >= convincing_failures
-      and other.combination.size < @combination.size
-      and @combination.has_all(other.combination)
-  })
-}
-
-// What holds up a retest comes later in the list, so this starts from the end.
-fn avoids_others(set: Names, blames: [Blame], index: Int) -> Bool {
-  for other, blame in reverse blames {
-    if other != index and set.has_all(blame.features) { return false }
-  }
-
-  true
 }
 
 pub fn Peer.report(
@@ -311,59 +240,6 @@ fn Peer.report_probe(
       @best = best_set(catalog, @blames)
     }
   }
-}
-
-fn Peer.report_retest(
-  edit self,
-  catalog: Catalog,
-  attempt: Attempt,
-  outcome: Outcome,
-  attempt_count: Int,
-  now: MonotonicTime,
-) {
-  proved require @is_valid(catalog)
-  claim @is_valid(catalog)
-  claim keeps_blame(old @blames, @blames, attempt, outcome)
-  claim keeps_combinations(old @blames, @blames, attempt, outcome)
-  claim blames_fairly(old @blames, @blames, catalog, attempt, outcome)
-  claim every options: Options {
-    report = Report { before: old self, options, attempt, outcome, attempt_count, now }
-    if attempt.purpose is :retest(_) {
-      report.settles_retest(self, catalog) and report.tracks_lifts(self)
-    }
-  }
-
-  index = @blames.find_where(blame => attempt.purpose == :retest(blame.features)) else return
-  if attempt.number <= @blames[index].last_attempt { return }
-
-  match outcome {
-    :worked => {
-      if attempt.features.has_all(@blames[index].combination) {
-        lifted = @blames.remove(index)
-        if lifted.named is some(name) { @lifts[name] = Lift { wait: lifted.wait, attempt_count } }
-      } else {
-        @blames[index].widen(catalog, attempt)
-      }
-
-      @best = best_set(catalog, @blames)
-    }
-    :failed => {
-      edit blame = @blames[index]
-      blame.has_failed_retest = attempt.number > blame.doubled_at
-      blame.failure_count += 1
-      blame.last_attempt = attempt.number
-      blame.set_waited(max(blame.waiting_since, now), 0s)
-    }
-  }
-}
-
-// Clears a pair that has worked alone. Its whole combination is still known to be bad.
-fn Blame.widen(edit self, catalog: Catalog, retest: Attempt) {
-  @features.add_all(@combination.difference(catalog.minimum))
-
-  // The retest restarted the wait without trying the combination, which has to stay due.
-  @has_failed_retest = false
-  if @waiting_since == retest.time { @set_waited(retest.time, @wait) }
 }
 
 // Takes the user's word that an optional feature breaks.

@@ -1,0 +1,98 @@
+// Which blame to retest, with which set, and what its report settles.
+
+part of peer
+
+// Picks the blame that's been due for longest, so that each gets its turn. Returns its index, and
+// the set to attempt.
+fn next_retest(catalog: Catalog, blames: [Blame], now: MonotonicTime) -> (Int, Names)? {
+  proved require are_valid(catalog, blames)
+  claim if result is some((index, set)) {
+    0 <= index < blames.size
+      and blames[index].is_due(now)
+      and isolates(catalog, set, blames, index)
+      and is_first_due(catalog, blames, index, now)
+  } else {
+    none_is_ready(catalog, blames, now)
+  }
+
+  claim if result is none and blames.last() is some(last) { last.age(now) < last.wait }
+
+  due = List.filled_by(blames.size, index => index).filter(index => blames[index].is_due(now))
+  for index in due.sorted_by(each => blames[each].wait - blames[each].waited(now)) {
+    if retest_set(catalog, blames, index) is some(features) { return (index, features) }
+  }
+
+  none
+}
+
+// A retest holds no other blame, which would get past its own wait and spoil the answer.
+fn retest_set(catalog: Catalog, blames: [Blame], index: Int) -> Names? {
+  proved require are_valid(catalog, blames)
+  claim if result is some(set) {
+    isolates(catalog, set, blames, index)
+  } else {
+    index != blames.size - 1 and every set: Names { not isolates(catalog, set, blames, index) }
+  }
+
+  blame = blames[index]
+  whole = blame.combination.union(catalog.minimum)
+  if avoids_others(whole, blames, index) { return whole }
+
+  // A pair that needed a third feature to fail can come back alone, once the third is ruled out.
+  if not has_room_for_group(catalog, blames) and not blame.is_explained(blames) { return none }
+  alone = catalog.completed(blame.features)
+  if avoids_others(alone, blames, index) { alone } else { none }
+}
+
+// What holds up a retest comes later in the list, so this starts from the end.
+fn avoids_others(set: Names, blames: [Blame], index: Int) -> Bool {
+  for other, blame in reverse blames {
+    if other != index and set.has_all(blame.features) { return false }
+  }
+
+  true
+}
+
+fn Peer.report_retest(
+  edit self,
+  catalog: Catalog,
+  attempt: Attempt,
+  outcome: Outcome,
+  attempt_count: Int,
+  now: MonotonicTime,
+) {
+  proved require @is_valid(catalog)
+  claim @is_valid(catalog)
+  claim keeps_blame(old @blames, @blames, attempt, outcome)
+  claim keeps_combinations(old @blames, @blames, attempt, outcome)
+  claim blames_fairly(old @blames, @blames, catalog, attempt, outcome)
+  claim every options: Options {
+    report = Report { before: old self, options, attempt, outcome, attempt_count, now }
+    if attempt.purpose is :retest(_) {
+      report.settles_retest(self, catalog) and report.tracks_lifts(self)
+    }
+  }
+
+  index = @blames.find_where(blame => attempt.purpose == :retest(blame.features)) else return
+  if attempt.number <= @blames[index].last_attempt { return }
+
+  match outcome {
+    :worked => {
+      if attempt.features.has_all(@blames[index].combination) {
+        lifted = @blames.remove(index)
+        if lifted.named is some(name) { @lifts[name] = Lift { wait: lifted.wait, attempt_count } }
+      } else {
+        @blames[index].widen(catalog, attempt)
+      }
+
+      @best = best_set(catalog, @blames)
+    }
+    :failed => {
+      edit blame = @blames[index]
+      blame.has_failed_retest = attempt.number > blame.doubled_at
+      blame.failure_count += 1
+      blame.last_attempt = attempt.number
+      blame.set_waited(max(blame.waiting_since, now), 0s)
+    }
+  }
+}
