@@ -1,6 +1,7 @@
 // What's known about one peer, and what to attempt with it next.
 
-part peer/attempt, peer/blame, peer/groups, peer/options, peer/retesting
+part peer/attempt, peer/blame, peer/options
+part peer/blaming_by_hand, peer/groups, peer/retesting, peer/searching
 part recovery, restart, rules
 
 import time { Seconds }
@@ -15,15 +16,6 @@ pub data Request { number: Int, time: MonotonicTime }
 // A peer is down from when the bare minimum fails, until a later attempt works. The number is that
 // of the attempt which showed it.
 pub type Status = up_since(Int) | down_at(Int)
-
-// The number of the first attempt that was given a search's step, and the time of the last. If
-// that was in an earlier run, this has the time of the restore, and how long before that it was.
-data Handout { first_number: Int, last_time: MonotonicTime, head_start: Duration = 0s }
-
-fn Handout.waited(self, now: MonotonicTime) -> Duration { now - @last_time + @head_start }
-
-// The wait of a blame of the user's, and how many attempts had been made when a retest lifted it.
-data Lift { wait: Wait, attempt_count: Int }
 
 // Which goes first if a retest is ready.
 type Turn =
@@ -142,7 +134,7 @@ pub fn Peer.report(
 
   match attempt.purpose {
     :best => @report_best(catalog, options, attempt, outcome, attempt_count)
-    :baseline | :probe => @report_probe(catalog, options, attempt, outcome, now)
+    :baseline | :probe => @report_step(catalog, options, attempt, outcome, now)
     :stopgap => {}
     :retest(_) => @report_retest(catalog, attempt, outcome, attempt_count, now)
   }
@@ -197,113 +189,6 @@ fn Peer.report_best(
   if outcome is :failed and not attempt.is_during_search and @best != catalog.minimum {
     @search = Search(catalog, @best, options.confirmations)
   }
-}
-
-fn Peer.report_probe(
-  edit self,
-  catalog: Catalog,
-  options: Options,
-  attempt: Attempt,
-  outcome: Outcome,
-  now: MonotonicTime,
-) {
-  proved require @is_valid(catalog)
-  claim @is_valid(catalog)
-  claim keeps_blame(old @blames, @blames, attempt, outcome)
-  claim blames_fairly(old @blames, @blames, catalog, attempt, outcome)
-  claim every attempt_count: Int {
-    report = Report { before: old self, options, attempt, outcome, attempt_count, now }
-    if attempt.is_step() {
-      report.tracks_stopgap(self)
-        and report.blames_by_current_baseline(self)
-        and report.blames_what_failed(self)
-    }
-  }
-
-  handout = @handout else return
-  if attempt.number < handout.first_number or @search?.probe != attempt.features { return }
-
-  @handout = none
-  var search = @search.take() else panic("only a search has steps to hand out")
-  match search.record(catalog, outcome is :worked) {
-    :undecided => @search = search
-    :no_blame => {}
-    :blame(features) => {
-      @blames.push(Blame {
-        features,
-        combination: search.failing,
-        wait: options.first_wait,
-        waiting_since: now,
-        last_attempt: attempt.number,
-      })
-
-      @best = best_set(catalog, @blames)
-    }
-  }
-}
-
-// Takes the user's word that an optional feature breaks.
-pub fn Peer.blame(
-  edit self,
-  catalog: Catalog,
-  options: Options,
-  name: Text,
-  attempt_count: Int,
-  now: MonotonicTime,
-) {
-  proved require @is_valid(catalog)
-  proved require catalog.everything.has(name) and not catalog.minimum.has(name)
-  claim @is_valid(catalog) and not @is_healthy()
-
-  spec blaming = Blaming { before: old self, options, name, attempt_count, now }
-  claim blaming.keeps_rules(self, catalog)
-
-  features = Set.of([name])
-  combination = catalog.completed(features)
-  if @blames.any(blame => blame.singles_out(name, combination)) { return }
-
-  lift = @lifts.swap_remove(name)
-  wait = if lift is some(last) { options.doubled(last.wait) } else { options.first_wait }
-  index = place_for(catalog, @blames, name, combination)
-  @blames.insert(index, Blame {
-    features,
-    combination,
-    named: name,
-    wait,
-    waiting_since: now,
-    last_attempt: attempt_count,
-  })
-
-  prove identical(@blames.without(index), old @blames)
-  prove are_valid(catalog, @blames)
-
-  @best = best_set(catalog, @blames)
-  @search = none
-  @handout = none
-}
-
-// Whether this is the blame of just one feature, given the smallest set that has it. An edited text
-// may name its prerequisites here instead, and a second blame and this would block each other.
-fn Blame.singles_out(self, name: Text, smallest: Names) -> Bool {
-  @combination.has(name) and smallest.has_all(@features)
-}
-
-// A feature's retest has to wait for any blame on what it needs, so its own goes before those.
-fn place_for(catalog: Catalog, blames: [Blame], name: Text, smallest: Names) -> Int {
-  proved require are_valid(catalog, blames) and catalog.entails(name, smallest)
-  proved require every blame in blames { not blame.singles_out(name, smallest) }
-  claim 0 <= result <= blames.size
-  claim every at in 0..result { not smallest.has_all(blames[at].features) }
-  claim every at in result..blames.size { not blames[at].combination.has(name) }
-
-  index = blames.find_where(blame => smallest.has_all(blame.features)) else return blames.size
-
-  // A later combination that had the feature would hold the blame at `index` as well.
-  prove every at in index + 1..blames.size { not blames[at].combination.has(name) } by {
-    catalog.brings_along(blames[at].combination, name, smallest)
-  }
-
-  index
 }
 
 fn best_set(catalog: Catalog, blames: [Blame]) -> Names {

@@ -1,0 +1,52 @@
+// How a peer's callers share its search. The steps themselves are chosen by core/search.stet.
+
+part of peer
+
+// The number of the first attempt that was given a search's step, and the time of the last. If
+// that was in an earlier run, this has the time of the restore, and how long before that it was.
+data Handout { first_number: Int, last_time: MonotonicTime, head_start: Duration = 0s }
+
+fn Handout.waited(self, now: MonotonicTime) -> Duration { now - @last_time + @head_start }
+
+fn Peer.report_step(
+  edit self,
+  catalog: Catalog,
+  options: Options,
+  attempt: Attempt,
+  outcome: Outcome,
+  now: MonotonicTime,
+) {
+  proved require @is_valid(catalog)
+  claim @is_valid(catalog)
+  claim keeps_blame(old @blames, @blames, attempt, outcome)
+  claim blames_fairly(old @blames, @blames, catalog, attempt, outcome)
+  claim every attempt_count: Int {
+    report = Report { before: old self, options, attempt, outcome, attempt_count, now }
+    if attempt.is_step() {
+      report.tracks_stopgap(self)
+        and report.blames_by_current_baseline(self)
+        and report.blames_what_failed(self)
+    }
+  }
+
+  handout = @handout else return
+  if attempt.number < handout.first_number or @search?.probe != attempt.features { return }
+
+  @handout = none
+  var search = @search.take() else panic("only a search has steps to hand out")
+  match search.record(catalog, outcome is :worked) {
+    :undecided => @search = search
+    :no_blame => {}
+    :blame(features) => {
+      @blames.push(Blame {
+        features,
+        combination: search.failing,
+        wait: options.first_wait,
+        waiting_since: now,
+        last_attempt: attempt.number,
+      })
+
+      @best = best_set(catalog, @blames)
+    }
+  }
+}
