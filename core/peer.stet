@@ -1,7 +1,7 @@
 // What's known about one peer, and what to attempt with it next.
 
 part peer/attempt, peer/blame, peer/options
-part peer/blaming_by_hand, peer/groups, peer/retesting, peer/searching
+part peer/blaming_by_hand, peer/groups, peer/retesting, peer/searching, peer/turns
 part recovery, restart, rules
 
 import time { Seconds }
@@ -16,12 +16,6 @@ pub data Request { number: Int, time: MonotonicTime }
 // A peer is down from when the bare minimum fails, until a later attempt works. The number is that
 // of the attempt which showed it.
 pub type Status = up_since(Int) | down_at(Int)
-
-// Which goes first if a retest is ready.
-type Turn =
-  | best_set  // Retests never come twice in a row, or a client that seldom connects gets no other.
-  | either    // The retest does, unless it gives way.
-  | retest    // The best set has already gone ahead of one.
 
 pub type Peer {
   // A blame comes before any that can hold up its retest.
@@ -66,43 +60,15 @@ pub fn Peer.propose(
   claim proposal.keeps_rules(result, self, catalog)
 
   Request { number, time } = request
-  (purpose, features) = @hand_out(catalog, options, request)
-  Attempt { peer: name, features, purpose, number, time, is_during_search: @search is not none }
-}
-
-fn Peer.hand_out(
-  edit self,
-  catalog: Catalog,
-  options: Options,
-  request: Request,
-) -> (Purpose, Names) {
-  proved require @is_valid(catalog)
-
-  Request { number, time } = request
-  if @search is some(search) {
-    is_held = @handout is some(handout) and handout.waited(time) < options.report_timeout
-    if not is_held {
-      @handout = Handout { first_number: @handout?.first_number else number, last_time: time }
-      return (if search.is_at_baseline() { :baseline } else { :probe }, search.probe)
+  (purpose, features) = match @search {
+    none => @take_turn(catalog, time)
+    some(search) => share_search(search, edit @handout, options, request) else {
+      @turn = @turn.after_best_in_search()
+      (:best, @best)
     }
-
-    if search.stopgap is some(features) { return (:stopgap, features) }
-    if @turn is :best_set { @turn = :either }
-  } else if next_retest(catalog, @blames, time) is some((index, features)) {
-    if @turn is :retest or (@turn is :either and not @blames[index].gives_way()) {
-      @turn = :best_set
-
-      // Starting the wait now gives the retest to one caller, and repeats it if it's not reported.
-      @blames[index].set_waited(time, 0s)
-      return (:retest(@blames[index].features), features)
-    }
-
-    @turn = :retest
-  } else {
-    @turn = :either
   }
 
-  (:best, @best)
+  Attempt { peer: name, features, purpose, number, time, is_during_search: @search is not none }
 }
 
 pub fn Peer.report(

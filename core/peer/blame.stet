@@ -45,7 +45,3 @@ fn Blame.set_waited(edit self, now: MonotonicTime, waited: Duration) {
   @waiting_since = now - waited
   @head_start = max(waited - (now - @waiting_since), 0s)
 }
-
-// Once a retest has failed, each later one lets an attempt at the best set go first. A wait tends
-// to end in a pause, and the attempt after a pause may always fail, as on a stale connection.
-fn Blame.gives_way(self) -> Bool { @failure_count > 0 }

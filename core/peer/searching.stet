@@ -8,6 +8,24 @@ data Handout { first_number: Int, last_time: MonotonicTime, head_start: Duration
 
 fn Handout.waited(self, now: MonotonicTime) -> Duration { now - @last_time + @head_start }
 
+// Gives the caller the search's step, or its stopgap while another caller holds the step. Returns
+// none if there's no stopgap yet.
+fn share_search(
+  search: Search,
+  edit handout: Handout?,
+  options: Options,
+  request: Request,
+) -> (Purpose, Names)? {
+  Request { number, time } = request
+  if handout is some(held) and held.waited(time) < options.report_timeout {
+    return (:stopgap, try search.stopgap)
+  }
+
+  handout = Handout { first_number: handout?.first_number else number, last_time: time }
+  (if search.is_at_baseline() { :baseline } else { :probe }, search.probe)
+}
+
+// The first report of the current step moves the search on, and may end it with new blame.
 fn Peer.report_step(
   edit self,
   catalog: Catalog,
