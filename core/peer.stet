@@ -1,7 +1,7 @@
 // What's known about one peer, and what to attempt with it next.
 
 part peer/attempt, peer/blame, peer/options
-part peer/blaming_by_hand, peer/groups, peer/retesting, peer/searching, peer/turns
+part peer/blaming_by_hand, peer/doubling, peer/groups, peer/retesting, peer/searching, peer/turns
 part recovery, restart, rules
 
 import time { Seconds }
@@ -12,10 +12,6 @@ import ./snapshot { InvalidSave, SavedBlame, SavedHandout, SavedPeer, Snapshot }
 
 // A call for an attempt. Calls are numbered in order, which shows when a report is out of date.
 pub data Request { number: Int, time: MonotonicTime }
-
-// A peer is down from when the bare minimum fails, until a later attempt works. The number is that
-// of the attempt which showed it.
-pub type Status = up_since(Int) | down_at(Int)
 
 pub type Peer {
   // A blame comes before any that can hold up its retest.
@@ -99,62 +95,21 @@ pub fn Peer.report(
   }
 
   match attempt.purpose {
-    :best => @report_best(catalog, options, attempt, outcome, attempt_count)
+    :best => {
+      if outcome is :worked { @clear_lifts_before(attempt) }
+
+      // A set that's no longer the best says nothing more, and nor does one that a search is about.
+      if @search is none and attempt.features == @best {
+        @decide_doublings(options, attempt, outcome, attempt_count)
+        if outcome is :failed { @open_search(catalog, options, attempt) }
+      }
+    }
     :baseline | :probe => @report_step(catalog, options, attempt, outcome, now)
     :stopgap => {}
     :retest(_) => @report_retest(catalog, attempt, outcome, attempt_count, now)
   }
 
   @status = @status.after(catalog, attempt, outcome)
-}
-
-fn Status.after(self, catalog: Catalog, attempt: Attempt, outcome: Outcome) -> Status {
-  match (self, outcome) {
-    (:up_since(number) | :down_at(number), _) if attempt.number <= number => self
-    (:down_at(_), :worked) => :up_since(attempt.number)
-    (_, :failed) if attempt.features == catalog.minimum => :down_at(attempt.number)
-    else => self
-  }
-}
-
-fn Peer.report_best(
-  edit self,
-  catalog: Catalog,
-  options: Options,
-  attempt: Attempt,
-  outcome: Outcome,
-  attempt_count: Int,
-) {
-  proved require @is_valid(catalog)
-  claim @is_valid(catalog)
-  claim @blames.size == old @blames.size
-  claim every i, blame in old @blames { @blames[i].continues(blame) }
-  claim every now: MonotonicTime {
-    report = Report { before: old self, options, attempt, outcome, attempt_count, now }
-    if attempt.purpose is :best { report.doubles_waits(self) and report.tracks_lifts(self) }
-  }
-
-  if outcome is :worked {
-    @lifts.retain((_, lift) => attempt.number <= lift.attempt_count)
-  }
-
-  if @search is not none or attempt.features != @best { return }
-
-  for edit blame in @blames {
-    // An attempt from before the retest can't tell whether the peer was down for it.
-    if not blame.has_failed_retest or attempt.number < blame.last_attempt { continue }
-    blame.has_failed_retest = false
-    if outcome is :worked and @status is :up_since(number) and number < blame.last_attempt {
-      blame.wait = options.doubled(blame.wait)
-      blame.doubled_at = attempt_count
-    }
-  }
-
-  // In a crowd some attempt nearly always fails by chance. If one from the last search could open
-  // the next, there'd be no gap between them for a retest.
-  if outcome is :failed and not attempt.is_during_search and @best != catalog.minimum {
-    @search = Search(catalog, @best, options.confirmations)
-  }
 }
 
 fn best_set(catalog: Catalog, blames: [Blame]) -> Names {

@@ -5,6 +5,11 @@ part of peer
 // The wait of a blame of the user's, and how many attempts had been made when a retest lifted it.
 data Lift { wait: Wait, attempt_count: Int }
 
+// A best set that works shows that the blames lifted before it are really gone.
+fn Peer.clear_lifts_before(edit self, success: Attempt) {
+  @lifts.retain((_, lift) => success.number <= lift.attempt_count)
+}
+
 // Takes the user's word that an optional feature breaks.
 pub fn Peer.blame(
   edit self,

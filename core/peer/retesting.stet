@@ -53,6 +53,7 @@ fn avoids_others(set: Names, blames: [Blame], index: Int) -> Bool {
   true
 }
 
+// A retest that works lifts its blame, or widens it to a group. One that fails restarts the wait.
 fn Peer.report_retest(
   edit self,
   catalog: Catalog,

@@ -1,6 +1,15 @@
-// How a peer's callers share its search. The steps themselves are chosen by core/search.stet.
+// When a search opens, and how callers share it. core/search.stet chooses its steps.
 
 part of peer
+
+// Looks into a failure of the best set, unless there's nothing to drop.
+fn Peer.open_search(edit self, catalog: Catalog, options: Options, failure: Attempt) {
+  // In a crowd some attempt nearly always fails by chance. If one from the last search could open
+  // the next, there'd be no gap between them for a retest.
+  if failure.is_during_search or @best == catalog.minimum { return }
+
+  @search = Search(catalog, @best, options.confirmations)
+}
 
 // The number of the first attempt that was given a search's step, and the time of the last. If
 // that was in an earlier run, this has the time of the restore, and how long before that it was.
