@@ -1,7 +1,7 @@
 // What's known about one peer, and what to attempt with it next.
 
-part peer/attempt, peer/blame, peer/options
-part peer/blaming_by_hand, peer/doubling, peer/groups, peer/retesting, peer/searching, peer/turns
+part peer/attempt, peer/blame, peer/options, peer/retest_history, peer/status
+part peer/blaming_by_hand, peer/groups, peer/retesting, peer/searching, peer/turns
 part recovery, restart, rules
 
 import time { Seconds }

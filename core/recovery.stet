@@ -31,7 +31,7 @@ pub spec fn Peer.can_recover(self, options: Options, now: MonotonicTime) -> Bool
 
 spec fn Blame.stays_due(self, options: Options, now: MonotonicTime) -> Bool {
   waited = @age(now)
-  waited >= @wait and (not @has_failed_retest or waited >= options.longest_wait)
+  waited >= @wait and (@history.doubling is not :pending or waited >= options.longest_wait)
 }
 
 pub proof fn success_makes_progress(

@@ -10,22 +10,30 @@ pub fn Peer.save(self, now: MonotonicTime) -> SavedPeer {
     search: @search.map(search => search.save()),
     status: @status,
     handout: @handout.map(handout => handout.save(now)),
+
+    // The first version had only two turns, and saved them as this flag. Its texts have to stay
+    // readable, so the third turn has a flag of its own.
     was_just_retested: @turn is :best_set,
     is_retest_next: @turn is :retest,
     lifted_waits: Map.of_pairs(@lifts.map((name, lift) => (name, lift.wait))),
   }
 }
 
+// The first version counted no failures, and only saved `has_failed_retest`, for a pending
+// doubling. That flag still stands for one failure, and `earlier_failures` has the rest. So an old
+// text keeps its one failure, and a new text with no others omits the field, which that version
+// would refuse.
 fn Blame.save(self, now: MonotonicTime) -> SavedBlame {
+  is_pending = @history.doubling is :pending
   SavedBlame {
     features: @features,
     combination: @combination,
     named: @named,
     wait: @wait,
     waited: @waited(now),
-    has_failed_retest: @has_failed_retest,
-    earlier_failures: @failure_count - (if @has_failed_retest { 1 } else { 0 }),
-    last_attempt: @last_attempt,
+    has_failed_retest: is_pending,
+    earlier_failures: @history.failure_count - (if is_pending { 1 } else { 0 }),
+    last_attempt: @history.stale_up_to,
   }
 }
 
@@ -86,13 +94,7 @@ pub fn Peer.restore(
   if number > restart.attempt_count { return none }
 
   blames = try restore_blames(saved.blames, catalog, options, restart)
-  turn: Turn = match (saved.was_just_retested, saved.is_retest_next) {
-    (true, false) => :best_set
-    (false, false) => :either
-    (false, true) => :retest
-    (true, true) => return none
-  }
-
+  turn = try restore_turn(saved.was_just_retested, saved.is_retest_next)
   lifts = try restore_lifts(saved.lifted_waits, catalog, options, restart)
   var known = Peer { best: best_set(catalog, blames), blames, lifts, status: saved.status, turn }
 
@@ -116,7 +118,7 @@ fn restore_blames(
   claim if result is some(blames) {
     are_valid(catalog, blames)
       and are_resumed(blames, saved, options, restart.now, restart.downtime)
-      and every blame in blames { blame.last_attempt <= restart.attempt_count }
+      and every blame in blames { blame.history.stale_up_to <= restart.attempt_count }
   }
 
   var blames = List<Blame>()
@@ -176,13 +178,29 @@ fn Blame.restore(saved: SavedBlame, options: Options, restart: Restart) -> Blame
     named: saved.named,
     wait: options.fitted(saved.wait),
     waiting_since: restart.now,
-    has_failed_retest: saved.has_failed_retest,
-    failure_count: saved.earlier_failures + (if saved.has_failed_retest { 1 } else { 0 }),
-    last_attempt: saved.last_attempt,
+    history: RetestHistory.restore(saved),
   }
 
   blame.set_waited(restart.now, saved.waited + restart.downtime)
   blame
+}
+
+// `Blame.save` says why the flag counts as a failure. A doubling that's done isn't saved, since
+// it's only about earlier attempts, and a restored learner ignores those.
+fn RetestHistory.restore(saved: SavedBlame) -> RetestHistory {
+  RetestHistory {
+    stale_up_to: saved.last_attempt,
+    failure_count: saved.earlier_failures + (if saved.has_failed_retest { 1 } else { 0 }),
+    doubling: if saved.has_failed_retest { :pending } else { :idle },
+  }
+}
+
+// `Peer.save` says why a turn is two flags.
+table restore_turn(was_just_retested: Bool, is_retest_next: Bool) -> Turn? {
+  true  | false => :best_set
+  false | false => :either
+  false | true  => :retest
+  true  | true  => none
 }
 
 fn Handout.restore(saved: SavedHandout, restart: Restart) -> Handout? {

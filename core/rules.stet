@@ -103,14 +103,14 @@ spec fn Report.times_new_blame(self, after: Peer) -> Bool {
           blame.wait == @options.first_wait
             and blame.waiting_since == @now
             and blame.head_start == 0s
-            and not blame.has_failed_retest
-            and blame.doubled_at == 0
-            and blame.failure_count == 0
+            and blame.history.is_blank()
             and blame.named is none
         }
       }
   }
 }
+
+spec fn RetestHistory.is_blank(self) -> Bool { @failure_count == 0 and @doubling is :idle }
 
 // A retest that works lifts its blame, or widens it if it left some of the combination out. One
 // that fails restarts its wait, which may then double if it hasn't since the retest was proposed.
@@ -121,7 +121,7 @@ spec fn Report.settles_retest(self, after: Peer, catalog: Catalog) -> Bool {
   index = @before.blames.find_where(blame => blame.features == features)
     else return identical(after.blames, @before.blames)
   blame = @before.blames[index]
-  if @attempt.number <= blame.last_attempt { return identical(after.blames, @before.blames) }
+  if @attempt.number <= blame.history.stale_up_to { return identical(after.blames, @before.blames) }
   if @outcome is :worked and @attempt.features.has_all(blame.combination) {
     return identical(after.blames, @before.blames.without(index))
   }
@@ -132,13 +132,16 @@ spec fn Report.settles_retest(self, after: Peer, catalog: Catalog) -> Bool {
       and identical(after.blames, @before.blames.with_item_at(index, wider))
   }
 
+  is_too_old = blame.history.doubling is :done_at(count) and @attempt.number <= count
   restarted = Blame {
     ..blame,
     waiting_since: max(blame.waiting_since, @now),
     head_start: 0s,
-    has_failed_retest: @attempt.number > blame.doubled_at,
-    failure_count: blame.failure_count + 1,
-    last_attempt: @attempt.number,
+    history: RetestHistory {
+      stale_up_to: @attempt.number,
+      failure_count: blame.history.failure_count + 1,
+      doubling: if is_too_old { blame.history.doubling } else { :pending },
+    },
   }
 
   identical(after.blames, @before.blames.with_item_at(index, restarted))
@@ -147,12 +150,18 @@ spec fn Report.settles_retest(self, after: Peer, catalog: Catalog) -> Bool {
 // Whether this blames every optional feature of an earlier blame's combination. It's due from the
 // time of the retest, unless its wait has restarted since.
 spec fn Blame.widens(self, earlier: Blame, catalog: Catalog, retest: Attempt) -> Bool {
+  doubling = earlier.history.doubling
+  history = RetestHistory {
+    ..earlier.history,
+    doubling: if doubling is :pending { :idle } else { doubling },
+  }
+
   identical(self, Blame {
     ..earlier,
     features: @features,
     waiting_since: @waiting_since,
     head_start: @head_start,
-    has_failed_retest: false,
+    history,
   })
     and (every name in @combination { @features.has(name) or catalog.minimum.has(name) })
     and if earlier.waiting_since == retest.time {
@@ -167,16 +176,24 @@ spec fn Blame.widens(self, earlier: Blame, catalog: Catalog, retest: Attempt) ->
 spec fn Report.doubles_waits(self, after: Peer) -> Bool {
   if @attempt.purpose is :best {
     after.blames.size == @before.blames.size and every i, blame in @before.blames {
-      decides =
-        @is_about_best() and blame.has_failed_retest and @attempt.number >= blame.last_attempt
-      was_up = @before.status is :up_since(number) and number < blame.last_attempt
+      RetestHistory { stale_up_to, doubling, .. } = blame.history
+      decides = @is_about_best() and doubling is :pending and @attempt.number >= stale_up_to
+      was_up = @before.status is :up_since(number) and number < stale_up_to
       confirms = decides and was_up and @outcome is :worked
       doubles = confirms and blame.wait < @options.longest_wait
       identical(after.blames[i], Blame {
         ..blame,
         wait: if doubles { min(blame.wait * 2, @options.longest_wait) } else { blame.wait },
-        has_failed_retest: blame.has_failed_retest and not decides,
-        doubled_at: if confirms { @attempt_count } else { blame.doubled_at },
+        history: RetestHistory {
+          ..blame.history,
+          doubling: if confirms {
+            :done_at(@attempt_count)
+          } else if decides {
+            :idle
+          } else {
+            doubling
+          },
+        },
       })
     }
   }
@@ -202,7 +219,7 @@ spec fn Report.lifted_blame(self) -> Blame? {
   index = try @before.blames.find_where(blame => @attempt.purpose == :retest(blame.features))
   blame = @before.blames[index]
   passes = @outcome is :worked and @attempt.features.has_all(blame.combination)
-  if passes and @attempt.number > blame.last_attempt { blame } else { none }
+  if passes and @attempt.number > blame.history.stale_up_to { blame } else { none }
 }
 
 spec fn Peer.has_other_lifts_of(self, before: Peer, name: Text) -> Bool {
@@ -342,7 +359,7 @@ spec fn Proposal.offers_retest(self, attempt: Attempt, catalog: Catalog) -> Bool
 
 // The best set goes between two retests, and before any retest of a blame that has failed one.
 spec fn Proposal.lets_best_go_first(self, blame: Blame) -> Bool {
-  @before.turn is :best_set or (blame.failure_count > 0 and @before.turn is not :retest)
+  @before.turn is :best_set or (blame.history.failure_count > 0 and @before.turn is not :retest)
 }
 
 // One blame can hold up another's retest, but nothing holds up the last in the list.
@@ -379,7 +396,7 @@ spec fn isolates(catalog: Catalog, set: Names, blames: [Blame], index: Int) -> B
   retested = blames.get(index) else return false
   has_room = blames.count(blame => blame.features.size > 2) < catalog.features.size
   has_bad_part = any part in blames {
-    part.failure_count >= 5
+    part.history.failure_count >= 5
       and part.combination.size < retested.combination.size
       and retested.combination.has_all(part.combination)
   }
@@ -485,10 +502,8 @@ spec fn Blaming.adds_blame(self, after: Peer, catalog: Catalog) -> Bool {
       and blame.wait == @new_wait()
       and blame.waiting_since == @now
       and blame.head_start == 0s
-      and not blame.has_failed_retest
-      and blame.doubled_at == 0
-      and blame.failure_count == 0
-      and blame.last_attempt == @attempt_count
+      and blame.history.is_blank()
+      and blame.history.stale_up_to == @attempt_count
   }
 }
 
@@ -542,7 +557,7 @@ pub spec fn Peer.is_valid(self, catalog: Catalog) -> Bool {
 pub spec fn Peer.is_within(self, options: Options, attempt_count: Int) -> Bool {
   (@handout?.first_number else attempt_count) <= attempt_count
     and (every blame in @blames {
-      options.allows(blame.wait) and blame.last_attempt <= attempt_count
+      options.allows(blame.wait) and blame.history.stale_up_to <= attempt_count
     })
     and every _, lift in @lifts {
       options.allows(lift.wait) and lift.attempt_count <= attempt_count

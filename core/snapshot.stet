@@ -62,7 +62,7 @@ pub data SavedBlame {
   named: Text? = none,
   wait: Wait,
   waited: Seconds,
-  has_failed_retest: Bool,
+  has_failed_retest: Bool,    // Whether a doubling is pending.
   earlier_failures: Int = 0,  // Its failed retests, apart from one for `has_failed_retest`.
   last_attempt: Int,
 }

@@ -22,19 +22,7 @@ pub type Blame {
 
   // A restored wait may have started before the earliest MonotonicTime. This is by how much.
   head_start: HeadStart = 0s,
-
-  // Its retest has failed, but an outage may be why. The next attempt at the best set will tell.
-  has_failed_retest: Bool = false,
-
-  // How many attempts had been made when the wait last doubled. Those can't double it again. This
-  // isn't saved, since a restored learner ignores them all.
-  doubled_at: Int = 0,
-
-  // How many of its retests have failed in all.
-  failure_count: Int = 0,
-
-  // The number of the last attempt that it has learned from.
-  last_attempt: Int,
+  history: RetestHistory,
 }
 
 pub fn Blame.is_due(self, now: MonotonicTime) -> Bool { @waited(now) >= @wait }

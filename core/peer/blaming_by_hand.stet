@@ -39,7 +39,7 @@ pub fn Peer.blame(
     named: name,
     wait,
     waiting_since: now,
-    last_attempt: attempt_count,
+    history: RetestHistory { stale_up_to: attempt_count },
   })
 
   prove identical(@blames.without(index), old @blames)

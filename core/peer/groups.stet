@@ -7,7 +7,7 @@ fn Blame.widen(edit self, catalog: Catalog, retest: Attempt) {
   @features.add_all(@combination.difference(catalog.minimum))
 
   // The retest restarted the wait without trying the combination, which has to stay due.
-  @has_failed_retest = false
+  @history.call_off_doubling()
   if @waiting_since == retest.time { @set_waited(retest.time, @wait) }
 }
 
@@ -25,7 +25,7 @@ const convincing_failures = 5
 // no search finds more such combinations while the part is blamed. So these need no limit.
 fn Blame.is_explained(self, blames: [Blame]) -> Bool {
   blames.any(other => {
-    other.failure_count >= convincing_failures
+    other.history.failure_count >= convincing_failures
       and other.combination.size < @combination.size
       and @combination.has_all(other.combination)
   })

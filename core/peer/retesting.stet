@@ -75,7 +75,7 @@ fn Peer.report_retest(
   }
 
   index = @blames.find_where(blame => attempt.purpose == :retest(blame.features)) else return
-  if attempt.number <= @blames[index].last_attempt { return }
+  if @blames[index].history.is_stale(attempt) { return }
 
   match outcome {
     :worked => {
@@ -90,10 +90,22 @@ fn Peer.report_retest(
     }
     :failed => {
       edit blame = @blames[index]
-      blame.has_failed_retest = attempt.number > blame.doubled_at
-      blame.failure_count += 1
-      blame.last_attempt = attempt.number
+      blame.history.add_failure(attempt)
       blame.set_waited(max(blame.waiting_since, now), 0s)
     }
+  }
+}
+
+// An attempt at the best set shows whether the retests that failed before it were a fair test.
+fn Peer.decide_doublings(
+  edit self,
+  options: Options,
+  best: Attempt,
+  outcome: Outcome,
+  attempt_count: Int,
+) {
+  for edit blame in @blames {
+    doubles = blame.history.decide_doubling(best, outcome, @status, attempt_count)
+    if doubles { blame.wait = options.doubled(blame.wait) }
   }
 }

@@ -70,7 +70,7 @@ fn Peer.report_step(
         combination: search.failing,
         wait: options.first_wait,
         waiting_since: now,
-        last_attempt: attempt.number,
+        history: RetestHistory { stale_up_to: attempt.number },
       })
 
       @best = best_set(catalog, @blames)

@@ -18,7 +18,7 @@ fn Turn.lets_retest_go(self, blame: Blame) -> Bool {
 
 // Once a retest has failed, each later one lets an attempt at the best set go first. A wait tends
 // to end in a pause, and the attempt after a pause may always fail, as on a stale connection.
-fn Blame.gives_way(self) -> Bool { @failure_count > 0 }
+fn Blame.gives_way(self) -> Bool { @history.has_failure() }
 
 // During a search, the best set can have its turn between two retests, but can't go ahead of one.
 fn Turn.after_best_in_search(self) -> Turn {
