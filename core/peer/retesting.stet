@@ -104,6 +104,13 @@ fn Peer.decide_doublings(
   outcome: Outcome,
   attempt_count: Int,
 ) {
+  claim @blames.size == old @blames.size
+  claim every i, blame in old @blames { @blames[i].continues(blame) }
+  claim every now: MonotonicTime {
+    report = Report { before: old self, options, attempt: best, outcome, attempt_count, now }
+    if report.is_about_best() { report.doubles_waits(self) }
+  }
+
   for edit blame in @blames {
     doubles = blame.history.decide_doubling(best, outcome, @status, attempt_count)
     if doubles { blame.wait = options.doubled(blame.wait) }
