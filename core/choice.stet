@@ -1,7 +1,7 @@
 // Chooses the most valuable set of features that avoids some conflicts. A conflict is a set of
 // features that mustn't all be used at once.
 
-part optimality
+part proofs/optimality
 
 import xxh
 import ./catalog {

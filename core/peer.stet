@@ -2,7 +2,9 @@
 
 part peer/attempt, peer/blame, peer/options, peer/retest_history, peer/status
 part peer/blaming_by_hand, peer/groups, peer/retesting, peer/searching, peer/turns
-part recovery, restart, rules
+part peer/restart
+part rules, rules/restart, rules/validity
+part proofs/accessors, proofs/recovery
 
 import time { Seconds }
 import ./catalog { Catalog, Names, is_allowed, stands_alone, worth }

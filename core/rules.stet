@@ -16,15 +16,6 @@ pub spec fn Blame.age(self, now: MonotonicTime) -> Duration { now - @waiting_sin
 
 pub spec fn Attempt.is_step(self) -> Bool { @purpose is :baseline | :probe }
 
-// Whether no allowed set that avoids the blame is worth more.
-pub spec fn is_unbeaten(catalog: Catalog, set: Names, blames: [Blame]) -> Bool {
-  every rival: Names {
-    if is_allowed(catalog.features, rival) and avoids(rival, blames) {
-      worth(catalog.features, rival) <= worth(catalog.features, set)
-    }
-  }
-}
-
 // Only its own retest, by working, lifts a blame or cuts its wait short.
 pub spec fn keeps_blame(
   before: [Blame],
@@ -537,66 +528,6 @@ pub spec fn Blame.continues(self, earlier: Blame) -> Bool {
     and @waiting_since - earlier.waiting_since >= @head_start - earlier.head_start
 }
 
-pub spec fn Peer.is_valid(self, catalog: Catalog) -> Bool {
-  is_allowed(catalog.features, @best)
-    and avoids(@best, @blames)
-    and is_unbeaten(catalog, @best, @blames)
-    and (not @blames.is_empty() or @best == catalog.everything)
-    and (@handout is none or @search is not none)
-    and are_valid(catalog, @blames)
-    and if @search is some(search) {
-      search.is_valid(catalog)
-        and avoids(search.failing, @blames)
-        and every set in search.working { avoids(set, @blames) }
-    } else {
-      true
-    }
-}
-
-// Each wait is within the options' limits, and each number is of an attempt that has been made.
-pub spec fn Peer.is_within(self, options: Options, attempt_count: Int) -> Bool {
-  (@handout?.first_number else attempt_count) <= attempt_count
-    and (every blame in @blames {
-      options.allows(blame.wait) and blame.history.stale_up_to <= attempt_count
-    })
-    and every _, lift in @lifts {
-      options.allows(lift.wait) and lift.attempt_count <= attempt_count
-    }
-}
-
-spec fn Options.allows(self, wait: Duration) -> Bool {
-  @first_wait <= wait <= max(@first_wait, @longest_wait)
-}
-
 pub spec fn Peer.is_searching(self) -> Bool { @search is not none }
 
-pub spec fn Peer.has_same_search(self, other: Peer) -> Bool { identical(@search, other.search) }
-
-// Whether an attempt is from before the search's current step, or no step has been given out.
-pub spec fn Peer.has_moved_past(self, attempt: Attempt) -> Bool {
-  if @handout is some(handout) { attempt.number < handout.first_number }
-}
-
 pub spec fn Peer.working_steps(self) -> [Names] { @search?.working else [] }
-
-pub spec fn Peer.has_given_step_since(self, time: MonotonicTime) -> Bool {
-  @handout is some(handout) and handout.last_time >= time and handout.head_start == 0s
-}
-
-// No combination holds a blame that's listed before it, even with the bare minimum added. So blames
-// can't all be in the way of each other's retests.
-spec fn are_valid(catalog: Catalog, blames: [Blame]) -> Bool {
-  every index, blame in blames {
-    stands_alone(catalog.features, blame.combination)
-      and blame.combination.has_all(blame.features)
-      and every earlier in 0..index {
-        any name in blames[earlier].features {
-          not blame.combination.has(name) and not catalog.minimum.has(name)
-        }
-      }
-  }
-}
-
-spec fn avoids(set: Names, blames: [Blame]) -> Bool {
-  every blame in blames { not set.has_all(blame.features) }
-}
