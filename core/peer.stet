@@ -1,9 +1,13 @@
 // What's known about one peer, and what to attempt with it next.
 
+// The types that it works with.
 part peer/attempt, peer/blame, peer/options, peer/retest_history, peer/status
-part peer/blaming_by_hand, peer/groups, peer/retesting, peer/searching, peer/turns
-part peer/restart
-part rules, rules/restart, rules/validity
+
+// Its jobs, one to a file.
+part peer/blaming_by_hand, peer/groups, peer/restart, peer/retesting, peer/searching, peer/turns
+
+// What's proved about it, and how. None of this runs.
+part rules/blame, rules/propose, rules/report, rules/restart, rules/terms, rules/validity
 part proofs/accessors, proofs/recovery
 
 import time { Seconds }
