@@ -109,9 +109,7 @@ pub fn Fallback.propose(edit self, peer: Str, now: MonotonicTime) -> Attempt {
 // late, twice or never.
 pub fn Fallback.report(edit self, attempt: Attempt, outcome: Outcome, now: MonotonicTime) {
   spec before = (old self).blames(attempt.peer)
-  claim peers.keeps_blame(before, @blames(attempt.peer), attempt, outcome)
-  claim peers.keeps_combinations(before, @blames(attempt.peer), attempt, outcome)
-  claim peers.blames_fairly(before, @blames(attempt.peer), @catalog, attempt, outcome)
+  claim peers.report_does_no_harm(before, @blames(attempt.peer), @catalog, attempt, outcome)
   claim @differs_only_for(attempt.peer, old self)
 
   spec report = Report {

@@ -7,7 +7,8 @@ part peer/attempt, peer/blame, peer/options, peer/retest_history, peer/status
 part peer/blaming_by_hand, peer/groups, peer/restart, peer/retesting, peer/searching, peer/turns
 
 // What's proved about it, and how. None of this runs.
-part rules/blame, rules/propose, rules/report, rules/restart, rules/terms, rules/validity
+part rules/blame, rules/propose, rules/report, rules/restart
+part rules/harms, rules/terms, rules/validity
 part proofs/accessors, proofs/recovery
 
 import time { Seconds }
@@ -84,9 +85,7 @@ pub fn Peer.report(
 ) {
   proved require @is_valid(catalog)
   claim @is_valid(catalog)
-  claim keeps_blame(old @blames, @blames, attempt, outcome)
-  claim keeps_combinations(old @blames, @blames, attempt, outcome)
-  claim blames_fairly(old @blames, @blames, catalog, attempt, outcome)
+  claim report_does_no_harm(old @blames, @blames, catalog, attempt, outcome)
 
   spec report = Report { before: old self, options, attempt, outcome, attempt_count, now }
   claim if (old self).is_within(options, attempt_count) and attempt.number <= attempt_count {

@@ -64,9 +64,7 @@ fn Peer.report_retest(
 ) {
   proved require @is_valid(catalog)
   claim @is_valid(catalog)
-  claim keeps_blame(old @blames, @blames, attempt, outcome)
-  claim keeps_combinations(old @blames, @blames, attempt, outcome)
-  claim blames_fairly(old @blames, @blames, catalog, attempt, outcome)
+  claim report_does_no_harm(old @blames, @blames, catalog, attempt, outcome)
   claim every options: Options {
     report = Report { before: old self, options, attempt, outcome, attempt_count, now }
     if attempt.purpose is :retest(_) {

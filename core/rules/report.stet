@@ -1,57 +1,6 @@
-// What `report` changes about its peer.
+// What `report` changes about its peer, case by case. harms.stet says what it must never do.
 
 part of peer
-
-// Whether all the blame that an attempt holds has waited its time, and is named as its retest.
-pub spec fn Attempt.respects(self, blames: [Blame], now: MonotonicTime) -> Bool {
-  every blame in blames {
-    if @features.has_all(blame.features) {
-      @purpose == :retest(blame.features) and blame.age(now) >= blame.wait
-    }
-  }
-}
-
-// Only its own retest, by working, lifts a blame or cuts its wait short.
-pub spec fn keeps_blame(
-  before: [Blame],
-  after: [Blame],
-  attempt: Attempt,
-  outcome: Outcome,
-) -> Bool {
-  every blame in before {
-    (outcome is :worked and attempt.purpose == :retest(blame.features))
-      or any later in after { later.continues(blame) }
-  }
-}
-
-// A combination that was blamed stays blamed, until a retest with all of it works.
-pub spec fn keeps_combinations(
-  before: [Blame],
-  after: [Blame],
-  attempt: Attempt,
-  outcome: Outcome,
-) -> Bool {
-  passes_retest = outcome is :worked and attempt.purpose is :retest(_)
-  every blame in before {
-    (passes_retest and attempt.features.has_all(blame.combination))
-      or any later in after { identical(later.combination, blame.combination) }
-  }
-}
-
-// Only a report that the bare minimum worked can add blame.
-pub spec fn blames_fairly(
-  before: [Blame],
-  after: [Blame],
-  catalog: Catalog,
-  attempt: Attempt,
-  outcome: Outcome,
-) -> Bool {
-  (outcome is :worked and attempt.features == catalog.minimum) or every blame in after {
-    any earlier in before {
-      identical(blame.combination, earlier.combination) and blame.features.has_all(earlier.features)
-    }
-  }
-}
 
 // A report, and what was known about its peer before it. Its rules are about what's known after.
 pub spec data Report {
@@ -299,11 +248,3 @@ spec fn Report.counts_in_search(self) -> Bool {
 }
 
 spec fn Peer.is_at_baseline(self) -> Bool { @search is some(search) and search.is_at_baseline() }
-
-// Whether this is the same blame as an earlier one, and is due no sooner.
-pub spec fn Blame.continues(self, earlier: Blame) -> Bool {
-  identical(@features, earlier.features)
-    and identical(@combination, earlier.combination)
-    and @wait >= earlier.wait
-    and @waiting_since - earlier.waiting_since >= @head_start - earlier.head_start
-}
