@@ -7,8 +7,11 @@
 
 pub module
 
+// The terms that the claims below use are in core/rules/, and the lemmas are in core/proofs/.
+part core/proofs/restoring, core/rules/learner
+
 import json
-import ./core/catalog { Catalog, Names, is_allowed, worth }
+import ./core/catalog { Catalog, is_allowed, worth }
 import ./core/peer as peers { Blaming, Peer, Proposal, Report, Request, Restart }
 import ./core/search
 import ./core/snapshot { SavedPeer, Snapshot, current_format }
@@ -38,9 +41,9 @@ pub InvalidBlame is Shown {
 }
 
 pub type Fallback {
-  catalog: Catalog,
-  options: Options,
-  attempt_count: Int = 0,
+  internal readonly catalog: Catalog,
+  internal readonly options: Options,
+  internal readonly attempt_count: Int = 0,
 
   // How many of those came before the save that this was restored from. Their reports are ignored.
   earlier_count: Int = 0,
@@ -75,12 +78,13 @@ pub fn Fallback.propose(edit self, peer: Str, now: MonotonicTime) -> Attempt {
   claim if result.purpose is :baseline { result.features == @catalog.minimum }
   claim if result.purpose is :best { peers.is_unbeaten(@catalog, result.features, @blames(peer)) }
   claim if result.purpose is :stopgap {
-    @working_steps(peer).has(result.features) and every step in @working_steps(peer) {
+    steps = @known(peer).working_steps()
+    steps.has(result.features) and every step in steps {
       worth(@catalog.features, step) <= worth(@catalog.features, result.features)
     }
   }
 
-  claim if (old self).blames(peer).is_empty() and not (old self).is_searching(peer) {
+  claim if (old self).blames(peer).is_empty() and not (old self).known(peer).is_searching() {
     result.features == @catalog.everything
   }
 
@@ -251,120 +255,4 @@ pub fn Fallback.restore(
 
   proof restored.resumes_all_alike(saved, now, calendar)
   restored
-}
-
-internal spec fn Fallback.is_searching(self, peer: Str) -> Bool { @known(peer).is_searching() }
-
-internal spec fn Fallback.retests_needed(self, peer: Str) -> Int {
-  peers.retests_needed(@catalog, @known(peer).blames)
-}
-
-internal spec fn Fallback.attempts_needed(self, peer: Str) -> Int {
-  @known(peer).attempts_needed(@catalog)
-}
-
-internal spec fn Fallback.can_recover(self, peer: Str, now: MonotonicTime) -> Bool {
-  @known(peer).can_recover(@options, now)
-}
-
-// Applies `success_makes_progress` to the states around a proposal and its report.
-internal proof fn Fallback.gains_by_success(
-  self,
-  between: Fallback,
-  after: Fallback,
-  attempt: Attempt,
-  now: MonotonicTime,
-) {
-  spec peer = attempt.peer
-  spec proposal = Proposal {
-    before: @known(peer),
-    options: @options,
-    number: @attempt_count + 1,
-    now,
-  }
-
-  spec report = Report {
-    before: between.known(peer),
-    options: @options,
-    attempt,
-    outcome: :worked,
-    attempt_count: @attempt_count + 1,
-    now,
-  }
-
-  require identical(between.catalog, @catalog), identical(after.catalog, @catalog)
-  require after.options == @options, @can_recover(peer, now)
-  require is_allowed(@catalog.features, attempt.features)
-  require proposal.keeps_rules(attempt, report.before, @catalog)
-  require report.keeps_rules(after.known(peer), @catalog)
-
-  claim after.can_recover(peer, now)
-  claim after.attempts_needed(peer) <= max(@attempts_needed(peer) - 1, 0)
-
-  peers.success_makes_progress(proposal, report, after.known(peer), @catalog)
-}
-
-internal spec fn Fallback.longest_wait(self) -> Duration {
-  max(@options.first_wait, @options.longest_wait)
-}
-
-internal spec fn Fallback.report_timeout(self) -> Duration { @options.report_timeout }
-
-internal spec fn Fallback.listed(self) -> [Feature] { @catalog.features }
-
-internal spec fn Fallback.has_proposed(self, attempt: Attempt) -> Bool {
-  not peers.is_foreign(attempt, @earlier_count, @attempt_count)
-}
-
-// Whether an attempt is foreign, however many more are made.
-internal spec fn Fallback.has_lost(self, attempt: Attempt) -> Bool {
-  peers.is_foreign(attempt, @earlier_count, Int.max_value())
-}
-
-internal spec fn Fallback.has_same_search(self, peer: Str, before: Fallback) -> Bool {
-  @known(peer).has_same_search(before.known(peer))
-}
-
-internal spec fn Fallback.working_steps(self, peer: Str) -> [Names] { @known(peer).working_steps() }
-
-internal spec fn Fallback.has_given_step_since(self, peer: Str, time: MonotonicTime) -> Bool {
-  @known(peer).has_given_step_since(time)
-}
-
-internal spec fn Fallback.is_out_of_date(self, attempt: Attempt) -> Bool {
-  @has_proposed(attempt) and @known(attempt.peer).has_moved_past(attempt)
-}
-
-spec fn Fallback.known(self, peer: Str) -> Peer { @troubled.get(peer) else Peer(@catalog) }
-
-spec fn Fallback.differs_only_for(self, peer: Str, before: Fallback) -> Bool {
-  every other: Text {
-    other == peer or identical(@troubled.get(other), before.troubled.get(other))
-  }
-}
-
-spec fn Fallback.is_saved_as(self, saved: Snapshot, now: MonotonicTime, calendar: Moment) -> Bool {
-  saved.saved_at == calendar
-    and saved.attempt_count == @attempt_count
-    and every peer: Text { @known(peer).has_saved_blames(saved.blames(peer), now) }
-}
-
-spec fn Fallback.resumes(self, saved: Snapshot, now: MonotonicTime, calendar: Moment) -> Bool {
-  downtime = max(calendar - saved.saved_at, 0s)
-  @earlier_count == saved.attempt_count and every peer: Text {
-    peers.are_resumed(@known(peer).blames, saved.blames(peer), @options, now, downtime)
-  }
-}
-
-proof fn Fallback.resumes_all_alike(self, saved: Snapshot, now: MonotonicTime, calendar: Moment) {
-  require @resumes(saved, now, calendar)
-  claim every other: Snapshot {
-    if saved.agrees_with(other) { @resumes(other, now, calendar) }
-  } by {
-    prove every peer: Text {
-      if saved.agrees_with(other) {
-        every i, blame in saved.blames(peer) { blame == other.blames(peer)[i] }
-      }
-    }
-  }
 }

@@ -2,6 +2,7 @@
 
 import ./fallback { Attempt, Fallback, Feature, Options, Outcome }
 import ./core/catalog { Names }
+import ./core/peer as peers { Proposal, Report, retests_needed, success_makes_progress }
 
 pub type Call =
   | propose(Text, MonotonicTime)
@@ -28,13 +29,17 @@ pub fn hold_step(
   now: MonotonicTime,
 ) -> (Attempt, Attempt) {
   proved require every call in calls { not call.may_decide_step(peer) }
-  claim if result.0.is_step() { learner.has_same_search(peer, old learner) }
-  claim if result.0.is_step() and result.1.is_step() { now - given_at >= learner.report_timeout() }
+  spec before = (old learner).known(peer)
+  claim if result.0.is_step() { learner.known(peer).has_same_search(before) }
+  claim if result.0.is_step() and result.1.is_step() {
+    now - given_at >= learner.options.report_timeout
+  }
 
   first = learner.propose(peer, given_at)
   for call in calls {
     invariant if first.is_step() {
-      learner.has_same_search(peer, old learner) and learner.has_given_step_since(peer, given_at)
+      learner.known(peer).has_same_search(before)
+        and learner.known(peer).has_given_step_since(given_at)
     }
 
     call.make(edit learner)
@@ -58,13 +63,13 @@ pub fn propose_stopgap(
   calls: [Call],
   now: MonotonicTime,
 ) -> Attempt {
-  proved require not learner.is_searching(peer)
+  proved require not learner.known(peer).is_searching()
   claim if result.purpose is :stopgap {
     any call in calls { call.shows_step_works(peer, result.features) }
   }
 
   for call in calls {
-    invariant every step in learner.working_steps(peer) {
+    invariant every step in learner.known(peer).working_steps() {
       any made in calls { made.shows_step_works(peer, step) }
     }
 
@@ -92,9 +97,9 @@ pub fn report_late(
   proved require learner.has_proposed(earlier) and earlier.peer == failure.peer
   claim result
 
-  spec before = learner
+  spec before = learner.known(failure.peer)
   learner.report(failure, :failed, failed_at)
-  spec has_moved_on = not learner.has_same_search(failure.peer, before)
+  spec has_moved_on = not learner.known(failure.peer).has_same_search(before)
   for call in calls {
     invariant if has_moved_on { learner.is_out_of_date(earlier) }
 
@@ -133,7 +138,7 @@ pub fn report_after_blame(
   learner.report(step, outcome, now)
   proof_only(
     not is_new
-      or (learner.has_same_search(step.peer, before)
+      or (learner.known(step.peer).has_same_search(before.known(step.peer))
         and identical(learner.blames(step.peer), before.blames(step.peer)))
   )
 }
@@ -141,26 +146,32 @@ pub fn report_after_blame(
 // A repaired peer gets all its features back. Once the longest wait has passed, that takes at most
 // two attempts for each blame, and two more for each pair that stands for a larger group.
 pub fn recover(edit learner: Fallback, peer: Str, now: MonotonicTime, count: Size) -> Attempt {
-  proved require not learner.is_searching(peer) and has_waited(learner, peer, now)
-  proved require count >= 2 * learner.retests_needed(peer)
+  proved require not learner.known(peer).is_searching() and has_waited(learner, peer, now)
+  proved require count >= 2 * retests_needed(learner.catalog, learner.blames(peer))
   claim learner.blames(peer).is_empty()
-  claim every feature in learner.listed() { result.features.has(feature.name) }
+  claim every feature in learner.catalog.features { result.features.has(feature.name) }
 
   for made in 0..count {
-    invariant learner.can_recover(peer, now) and learner.attempts_needed(peer) <= count - made
+    invariant learner.known(peer).can_recover(learner.options, now)
+    invariant learner.known(peer).attempts_needed(learner.catalog) <= count - made
 
-    spec before = learner
+    spec options = learner.options
+    spec number = learner.attempt_count + 1
+    spec proposal = Proposal { before: learner.known(peer), options, number, now }
     attempt = learner.propose(peer, now)
-    spec between = learner
+
+    spec before = learner.known(peer)
+    spec report = Report { before, options, attempt, outcome: :worked, attempt_count: number, now }
     learner.report(attempt, :worked, now)
-    proof before.gains_by_success(between, learner, attempt, now)
+    proof success_makes_progress(proposal, report, learner.known(peer), learner.catalog)
   }
 
   learner.propose(peer, now)
 }
 
 spec fn has_waited(learner: Fallback, peer: Str, now: MonotonicTime) -> Bool {
-  every blame in learner.blames(peer) { now - blame.waiting_since >= learner.longest_wait() }
+  longest = max(learner.options.first_wait, learner.options.longest_wait)
+  every blame in learner.blames(peer) { now - blame.waiting_since >= longest }
 }
 
 pub data Clocks { now: MonotonicTime, calendar: Moment }
