@@ -4,6 +4,8 @@ part of peer
 
 // Clears a pair that has worked alone. Its whole combination is still known to be bad.
 fn Blame.widen(edit self, catalog: Catalog, retest: Attempt) {
+  claim @widens(old self, catalog, retest)
+
   @features.add_all(@combination.difference(catalog.minimum))
 
   // The retest restarted the wait without trying the combination, which has to stay due.

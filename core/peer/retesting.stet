@@ -82,16 +82,23 @@ fn Peer.report_retest(
         if lifted.named is some(name) { @lifts[name] = Lift { wait: lifted.wait, attempt_count } }
       } else {
         @blames[index].widen(catalog, attempt)
+
+        // A group holds its pair, so whatever avoided the blames still does.
+        prove every i, blame in old @blames { @blames[i].features.has_all(blame.features) }
+        prove are_valid(catalog, @blames)
       }
 
       @best = best_set(catalog, @blames)
     }
-    :failed => {
-      edit blame = @blames[index]
-      blame.history.add_failure(attempt)
-      blame.set_waited(max(blame.waiting_since, now), 0s)
-    }
+    :failed => @blames[index].record_failure(attempt, now)
   }
+}
+
+fn Blame.record_failure(edit self, retest: Attempt, now: MonotonicTime) {
+  claim @records_failure(old self, retest, now)
+
+  @history.add_failure(retest)
+  @set_waited(max(@waiting_since, now), 0s)
 }
 
 // An attempt at the best set shows whether the retests that failed before it were a fair test.

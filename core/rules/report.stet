@@ -59,25 +59,22 @@ spec fn Report.settles_retest(self, after: Peer, catalog: Catalog) -> Bool {
     return identical(after.blames, @before.blames.without(index))
   }
 
-  if @outcome is :worked {
-    return after.blames.get(index) is some(wider)
-      and wider.widens(blame, catalog, @attempt)
-      and identical(after.blames, @before.blames.with_item_at(index, wider))
+  later = after.blames.get(index) else return false
+  identical(after.blames, @before.blames.with_item_at(index, later)) and match @outcome {
+    :worked => later.widens(blame, catalog, @attempt)
+    :failed => later.records_failure(blame, @attempt, @now)
   }
+}
 
-  is_too_old = blame.history.doubling is :done_at(count) and @attempt.number <= count
-  restarted = Blame {
-    ..blame,
-    waiting_since: max(blame.waiting_since, @now),
-    head_start: 0s,
-    history: RetestHistory {
-      stale_up_to: @attempt.number,
-      failure_count: blame.history.failure_count + 1,
-      doubling: if is_too_old { blame.history.doubling } else { :pending },
-    },
-  }
-
-  identical(after.blames, @before.blames.with_item_at(index, restarted))
+// Whether this is an earlier blame with one more failed retest, and its wait started again.
+spec fn Blame.records_failure(self, earlier: Blame, retest: Attempt, now: MonotonicTime) -> Bool {
+  doubling = earlier.history.doubling
+  is_too_old = doubling is :done_at(count) and retest.number <= count
+  waiting_since = max(earlier.waiting_since, now)
+  identical(self, Blame { ..earlier, waiting_since, head_start: 0s, history: @history })
+    and @history.stale_up_to == retest.number
+    and @history.failure_count == earlier.history.failure_count + 1
+    and @history.doubling == if is_too_old { doubling } else { :pending }
 }
 
 // Whether this blames every optional feature of an earlier blame's combination. It's due from the
