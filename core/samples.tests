@@ -4,6 +4,19 @@ import ./catalog { Feature, Names }
 
 pub fn names(list: [Text]) -> Names { Set.of(list) }
 
+// The eight features of most tests, and of README.md's measurements, worth 164 in all.
+pub const standard_features: List<Feature> = [
+  Feature { name: "tls", is_required: true },
+  Feature { name: "gzip", value: 40 },
+  Feature { name: "keep-alive", value: 20 },
+  Feature { name: "pipelining", value: 30, prerequisites: ["keep-alive"] },
+  Feature { name: "ranges", value: 10 },
+  Feature { name: "trailers", value: 5 },
+  Feature { name: "h2", value: 50 },
+  Feature { name: "early-hints", value: 8, prerequisites: ["h2"] },
+]
+
+// In this shorter list the required feature needs another, and prerequisites are listed late.
 pub fn web_features() -> List<Feature> {
   [
     Feature { name: "tls", is_required: true, prerequisites: ["tcp"] },

@@ -1,16 +1,14 @@
 // Some of the limits that README.md gives, and their remedies.
 
 import fallback { Fallback, Feature, Options }
-import /core/catalog { Names }
-import /core/samples { names, score }
-import ./client { blamed, day, each_minute, last_best, peer, start, today, try_once }
-import ./traffic { busy_features }
+import /core/samples { names, score, standard_features }
+import ./helpers/client { blamed, day, each_minute, last_best, peer, start, today, try_once }
 
 const gzip = names(["gzip"])
 
 test "a feature that takes the peer down past the next baseline is never blamed" {
   downtime = each(90s, 30s)
-  var learner = Fallback(busy_features), time = 0s, up_at = 0s, failures = 0
+  var learner = Fallback(standard_features), time = 0s, up_at = 0s, failures = 0
   attempts = each_minute(edit learner, 0, 100, set => {
     if set.has("gzip") and time >= up_at { up_at = time + downtime }
     is_up = time >= up_at
@@ -30,7 +28,7 @@ test "a feature that takes the peer down past the next baseline is never blamed"
 }
 
 test "a peer that insists on an optional feature fails another's every retest" {
-  var learner = Fallback(busy_features)
+  var learner = Fallback(standard_features)
   learner.blame(peer, "gzip", start)
   for minute, attempt in each_minute(edit learner, 0, 100, set => set.has("h2")) {
     expect (attempt.purpose is :retest(_)) == (minute is 10 | 31 | 72)
@@ -41,7 +39,7 @@ test "a peer that insists on an optional feature fails another's every retest" {
 }
 
 test "requiring the feature that a peer insists on lets another's retest work" {
-  var features = copy busy_features
+  var features = copy standard_features
   for edit feature in features {
     if feature.name == "h2" { feature.is_required = true }
   }
@@ -75,11 +73,11 @@ test "a pair that stands for a group can outlast a partial repair, until the pee
 
 test "making a required feature optional reopens no blame, until the peer is forgotten" {
   pair = names(["gzip", "tls"])
-  var learner = Fallback(busy_features)
+  var learner = Fallback(standard_features)
   _ = each_minute(edit learner, 0, 100, set => not set.has_all(pair))
   expect blamed(learner) == [gzip]
 
-  features = busy_features.map(feature => Feature { ..feature, is_required: false })
+  features = standard_features.map(feature => Feature { ..feature, is_required: false })
   learner = Fallback.restore(learner.save(start + 100m, today), features, start + 100m, today)
   stuck = last_best(each_minute(edit learner, 100, 200, set => not set.has_all(pair)))
   expect score(features, stuck).0 == 124
@@ -92,7 +90,7 @@ test "making a required feature optional reopens no blame, until the peer is for
 
 test "a daily client fails every second attempt, unless its longest wait is raised" {
   (options, expected) = each((Options {}, 183), (Options { longest_wait: 24h * 30 }, 22))
-  var learner = Fallback(busy_features, options), failures = 0
+  var learner = Fallback(standard_features, options), failures = 0
   learner.blame(peer, "gzip", start)
   for days in 1..=365 {
     if try_once(edit learner, [gzip], 24h * days).features.has("gzip") { failures += 1 }

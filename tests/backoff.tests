@@ -3,9 +3,8 @@
 import fallback { Attempt, Fallback, Options, Outcome, Purpose }
 import random
 import /core/catalog { Names }
-import /core/samples { Letter, Sample, avoids, names, optional_names }
-import ./client { answer, peer, start, today, try_once }
-import ./traffic { busy_features }
+import /core/samples { Letter, Sample, avoids, names, optional_names, standard_features }
+import ./helpers/client { answer, peer, start, today, try_once }
 
 const gzip = names(["gzip"])
 const gzip_with_h2 = names(["gzip", "h2"])
@@ -13,12 +12,12 @@ const gzip_with_h2 = names(["gzip", "h2"])
 fn waits(learner: Fallback) -> List<Duration> { learner.blames(peer).map(blame => blame.wait) }
 
 fn restarted(learner: Fallback, after: Duration) -> Fallback {
-  Fallback.restore(learner.save(start + after, today), busy_features, start + after, today)
+  Fallback.restore(learner.save(start + after, today), standard_features, start + after, today)
 }
 
 // Returns a week's proposals, and the minute of each failure with the wait that followed it.
 fn blame_gzip_for_a_week(restarts: Bool) -> (List<(Purpose, Names)>, List<(Int, Duration)>) {
-  var learner = Fallback(busy_features)
+  var learner = Fallback(standard_features)
   var proposals = List<(Purpose, Names)>(), failures = List<(Int, Duration)>()
   for minute in 0..7 * 1440 {
     attempt = try_once(edit learner, [gzip_with_h2], 1m * minute)
@@ -42,13 +41,13 @@ test "blaming one feature of a bad pair backs off, and restarts change no propos
 }
 
 test "once a best set has worked, the peer is healthy and new blame waits first_wait" {
-  var learner = Fallback(busy_features)
+  var learner = Fallback(standard_features)
   learner.blame(peer, "gzip", start)
   for minute in 0..10 { _ = try_once(edit learner, [], 1m * minute) }
   expect try_once(edit learner, [], 10m).purpose == :retest(gzip) and waits(learner).is_empty()
 
   best = try_once(edit learner, [], 11m)
-  expect best.purpose == :best and best.features.size == busy_features.size
+  expect best.purpose == :best and best.features.size == standard_features.size
   expect learner.troubled_peers().is_empty()
 
   learner.blame(peer, "gzip", start + 12m)
@@ -132,7 +131,7 @@ fn lose_gzip(
   until: Duration,
   delay: fn() -> Duration,
 ) -> Loss {
-  var learner = Fallback(busy_features, options), loss = Loss {}
+  var learner = Fallback(standard_features, options), loss = Loss {}
   var flights = List<(Attempt, Duration)>()
   learner.blame(peer, "gzip", start)
   for second in 0..until.seconds() {

@@ -4,25 +4,26 @@ import fallback { Attempt, Fallback, Feature, InvalidBlame, Options }
 import random
 import tasks
 import /core/catalog { Names }
-import /core/samples { Sample, allowed_sets, is_best, names, score, web_features }
+import /core/samples {
+  Sample, allowed_sets, is_best, names, score, standard_features, web_features,
+}
 import /core/snapshot { Snapshot }
-import ./client { answer, blamed, boot, peer, settle, start, today, try_once }
-import ./traffic { busy_features }
+import ./helpers/client { answer, blamed, boot, peer, settle, start, today, try_once }
 
 const gzip = names(["gzip"])
 const h2 = names(["h2"])
 const pipelining = names(["pipelining"])
-const everything = Set.of(busy_features.map(feature => feature.name))
+const everything = Set.of(standard_features.map(feature => feature.name))
 
 fn blaming(features: [Text]) -> Fallback {
-  var learner = Fallback(busy_features)
+  var learner = Fallback(standard_features)
   for name in features { learner.blame(peer, name, start) }
   learner
 }
 
 fn expect_best(attempt: Attempt, left_out: Names, value: Int) {
   expect attempt.purpose == :best and attempt.features == everything.difference(left_out)
-  expect score(busy_features, attempt.features).0 == value
+  expect score(standard_features, attempt.features).0 == value
 }
 
 // No blame is left, and the peer is healthy once the best set has worked.
@@ -55,7 +56,7 @@ test "the combination has what the feature needs, which isn't dropped" {
 }
 
 test "the first retest comes first_wait after the time that was given" {
-  var learner = Fallback(busy_features, Options { first_wait: 3m })
+  var learner = Fallback(standard_features, Options { first_wait: 3m })
   _ = try_once(edit learner, [], 1h)
   given = each(5m, 2h)
   learner.blame(peer, "gzip", start + given)
@@ -64,7 +65,7 @@ test "the first retest comes first_wait after the time that was given" {
 }
 
 test "blaming after each failure takes no search, and the wait still doubles" {
-  var learner = Fallback(busy_features), failures = List<Int>()
+  var learner = Fallback(standard_features), failures = List<Int>()
   for minute in 0..100 {
     attempt = try_once(edit learner, [gzip], 1m * minute)
     expect attempt.purpose is :best | :retest(_)
@@ -79,7 +80,7 @@ test "blaming after each failure takes no search, and the wait still doubles" {
 }
 
 test "new blame ends a search, and repeated blame doesn't" {
-  var learner = Fallback(busy_features)
+  var learner = Fallback(standard_features)
   _ = try_once(edit learner, [gzip, h2])
   a = learner.propose(peer, start)
   expect a.purpose == :baseline
@@ -90,12 +91,12 @@ test "new blame ends a search, and repeated blame doesn't" {
 
   learner.blame(peer, "gzip", start)
   expect try_once(edit learner, [gzip, h2]).purpose == :baseline
-  expect score(busy_features, settle(edit learner, [gzip, h2])).0 == 66
+  expect score(standard_features, settle(edit learner, [gzip, h2])).0 == 66
   expect blamed(learner) == [gzip, h2]
 }
 
 test "a late report of any step of the ended search blames nothing, and moves no other search" {
-  var learner = Fallback(busy_features)
+  var learner = Fallback(standard_features)
   for _ in 0..each(1..12) { _ = try_once(edit learner, [gzip]) }
   step = learner.propose(peer, start)
   expect step.purpose is :baseline | :probe
@@ -113,7 +114,7 @@ test "a late report of any step of the ended search blames nothing, and moves no
 
 test "a pair's blame stays, with its wait" {
   pair = gzip.union(pipelining)
-  var learner = Fallback(busy_features)
+  var learner = Fallback(standard_features)
   expect settle(edit learner, [pair]) == everything.difference(pipelining)
 
   learner.blame(peer, "gzip", start + 1m)
@@ -124,7 +125,7 @@ test "a pair's blame stays, with its wait" {
 }
 
 test "blaming what a search has blamed changes nothing" {
-  var learner = Fallback(busy_features)
+  var learner = Fallback(standard_features)
   _ = settle(edit learner, [gzip])
   learner.blame("other", "h2", start)
   before = learner.save(start + 5m, today)
@@ -149,7 +150,7 @@ test "a feature can be blamed while the peer is down" {
 
 test "a name that isn't listed is refused, and nothing changes" {
   name: Text = each("brotli", "GZIP", "")
-  var learner = Fallback(busy_features)
+  var learner = Fallback(standard_features)
   expect learner.blame(peer, name, start) fails InvalidBlame.unknown_feature(name)
   expect learner.troubled_peers().is_empty()
 
@@ -176,7 +177,7 @@ expect "{InvalidBlame.in_bare_minimum("tls")}"
 
 test "the blame is saved and restored, even before any attempt" {
   text = blaming(["gzip"]).save(start + 4m, today)
-  var learner = Fallback.restore(text, busy_features, boot, today + 5m)
+  var learner = Fallback.restore(text, standard_features, boot, today + 5m)
   expect_best(learner.propose(peer, boot + 59_999ms), gzip, 124)
 
   retest = learner.propose(peer, boot + 60s)
@@ -188,7 +189,7 @@ test "the blame is saved and restored, even before any attempt" {
 test "a feature's retest waits while its prerequisite is blamed, whichever was blamed first" {
   var learner = blaming(each(["keep-alive", "pipelining"], ["pipelining", "keep-alive"]))
   if each(false, true) {
-    learner = Fallback.restore(learner.save(start, today), busy_features, start, today)
+    learner = Fallback.restore(learner.save(start, today), standard_features, start, today)
   }
 
   keep_alive = names(["keep-alive"])
@@ -206,7 +207,7 @@ test "a feature's retest waits while its prerequisite is blamed, whichever was b
 }
 
 test "a feature's retest waits while a pair of its prerequisites is blamed" {
-  features = busy_features + [Feature { name: "push", prerequisites: ["gzip", "h2"] }]
+  features = standard_features + [Feature { name: "push", prerequisites: ["gzip", "h2"] }]
   pair = gzip.union(h2)
   var learner = Fallback(features)
   learner.blame(peer, "ranges", start + 1h)
@@ -224,7 +225,7 @@ test "a feature's retest waits while a pair of its prerequisites is blamed" {
 test "an edited blame that already stands for the feature isn't left in its way" {
   edited = each(`"features":["keep-alive"]`, `"features":["keep-alive","pipelining"]`)
   text = blaming(["pipelining"]).save(start, today).replace(`"features":["pipelining"]`, edited)
-  var learner = Fallback.restore(text, busy_features, start, today)
+  var learner = Fallback.restore(text, standard_features, start, today)
   expect blamed(learner) != [pipelining]
 
   learner.blame(peer, "pipelining", start)
@@ -289,7 +290,7 @@ test "amid any faults, a call adds just its own blame, and a repair lifts them a
 shared port Learner = Fallback { propose, report, blame, blames }
 
 test "tasks that all get the same error blame it once, and still find another fault"
-    with Learner = Fallback(busy_features) {
+    with Learner = Fallback(standard_features) {
   simulate(() => {
     _ = tasks.map_index(
       8,

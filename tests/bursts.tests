@@ -3,16 +3,15 @@
 import fallback { Fallback, Feature, Purpose }
 import random
 import /core/catalog { Names }
-import /core/samples { Letter, Sample, names, optional_names }
-import ./client { blamed, peer, settle, start, today, try_once }
-import ./traffic { busy_features }
+import /core/samples { Letter, Sample, names, optional_names, standard_features }
+import ./helpers/client { blamed, peer, settle, start, today, try_once }
 
 const gzip = names(["gzip"])
 const outage = names([])
 const week = 24h * 7
 
 type Client {
-  features: List<Feature> = busy_features,
+  features: List<Feature> = standard_features,
   learner: Fallback,
   rng: random.Rng,
   burst_size: Int = 20,
@@ -22,7 +21,7 @@ type Client {
 }
 
 fn blaming_gzip(seed: Int) -> Client {
-  var learner = Fallback(busy_features)
+  var learner = Fallback(standard_features)
   _ = settle(edit learner, [gzip])
   Client { learner, rng: random.new(seed) }
 }

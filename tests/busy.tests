@@ -2,9 +2,9 @@
 
 import fallback { Attempt, Fallback, Options, Outcome }
 import random
-import /core/samples { names }
-import ./client { blamed, settle }
-import ./traffic { Tally, Traffic, busy_features }
+import /core/samples { names, standard_features }
+import ./helpers/client { blamed, settle }
+import ./helpers/traffic { Tally, Traffic }
 
 const gzip = names(["gzip"])
 const run_count = 20
@@ -12,7 +12,7 @@ const run_count = 20
 // The peer is given a random number below 100 with each attempt.
 fn several_runs(traffic: Traffic, reply: fn(Attempt, Int) -> (Outcome, Duration)) -> List<Tally> {
   List.filled_by(run_count, seed => {
-    var learner = Fallback(busy_features), rng = random.new(seed)
+    var learner = Fallback(standard_features), rng = random.new(seed)
     traffic.run(edit learner, attempt => reply(attempt, rng.below(100)))
   })
 }
@@ -61,7 +61,7 @@ test "a broken feature is dropped when attempts outlast report_timeout on a loss
 }
 
 test "a feature that hangs costs few failures" {
-  var learner = Fallback(busy_features)
+  var learner = Fallback(standard_features)
   tally = Traffic { interval: 20ms, until: 10m }.run(edit learner, attempt => {
     if attempt.features.has("gzip") { (:failed, 30s) } else { (:worked, 100ms) }
   })
@@ -72,7 +72,7 @@ test "a feature that hangs costs few failures" {
 }
 
 test "a crowd's chance failures leave room for a retest" {
-  var learner = Fallback(busy_features), rng = random.new(each(0..5))
+  var learner = Fallback(standard_features), rng = random.new(each(0..5))
   _ = settle(edit learner, [gzip])
   tally = Traffic { interval: 1s, batch_size: 200, until: 13m }.run(edit learner, attempt => {
     is_lost = rng.below(100) < 5 and attempt.purpose is not :retest(_)
@@ -83,7 +83,7 @@ test "a crowd's chance failures leave room for a retest" {
 }
 
 test "a repaired peer gets its feature back, however often the crowd fails" (seed: u16) {
-  var learner = Fallback(busy_features, Options { first_wait: 1m }), rng = random.new(seed)
+  var learner = Fallback(standard_features, Options { first_wait: 1m }), rng = random.new(seed)
   _ = settle(edit learner, [gzip])
   failure_percent = rng.below(101)
   longest = 1s * (1 + rng.below(30))

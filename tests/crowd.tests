@@ -5,7 +5,7 @@ import fallback { Attempt, Fallback, Feature, Options, Outcome, Purpose }
 import random
 import /core/catalog { Names }
 import /core/samples { Letter, Sample, optional_names, score }
-import ./client { answer, blamed, peer, start }
+import ./helpers/client { answer, blamed, peer, start }
 
 type Model {
   features: List<Feature>,

@@ -1,14 +1,14 @@
 // A saved text has been edited. It's refused, or else the learner keeps its rules, and never
 // panics.
 
-import fallback { Fallback, Feature, InvalidSave, Options }
+import fallback { Fallback, Feature, InvalidSave }
 import json
 import random
 import /core/catalog { Names }
 import /core/samples { Letter, Sample, is_allowed, names, optional_names }
 import /core/search { Stage }
 import /core/snapshot { SavedPeer, Snapshot }
-import ./client { boot, peer, start, today, try_once }
+import ./helpers/client { boot, peer, start, today, try_once }
 
 const format_1: [u8] = embed "format-1.json"
 

@@ -5,7 +5,7 @@ import fallback { Attempt, Fallback, Options }
 import random
 import /core/catalog { Catalog, Names }
 import /core/samples { Sample, is_allowed, numbered_features }
-import ./client { answer, blamed, peer, settle, start }
+import ./helpers/client { answer, blamed, peer, settle, start }
 
 test "the rules hold under random answers" (sample: Sample, seed: u16) {
   features = sample.features()

@@ -1,12 +1,11 @@
 // What `forget` drops, and what can make the peer troubled again.
 
 import fallback { Fallback }
-import /core/samples { names }
-import ./client { blamed, peer, start, try_once }
-import ./traffic { busy_features }
+import /core/samples { names, standard_features }
+import ./helpers/client { blamed, peer, start, try_once }
 
 test "forgetting a peer drops the wait of the user's lifted blame" {
-  var learner = Fallback(busy_features)
+  var learner = Fallback(standard_features)
   learner.blame(peer, "gzip", start)
   expect try_once(edit learner, [], 10m).purpose == :retest(names(["gzip"]))
   expect blamed(learner).is_empty() and learner.troubled_peers() == [peer]
@@ -18,7 +17,7 @@ test "forgetting a peer drops the wait of the user's lifted blame" {
 }
 
 test "a late failure of the best set makes a forgotten peer troubled again" {
-  var learner = Fallback(busy_features)
+  var learner = Fallback(standard_features)
   best = learner.propose(peer, start)
   learner.forget(peer)
   learner.report(best, :failed, start)

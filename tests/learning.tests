@@ -1,6 +1,6 @@
 import fallback { Fallback, Feature, Options }
 import /core/samples { Letter, Sample, is_best, names, numbered_features, web_features }
-import ./client { blamed, dropped, peer, settle, start, try_once }
+import ./helpers/client { blamed, dropped, peer, settle, start, try_once }
 
 test "a healthy peer gets everything, and takes no memory" {
   var learner = Fallback(web_features())

@@ -2,9 +2,10 @@
 
 import fallback { Attempt, Fallback, Options }
 import tasks
-import /core/samples { Letter, Sample, allowed_sets, avoids, is_best, names, web_features }
-import ./client { answer, blamed, dropped, peer, settle, start, try_once }
-import ./traffic { busy_features }
+import /core/samples {
+  Letter, Sample, allowed_sets, avoids, is_best, names, standard_features, web_features,
+}
+import ./helpers/client { answer, blamed, dropped, peer, settle, start, try_once }
 
 const gzip = names(["gzip"])
 
@@ -29,7 +30,7 @@ fn pass_baselines(edit learner: Fallback, count: Size) -> List<Attempt> {
 }
 
 test "a step goes to one caller in each report_timeout, and the first of them to report decides" {
-  var learner = Fallback(busy_features)
+  var learner = Fallback(standard_features)
   everything = try_once(edit learner, [gzip]).features
   a = learner.propose(peer, start)
   b = learner.propose(peer, start)

@@ -5,7 +5,7 @@ import random
 import xxh
 import /core/catalog { Names }
 import /core/samples { optional_names, web_features }
-import ./client { answer, peer, start, today }
+import ./helpers/client { answer, peer, start, today }
 
 test "a lone caller's proposals stay exactly as they are" {
   features = web_features()

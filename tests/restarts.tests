@@ -3,19 +3,18 @@
 import fallback { Attempt, Fallback, Options, Outcome }
 import random
 import tasks
-import /core/samples { Letter, Sample, names, optional_names }
-import ./client { answer, blamed, boot, peer, settle, start, today, try_once }
-import ./traffic { busy_features }
+import /core/samples { Letter, Sample, names, optional_names, standard_features }
+import ./helpers/client { answer, blamed, boot, peer, settle, start, today, try_once }
 
 const gzip = names(["gzip"])
-const all_but_gzip = Set.of(busy_features.map(feature => feature.name)).difference(gzip)
+const all_but_gzip = Set.of(standard_features.map(feature => feature.name)).difference(gzip)
 
 fn restarted(learner: Fallback, after: Duration, downtime: Duration) -> Fallback {
-  Fallback.restore(learner.save(start + after, today), busy_features, boot, today + downtime)
+  Fallback.restore(learner.save(start + after, today), standard_features, boot, today + downtime)
 }
 
 fn blaming_gzip() -> Fallback {
-  var learner = Fallback(busy_features)
+  var learner = Fallback(standard_features)
   _ = settle(edit learner, [gzip])
   learner
 }
@@ -37,7 +36,7 @@ test "a wait that ended between runs makes the first proposal a retest" {
 
 test "waits carry over to a clock that has no earlier time" {
   text = blaming_gzip().save(start + 4m, today)
-  var learner = Fallback.restore(text, busy_features, start, today + 5m)
+  var learner = Fallback.restore(text, standard_features, start, today + 5m)
   expect learner.propose(peer, start + 60s - 1us).purpose == :best
   expect learner.propose(peer, start + 60s).purpose == :retest(gzip)
 
@@ -62,7 +61,7 @@ test "a retest from before the save is ignored, and is repeated after its wait" 
 }
 
 test "a healthy peer's failure from before the save opens no search, even two runs later" {
-  var learner = Fallback(busy_features)
+  var learner = Fallback(standard_features)
   lost = learner.propose(peer, start)
   for _ in 0..each(1, 2) {
     learner = restarted(learner, 0s, 0s)
@@ -74,10 +73,10 @@ test "a healthy peer's failure from before the save opens no search, even two ru
 }
 
 test "a client that makes one attempt in each run learns as one that lasts does" {
-  var text = Fallback(busy_features).save(boot, today), failures = 0, retests = List<Int>()
+  var text = Fallback(standard_features).save(boot, today), failures = 0, retests = List<Int>()
   for run in 1..=100 {
     calendar = today + 1m * run
-    var learner = Fallback.restore(text, busy_features, boot, calendar)
+    var learner = Fallback.restore(text, standard_features, boot, calendar)
     attempt = learner.propose(peer, boot)
     learner.report(attempt, answer(attempt, [gzip]), boot)
     text = learner.save(boot, calendar)
@@ -92,7 +91,7 @@ test "a client that makes one attempt in each run learns as one that lasts does"
 }
 
 test "a step in flight is lost, and is given out again after report_timeout" {
-  var earlier = Fallback(busy_features)
+  var earlier = Fallback(standard_features)
   everything = try_once(edit earlier, [gzip]).features
   a = earlier.propose(peer, start)
   expect a.purpose == :baseline
@@ -174,7 +173,7 @@ test "restarts change nothing, beside a learner that never stops" (
 shared port Learner = Fallback { propose, report, save }
 
 test "a save amid other tasks' attempts goes on to find the fault"
-    with Learner = Fallback(busy_features) {
+    with Learner = Fallback(standard_features) {
   simulate(() => {
     texts = tasks.map_index(4, task => List.filled_by(10, _ => {
       attempt = Learner.propose(peer, Clock.monotonic())
@@ -185,7 +184,7 @@ test "a save amid other tasks' attempts goes on to find the fault"
     }))
 
     for text in texts.flat_map(saves => saves) {
-      var learner = Fallback.restore(text, busy_features, start, today + 10s)
+      var learner = Fallback.restore(text, standard_features, start, today + 10s)
       expect settle(edit learner, [gzip]) == all_but_gzip
     }
   })

@@ -2,7 +2,7 @@ import fallback { Attempt, Fallback, Options, Outcome }
 import random
 import /core/catalog { Names }
 import /core/samples { Letter, Sample, allowed_sets, is_best, names, web_features }
-import ./client { blamed, dropped, peer, settle, start, try_once }
+import ./helpers/client { blamed, dropped, peer, settle, start, try_once }
 
 const gzip = names(["gzip"])
 const triple = names(["gzip", "ranges", "trailers"])

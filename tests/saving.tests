@@ -2,21 +2,20 @@
 
 import fallback { Fallback, InvalidFeatures, InvalidSave }
 import json
-import /core/samples { names }
-import ./client { boot, peer, settle, start, today, try_once }
-import ./traffic { busy_features }
+import /core/samples { names, standard_features }
+import ./helpers/client { boot, peer, settle, start, today, try_once }
 
 const gzip = names(["gzip"])
 
 // Saved by the first version. It has to stay readable, so never edit it.
 const format_1: [u8] = embed "format-1.json"
 
-fn restore(text: [u8]) -> Fallback { Fallback.restore(text, busy_features, boot, today) }
+fn restore(text: [u8]) -> Fallback { Fallback.restore(text, standard_features, boot, today) }
 
 // Its peer has been down, has a blame whose retest has failed, and has a search's step in flight.
 fn eventful_learner() -> Fallback {
   faults = [gzip, names(["ranges"])]
-  var learner = Fallback(busy_features)
+  var learner = Fallback(standard_features)
   _ = settle(edit learner, [gzip])
   for _ in 0..2 { _ = try_once(edit learner, [names([])], 1m) }
   slow = learner.propose(peer, start + 9m)
@@ -36,7 +35,7 @@ test "format 1 is read back whole" {
 }
 
 test "the text names no healthy peer" {
-  var learner = Fallback(busy_features)
+  var learner = Fallback(standard_features)
   for name in ["ailing", "healthy", "recovered", "forgotten"] {
     outcome = if name == "healthy" { fallback.Outcome.worked } else { :failed }
     learner.report(learner.propose(name, start), outcome, start)
@@ -53,7 +52,7 @@ test "the text names no healthy peer" {
 }
 
 fn two_blames() -> Text {
-  var learner = Fallback(busy_features)
+  var learner = Fallback(standard_features)
   _ = settle(edit learner, [names(["gzip", "pipelining"]), names(["early-hints"])])
   learner.save(start, today)
 }
@@ -77,7 +76,7 @@ test "a later format is refused as one, whatever else it holds" {
 }
 
 test "a bad list of features is refused as it always is" {
-  twice = busy_features + [fallback.Feature { name: "gzip" }]
+  twice = standard_features + [fallback.Feature { name: "gzip" }]
   expect Fallback.restore(
     each(two_blames(), ""),
     twice,
@@ -100,7 +99,7 @@ test "any feature's name survives" {
 test "50,000 peers each keep their blame, under their own names" {
   set_time_limit(120s)
   peers = odd_names + List.filled_by(50_000 - odd_names.size, i => "peer {i}")
-  var learner = Fallback(busy_features)
+  var learner = Fallback(standard_features)
   for name in peers {
     for _ in 0..12 {
       attempt = learner.propose(name, start)

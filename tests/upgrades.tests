@@ -5,9 +5,9 @@ import random
 import /core/catalog { Names }
 import /core/samples {
   Letter, Sample, allowed_sets, is_allowed, is_best, names, optional_names, score,
+  standard_features,
 }
-import ./client { answer, blamed, boot, peer, settle, start, today, try_once }
-import ./traffic { busy_features }
+import ./helpers/client { blamed, boot, peer, settle, start, today, try_once }
 
 const gzip = names(["gzip"])
 const pair = names(["gzip", "pipelining"])
@@ -19,10 +19,10 @@ fn upgraded(text: Str, features: [Feature], options: Options = Options {}) -> Fa
 
 fn everything(features: [Feature]) -> Names { Set.of(features.map(feature => feature.name)) }
 
-fn without(name: Str) -> List<Feature> { busy_features.filter(feature => feature.name != name) }
+fn without(name: Str) -> List<Feature> { standard_features.filter(feature => feature.name != name) }
 
 fn changing(name: Str, change: fn(edit Feature)) -> List<Feature> {
-  var features = copy busy_features
+  var features = copy standard_features
   for edit feature in features {
     if feature.name == name { change(edit feature) }
   }
@@ -33,7 +33,7 @@ fn changing(name: Str, change: fn(edit Feature)) -> List<Feature> {
 fn requiring(name: Str) -> List<Feature> { changing(name, feature => feature.is_required = true) }
 
 fn two_blames() -> Text {
-  var learner = Fallback(busy_features)
+  var learner = Fallback(standard_features)
   _ = settle(edit learner, [pair])
   _ = settle(edit learner, [pair, hints])
   expect learner.blames(peer).map(blame => blame.combination)
@@ -80,7 +80,8 @@ test "a required feature loses its blame, and joins the other retests" {
 }
 
 test "a feature that a required one comes to need loses its blame" {
-  features = busy_features + [Feature { name: "sync", is_required: true, prerequisites: ["gzip"] }]
+  features =
+    standard_features + [Feature { name: "sync", is_required: true, prerequisites: ["gzip"] }]
   expect blamed(upgraded(two_blames(), features)) == [hints]
 }
 
@@ -92,7 +93,7 @@ test "a feature that's required and later removed costs no other blame" {
 }
 
 test "a wait moves to the nearest length that the options allow, and keeps its start" {
-  var earlier = Fallback(busy_features)
+  var earlier = Fallback(standard_features)
   for time in [0m, 10m, 30m, 70m] {
     for _ in 0..2 { _ = settle(edit earlier, [gzip], time) }
   }
@@ -106,7 +107,7 @@ test "a wait moves to the nearest length that the options allow, and keeps its s
     (Options { first_wait: 1m, longest_wait: 2h }, 40m),
   )
 
-  var learner = upgraded(earlier.save(start + 110m, today), busy_features, options)
+  var learner = upgraded(earlier.save(start + 110m, today), standard_features, options)
   expect learner.blames(peer)[0].wait == 40m + left
   if left > 0s {
     for _ in 0..2 {
@@ -120,7 +121,7 @@ test "a wait moves to the nearest length that the options allow, and keeps its s
 
 // The user's blame of gzip has waited 20m, and has just been lifted.
 fn just_lifted() -> Text {
-  var learner = Fallback(busy_features, Options { first_wait: 20m })
+  var learner = Fallback(standard_features, Options { first_wait: 20m })
   learner.blame(peer, "gzip", start)
   _ = try_once(edit learner, [], 20m)
   learner.save(start + 20m, today)
@@ -148,7 +149,7 @@ fn mid_search(features: [Feature]) -> Text {
 }
 
 test "a search goes on when the features are listed in reverse" {
-  var learner = upgraded(mid_search(busy_features), busy_features.reversed())
+  var learner = upgraded(mid_search(standard_features), standard_features.reversed())
   for _ in 0..7 {
     expect blamed(learner).is_empty()
     _ = try_once(edit learner, [gzip])
@@ -166,18 +167,18 @@ test "a search goes on when prerequisites are reordered or repeated" {
 
 test "any other change drops a search, with nothing blamed" {
   (features, options) = each(
-    (copy busy_features, Options { confirmations: 3 }),
-    (copy busy_features, Options { first_wait: 11m }),
-    (copy busy_features, Options { longest_wait: 1h }),
-    (copy busy_features, Options { report_timeout: 9s }),
+    (copy standard_features, Options { confirmations: 3 }),
+    (copy standard_features, Options { first_wait: 11m }),
+    (copy standard_features, Options { longest_wait: 1h }),
+    (copy standard_features, Options { report_timeout: 9s }),
     (changing("gzip", feature => feature.value = 41), Options {}),
     (changing("gzip", feature => feature.prerequisites = ["tls"]), Options {}),
     (requiring("ranges"), Options {}),
     (without("trailers"), Options {}),
-    (busy_features + [Feature { name: "brotli" }], Options {}),
+    (standard_features + [Feature { name: "brotli" }], Options {}),
   )
 
-  var learner = upgraded(mid_search(busy_features), features, options)
+  var learner = upgraded(mid_search(standard_features), features, options)
   expect learner.troubled_peers().is_empty()
   best = learner.propose(peer, boot)
   expect best.purpose == :best and best.features == everything(features)

@@ -1,19 +1,8 @@
 // A busy client for the tests. Attempts start at even intervals, and each is reported when it ends.
 
-import fallback { Attempt, Fallback, Feature, Outcome }
-import /core/samples { score }
+import fallback { Attempt, Fallback, Outcome }
+import /core/samples { score, standard_features }
 import ./client { peer, start }
-
-pub const busy_features: List<Feature> = [
-  Feature { name: "tls", is_required: true },
-  Feature { name: "gzip", value: 40 },
-  Feature { name: "keep-alive", value: 20 },
-  Feature { name: "pipelining", value: 30, prerequisites: ["keep-alive"] },
-  Feature { name: "ranges", value: 10 },
-  Feature { name: "trailers", value: 5 },
-  Feature { name: "h2", value: 50 },
-  Feature { name: "early-hints", value: 8, prerequisites: ["h2"] },
-]
 
 pub data Traffic { interval: Duration, batch_size: Int = 1, until: Duration }
 
@@ -32,7 +21,8 @@ data Flight { attempt: Attempt, outcome: Outcome, ends_at: Duration, number: Int
 
 fn ends_first(a: Flight, b: Flight) -> Bool { (a.ends_at, a.number) < (b.ends_at, b.number) }
 
-// The learner has `busy_features`. The peer says how each attempt ends, and how long that takes.
+// The learner has `standard_features`. The peer says how each attempt ends, and how long that
+// takes.
 pub fn Traffic.run(
   self,
   edit learner: Fallback,
@@ -60,7 +50,7 @@ pub fn Traffic.run(
 
 fn Tally.add(edit self, attempt: Attempt, outcome: Outcome, time: Duration) {
   @proposals += 1
-  @total_value += score(busy_features, attempt.features).0
+  @total_value += score(standard_features, attempt.features).0
   if attempt.features.size == 1 { @bare_minimums += 1 }
   if outcome is :failed { @failures += 1 }
   if attempt.purpose is :best {
