@@ -3,8 +3,7 @@
 import fallback { Fallback, Feature, Options }
 import /core/samples { names, score, standard_features }
 import ./helpers/client { blamed, day, each_minute, last_best, peer, start, today, try_once }
-
-const gzip = names(["gzip"])
+import ./helpers/features { gzip, requiring }
 
 test "a feature that takes the peer down past the next baseline is never blamed" {
   downtime = each(90s, 30s)
@@ -39,12 +38,7 @@ test "a peer that insists on an optional feature fails another's every retest" {
 }
 
 test "requiring the feature that a peer insists on lets another's retest work" {
-  var features = copy standard_features
-  for edit feature in features {
-    if feature.name == "h2" { feature.is_required = true }
-  }
-
-  var learner = Fallback(features)
+  var learner = Fallback(requiring("h2"))
   learner.blame(peer, "gzip", start)
   retest = each_minute(edit learner, 0, 11, set => set.has("h2"))[10]
   expect retest.purpose == :retest(gzip) and retest.features == names(["tls", "gzip", "h2"])

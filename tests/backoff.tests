@@ -5,8 +5,8 @@ import random
 import /core/catalog { Names }
 import /core/samples { Letter, Sample, avoids, names, optional_names, standard_features }
 import ./helpers/client { answer, peer, start, today, try_once }
+import ./helpers/features { gzip }
 
-const gzip = names(["gzip"])
 const gzip_with_h2 = names(["gzip", "h2"])
 
 fn waits(learner: Fallback) -> List<Duration> { learner.blames(peer).map(blame => blame.wait) }

@@ -9,11 +9,9 @@ import /core/samples {
 }
 import /core/snapshot { Snapshot }
 import ./helpers/client { answer, blamed, boot, peer, settle, start, today, try_once }
+import ./helpers/features { draw_fault, everything, gzip, h2, outage, ranges }
 
-const gzip = names(["gzip"])
-const h2 = names(["h2"])
 const pipelining = names(["pipelining"])
-const everything = Set.of(standard_features.map(feature => feature.name))
 
 fn blaming(features: [Text]) -> Fallback {
   var learner = Fallback(standard_features)
@@ -22,7 +20,8 @@ fn blaming(features: [Text]) -> Fallback {
 }
 
 fn expect_best(attempt: Attempt, left_out: Names, value: Int) {
-  expect attempt.purpose == :best and attempt.features == everything.difference(left_out)
+  expect attempt.purpose == :best
+    and attempt.features == everything(standard_features).difference(left_out)
   expect score(standard_features, attempt.features).0 == value
 }
 
@@ -42,7 +41,7 @@ test "a feature is dropped at once, for just that peer, until its retest works" 
     == [(gzip, names(["tls", "gzip"]), 10m)]
 
   expect_best(learner.propose(peer, start + 599_999ms), gzip, 124)
-  expect learner.propose("other", start + 599_999ms).features == everything
+  expect learner.propose("other", start + 599_999ms).features == everything(standard_features)
 
   retest = try_once(edit learner, [], 600s)
   expect retest.purpose == :retest(gzip) and retest.features == names(["tls", "gzip"])
@@ -104,18 +103,18 @@ test "a late report of any step of the ended search blames nothing, and moves no
 
   outcome: fallback.Outcome = each(:worked, :failed)
   learner.report(step, outcome, start)
-  expect_best(try_once(edit learner, [gzip]), names(["ranges"]), 154)
+  expect_best(try_once(edit learner, [gzip]), ranges, 154)
 
   expect learner.propose(peer, start).purpose == :baseline
   learner.report(step, outcome, start)
   expect learner.propose(peer, start + 10s).purpose == :baseline
-  expect blamed(learner) == [names(["ranges"])]
+  expect blamed(learner) == [ranges]
 }
 
 test "a pair's blame stays, with its wait" {
   pair = gzip.union(pipelining)
   var learner = Fallback(standard_features)
-  expect settle(edit learner, [pair]) == everything.difference(pipelining)
+  expect settle(edit learner, [pair]) == everything(standard_features).difference(pipelining)
 
   learner.blame(peer, "gzip", start + 1m)
   expect learner.blames(peer).map(blame => (blame.features, blame.wait, blame.waiting_since))
@@ -143,7 +142,7 @@ test "an old retest doesn't settle new blame" {
 
 test "a feature can be blamed while the peer is down" {
   var learner = blaming(["h2"])
-  for _ in 0..2 { _ = try_once(edit learner, [names([])]) }
+  for _ in 0..2 { _ = try_once(edit learner, [outage]) }
   learner.blame(peer, "gzip", start)
   expect blamed(learner) == [h2, gzip]
 }
@@ -214,7 +213,7 @@ test "a feature's retest waits while a pair of its prerequisites is blamed" {
   _ = settle(edit learner, [pair], 5m)
   learner.blame(peer, "push", start)
   learner = Fallback.restore(learner.save(start + 5m, today), features, start + 5m, today)
-  expect blamed(learner) == [names(["ranges"]), names(["push"]), pair]
+  expect blamed(learner) == [ranges, names(["push"]), pair]
 
   expect try_once(edit learner, [], 10m).purpose == :best
   expect try_once(edit learner, [], 15m).purpose == :retest(pair)
@@ -252,7 +251,7 @@ test "amid any faults, a call adds just its own blame, and a repair lifts them a
   for minute in 0..200 {
     if minute % 30 == 0 {
       faults.retain(_ => rng.below(2) == 0)
-      faults.push(Set.of(List.filled_by(1 + rng.below(4), _ => features[rng.below(6)].name)))
+      faults.push(draw_fault(features, edit rng))
     }
 
     _ = try_once(edit learner, faults, 1m * minute)

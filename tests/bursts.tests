@@ -3,11 +3,10 @@
 import fallback { Fallback, Feature, Purpose }
 import random
 import /core/catalog { Names }
-import /core/samples { Letter, Sample, names, optional_names, standard_features }
+import /core/samples { Letter, Sample, optional_names, standard_features }
 import ./helpers/client { blamed, peer, settle, start, today, try_once }
+import ./helpers/features { gzip, outage }
 
-const gzip = names(["gzip"])
-const outage = names([])
 const week = 24h * 7
 
 type Client {

@@ -2,11 +2,11 @@
 
 import fallback { Attempt, Fallback, Options, Outcome }
 import random
-import /core/samples { names, standard_features }
+import /core/samples { standard_features }
 import ./helpers/client { blamed, settle }
+import ./helpers/features { gzip }
 import ./helpers/traffic { Tally, Traffic }
 
-const gzip = names(["gzip"])
 const run_count = 20
 
 // The peer is given a random number below 100 with each attempt.

@@ -6,6 +6,7 @@ import random
 import /core/catalog { Catalog, Names }
 import /core/samples { Sample, is_allowed, numbered_features }
 import ./helpers/client { answer, blamed, peer, settle, start }
+import ./helpers/features { draw_fault }
 
 test "the rules hold under random answers" (sample: Sample, seed: u16) {
   features = sample.features()
@@ -62,12 +63,13 @@ data KnownBad { combination: Names, tried_at: MonotonicTime }
 test "a blamed combination is only proposed as a retest, until a retest that holds it works" (
   seed: u16,
 ) {
-  var learner = Fallback(numbered_features(5)), rng = random.new(seed)
+  features = numbered_features(5)
+  var learner = Fallback(features), rng = random.new(seed)
   var faults = List<Names>(), known_bad = List<KnownBad>()
   for minute in 0..600 {
     if minute % 60 == 0 {
       faults.retain(_ => rng.below(3) > 0)
-      faults.push(Set.of(List.filled_by(1 + rng.below(4), _ => "f{rng.below(5)}")))
+      faults.push(draw_fault(features, edit rng))
     }
 
     now = start + 1m * minute

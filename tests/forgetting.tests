@@ -1,13 +1,14 @@
 // What `forget` drops, and what can make the peer troubled again.
 
 import fallback { Fallback }
-import /core/samples { names, standard_features }
+import /core/samples { standard_features }
 import ./helpers/client { blamed, peer, start, try_once }
+import ./helpers/features { gzip }
 
 test "forgetting a peer drops the wait of the user's lifted blame" {
   var learner = Fallback(standard_features)
   learner.blame(peer, "gzip", start)
-  expect try_once(edit learner, [], 10m).purpose == :retest(names(["gzip"]))
+  expect try_once(edit learner, [], 10m).purpose == :retest(gzip)
   expect blamed(learner).is_empty() and learner.troubled_peers() == [peer]
 
   (forgets, wait) = each((false, 20m), (true, 10m))

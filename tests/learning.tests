@@ -1,29 +1,31 @@
 import fallback { Fallback, Feature, Options }
 import /core/samples { Letter, Sample, is_best, names, numbered_features, web_features }
-import ./helpers/client { blamed, dropped, peer, settle, start, try_once }
+import ./helpers/client { blamed, peer, settle, start, try_once }
+import ./helpers/features { dropped, gzip, outage, ranges }
 
 test "a healthy peer gets everything, and takes no memory" {
   var learner = Fallback(web_features())
-  expect dropped(try_once(edit learner, []).features).is_empty()
+  expect dropped(web_features(), try_once(edit learner, []).features).is_empty()
   expect learner.troubled_peers().is_empty()
 }
 
 test "blame is remembered for one peer, until it's forgotten" {
   var learner = Fallback(web_features())
   faults = [names(["keep-alive"]), names(["gzip", "ranges"])]
-  expect dropped(settle(edit learner, faults)) == names(["keep-alive", "pipelining", "ranges"])
+  expect dropped(web_features(), settle(edit learner, faults))
+    == names(["keep-alive", "pipelining", "ranges"])
   expect blamed(learner) == faults
-  expect dropped(learner.propose("other", start).features).is_empty()
+  expect dropped(web_features(), learner.propose("other", start).features).is_empty()
   expect learner.troubled_peers() == [peer]
 
   learner.forget(peer)
-  expect dropped(learner.propose(peer, start).features).is_empty()
+  expect dropped(web_features(), learner.propose(peer, start).features).is_empty()
 }
 
 test "an outage blames nothing, however long it lasts" {
   var learner = Fallback(web_features())
-  for _ in 0..each(1..12) { _ = try_once(edit learner, [names([])]) }
-  expect dropped(settle(edit learner, [])).is_empty()
+  for _ in 0..each(1..12) { _ = try_once(edit learner, [outage]) }
+  expect dropped(web_features(), settle(edit learner, [])).is_empty()
   expect learner.troubled_peers().is_empty()
 }
 
@@ -31,8 +33,8 @@ test "an outage only delays finding a real fault" {
   var learner = Fallback(web_features())
   faults = [names(["gzip", "ranges"])]
   for _ in 0..each(0..16) { _ = try_once(edit learner, faults) }
-  for _ in 0..each(1..10) { _ = try_once(edit learner, [names([])]) }
-  expect dropped(settle(edit learner, faults)) == names(["ranges"])
+  for _ in 0..each(1..10) { _ = try_once(edit learner, [outage]) }
+  expect dropped(web_features(), settle(edit learner, faults)) == ranges
   expect blamed(learner) == faults
 }
 
@@ -40,7 +42,7 @@ test "blame waits for as many confirmations as were asked for" {
   confirmations = each(1, 2, 5, 20)
   var learner = Fallback([Feature { name: "gzip" }], Options { confirmations }), failures = 0
   while blamed(learner).is_empty() {
-    if try_once(edit learner, [names(["gzip"])]).features.has("gzip") { failures += 1 }
+    if try_once(edit learner, [gzip]).features.has("gzip") { failures += 1 }
   }
 
   // The first failure and its repeat come before those.
@@ -82,7 +84,7 @@ test "a search for a fault of five features ends soon after a repair" {
 
 test "with nothing optional there's nothing to search for" {
   var learner = Fallback([Feature { name: "tls", is_required: true }][..each(0, 1)])
-  _ = try_once(edit learner, [names([])])
+  _ = try_once(edit learner, [outage])
   expect learner.troubled_peers().is_empty()
 }
 

@@ -5,9 +5,8 @@ import tasks
 import /core/samples {
   Letter, Sample, allowed_sets, avoids, is_best, names, standard_features, web_features,
 }
-import ./helpers/client { answer, blamed, dropped, peer, settle, start, try_once }
-
-const gzip = names(["gzip"])
+import ./helpers/client { answer, blamed, peer, settle, start, try_once }
+import ./helpers/features { dropped, gzip }
 
 // Makes attempts with a peer that mishandles gzip, up to a baseline, which is left unreported.
 fn next_baseline(edit learner: Fallback) -> Attempt {
@@ -31,7 +30,7 @@ fn pass_baselines(edit learner: Fallback, count: Size) -> List<Attempt> {
 
 test "a step goes to one caller in each report_timeout, and the first of them to report decides" {
   var learner = Fallback(standard_features)
-  everything = try_once(edit learner, [gzip]).features
+  failed_set = try_once(edit learner, [gzip]).features
   a = learner.propose(peer, start)
   b = learner.propose(peer, start)
   c = learner.propose(peer, start + 9999ms)
@@ -39,7 +38,7 @@ test "a step goes to one caller in each report_timeout, and the first of them to
   d = learner.propose(peer, now)
   e = learner.propose(peer, now)
   expect a.purpose == :baseline and d.purpose == :baseline
-  expect [b, c, e].all(other => other.purpose == :best and other.features == everything)
+  expect [b, c, e].all(other => other.purpose == :best and other.features == failed_set)
 
   learner.report(b, :worked, now)
   learner.report(c, :failed, now)
@@ -48,12 +47,12 @@ test "a step goes to one caller in each report_timeout, and the first of them to
   learner.report(d, :worked, now)
   learner.report(a, :failed, now)
   f = learner.propose(peer, now)
-  expect f.purpose == :probe and f.features == everything
+  expect f.purpose == :probe and f.features == failed_set
 
   learner.report(f, :failed, now)
   g = learner.propose(peer, now)
   h = learner.propose(peer, now)
-  expect g.purpose == :probe and g.features != everything
+  expect g.purpose == :probe and g.features != failed_set
   expect h.purpose == :stopgap and h.features == names(["tls"])
 }
 
@@ -114,7 +113,7 @@ test "a lost report doesn't stall the search" {
   var learner = Fallback(web_features())
   for _ in 0..each(0..10) { _ = try_once(edit learner, [gzip]) }
   _ = learner.propose(peer, start)
-  expect dropped(settle(edit learner, [gzip], 10s)) == gzip
+  expect dropped(web_features(), settle(edit learner, [gzip], 10s)) == gzip
 }
 
 test "a success from an earlier step isn't the baseline that places blame" {

@@ -6,15 +6,14 @@ import xxh
 import /core/catalog { Names }
 import /core/samples { optional_names, web_features }
 import ./helpers/client { answer, peer, start, today }
+import ./helpers/features { draw_fault }
 
 test "a lone caller's proposals stay exactly as they are" {
   features = web_features()
   var learner = Fallback(features), rng = random.new(1), faults = List<Names>(), digest = u32(0)
   for i in 0..20_000 {
     if i % 200 == 0 {
-      faults = List.filled_by(rng.below(3), _ => {
-        Set.of(List.filled_by(1 + rng.below(4), _ => features[rng.below(features.size)].name))
-      })
+      faults = List.filled_by(rng.below(3), _ => draw_fault(features, edit rng))
     }
 
     now = start + 20s * i

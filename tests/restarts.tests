@@ -5,9 +5,9 @@ import random
 import tasks
 import /core/samples { Letter, Sample, names, optional_names, standard_features }
 import ./helpers/client { answer, blamed, boot, peer, settle, start, today, try_once }
+import ./helpers/features { draw_fault, everything, gzip }
 
-const gzip = names(["gzip"])
-const all_but_gzip = Set.of(standard_features.map(feature => feature.name)).difference(gzip)
+const all_but_gzip = everything(standard_features).difference(gzip)
 
 fn restarted(learner: Fallback, after: Duration, downtime: Duration) -> Fallback {
   Fallback.restore(learner.save(start + after, today), standard_features, boot, today + downtime)
@@ -92,7 +92,7 @@ test "a client that makes one attempt in each run learns as one that lasts does"
 
 test "a step in flight is lost, and is given out again after report_timeout" {
   var earlier = Fallback(standard_features)
-  everything = try_once(edit earlier, [gzip]).features
+  failed_set = try_once(edit earlier, [gzip]).features
   a = earlier.propose(peer, start)
   expect a.purpose == :baseline
 
@@ -100,7 +100,7 @@ test "a step in flight is lost, and is given out again after report_timeout" {
   learner.report(a, :failed, boot)
   expect learner.troubled_peers() == [peer]
   b = learner.propose(peer, boot + 4999ms)
-  expect b.purpose == :best and b.features == everything
+  expect b.purpose == :best and b.features == failed_set
   expect learner.propose(peer, boot + 5s).purpose == :baseline
 }
 
@@ -130,7 +130,7 @@ test "restarts change nothing, beside a learner that never stops" (
   for _ in 0..400 {
     if rng.below(50) == 0 {
       faults.retain(_ => rng.below(2) == 0)
-      faults.push(Set.of(List.filled_by(1 + rng.below(4), _ => features[rng.below(6)].name)))
+      faults.push(draw_fault(features, edit rng))
     }
 
     if rng.below(6) == 0 {

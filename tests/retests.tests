@@ -2,11 +2,10 @@ import fallback { Attempt, Fallback, Options, Outcome }
 import random
 import /core/catalog { Names }
 import /core/samples { Letter, Sample, allowed_sets, is_best, names, web_features }
-import ./helpers/client { blamed, dropped, peer, settle, start, try_once }
+import ./helpers/client { blamed, peer, settle, start, try_once }
+import ./helpers/features { dropped, gzip, outage, ranges }
 
-const gzip = names(["gzip"])
 const triple = names(["gzip", "ranges", "trailers"])
-const outage = names([])
 
 fn taught(faults: [Names], options: Options = Options {}) -> Fallback {
   var learner = Fallback(web_features(), options)
@@ -26,11 +25,11 @@ fn expect_retest_due_at(edit learner: Fallback, time: Duration, gives_way: Bool)
 
 test "a repaired peer gets its feature back after the wait, and no sooner" {
   var learner = taught([gzip])
-  expect dropped(try_once(edit learner, [], 10m - 1us).features) == gzip
+  expect dropped(web_features(), try_once(edit learner, [], 10m - 1us).features) == gzip
 
   retest = try_once(edit learner, [], 10m)
   expect retest.purpose == :retest(gzip) and retest.features == names(["tcp", "tls", "gzip"])
-  expect dropped(try_once(edit learner, [], 10m).features).is_empty()
+  expect dropped(web_features(), try_once(edit learner, [], 10m).features).is_empty()
   expect learner.troubled_peers().is_empty()
 }
 
@@ -39,7 +38,7 @@ test "each failed retest doubles the wait, up to the longest" {
   for wait in [1m, 2m, 4m, 5m, 5m] {
     time += wait
     expect_retest_due_at(edit learner, time, gives_way: wait != 1m)
-    expect dropped(try_once(edit learner, [gzip], time).features) == gzip
+    expect dropped(web_features(), try_once(edit learner, [gzip], time).features) == gzip
   }
 }
 
@@ -151,7 +150,7 @@ test "one caller gets the retest, which is repeated if it's never reported" {
 }
 
 test "a client that seldom connects gets its best set between retests, which take turns" {
-  faults = [gzip, names(["ranges"])]
+  faults = [gzip, ranges]
   var learner = taught(faults), time = 0s
   for fault in faults[..] + faults {
     time += 2000h
@@ -161,7 +160,6 @@ test "a client that seldom connects gets its best set between retests, which tak
 }
 
 test "the retest that's been due for longest goes first" {
-  ranges = names(["ranges"])
   var learner = taught([gzip])
   _ = settle(edit learner, [gzip], 10m)
 
@@ -190,17 +188,17 @@ test "a pair isn't retested while one of its features is blamed alone" {
   _ = settle(edit learner, [gzip], 5m)
   expect try_once(edit learner, [pair], 10m).purpose == :best
   expect try_once(edit learner, [pair], 15m).purpose == :retest(gzip)
-  expect dropped(try_once(edit learner, [pair], 15m).features) == names(["ranges"])
+  expect dropped(web_features(), try_once(edit learner, [pair], 15m).features) == ranges
   expect try_once(edit learner, [pair], 15m).purpose == :retest(pair)
 }
 
 test "a fault of three features is retested whole, until the third is ruled out" {
   var learner = taught([triple])
   expect try_once(edit learner, [triple], 10m).features.has_all(triple)
-  expect dropped(settle(edit learner, [gzip], 10m)) == names(["gzip", "trailers"])
+  expect dropped(web_features(), settle(edit learner, [gzip], 10m)) == names(["gzip", "trailers"])
   for _ in 0..4 { _ = try_once(edit learner, [gzip], 20m) }
   expect blamed(learner) == [triple, gzip]
-  expect dropped(settle(edit learner, [gzip], 20m)) == gzip
+  expect dropped(web_features(), settle(edit learner, [gzip], 20m)) == gzip
 }
 
 test "a fault of three features isn't forgotten when two of them work alone" {

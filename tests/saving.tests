@@ -4,8 +4,7 @@ import fallback { Fallback, InvalidFeatures, InvalidSave }
 import json
 import /core/samples { names, standard_features }
 import ./helpers/client { boot, peer, settle, start, today, try_once }
-
-const gzip = names(["gzip"])
+import ./helpers/features { gzip, outage, ranges }
 
 // Saved by the first version. It has to stay readable, so never edit it.
 const format_1: [u8] = embed "format-1.json"
@@ -14,10 +13,10 @@ fn restore(text: [u8]) -> Fallback { Fallback.restore(text, standard_features, b
 
 // Its peer has been down, has a blame whose retest has failed, and has a search's step in flight.
 fn eventful_learner() -> Fallback {
-  faults = [gzip, names(["ranges"])]
+  faults = [gzip, ranges]
   var learner = Fallback(standard_features)
   _ = settle(edit learner, [gzip])
-  for _ in 0..2 { _ = try_once(edit learner, [names([])], 1m) }
+  for _ in 0..2 { _ = try_once(edit learner, [outage], 1m) }
   slow = learner.propose(peer, start + 9m)
   _ = try_once(edit learner, faults, 10m)
   learner.report(slow, :failed, start + 10m)

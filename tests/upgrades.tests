@@ -8,29 +8,14 @@ import /core/samples {
   standard_features,
 }
 import ./helpers/client { blamed, boot, peer, settle, start, today, try_once }
+import ./helpers/features { changing, dropped, everything, gzip, requiring, without }
 
-const gzip = names(["gzip"])
 const pair = names(["gzip", "pipelining"])
 const hints = names(["early-hints"])
 
 fn upgraded(text: Str, features: [Feature], options: Options = Options {}) -> Fallback {
   Fallback.restore(text, features, boot, today, options)
 }
-
-fn everything(features: [Feature]) -> Names { Set.of(features.map(feature => feature.name)) }
-
-fn without(name: Str) -> List<Feature> { standard_features.filter(feature => feature.name != name) }
-
-fn changing(name: Str, change: fn(edit Feature)) -> List<Feature> {
-  var features = copy standard_features
-  for edit feature in features {
-    if feature.name == name { change(edit feature) }
-  }
-
-  features
-}
-
-fn requiring(name: Str) -> List<Feature> { changing(name, feature => feature.is_required = true) }
 
 fn two_blames() -> Text {
   var learner = Fallback(standard_features)
@@ -50,7 +35,7 @@ test "the best set follows the new features and values" {
 
   best = learner.propose(peer, boot)
   expect best.purpose == :best and score(features, best.features).0 == 161
-  expect everything(features).difference(best.features) == gzip.union(hints)
+  expect dropped(features, best.features) == gzip.union(hints)
 }
 
 test "blame stays when another feature is removed or required" {

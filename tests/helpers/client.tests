@@ -2,7 +2,7 @@
 
 import fallback { Attempt, Fallback, Outcome }
 import /core/catalog { Names }
-import /core/samples { avoids, web_features }
+import /core/samples { avoids }
 
 pub const peer = "peer"
 pub const start = MonotonicTime.distant_past()
@@ -33,11 +33,6 @@ pub fn settle(edit learner: Fallback, faults: [Names], after: Duration = 0s) -> 
 
 pub fn blamed(learner: Fallback) -> List<Names> {
   learner.blames(peer).map(blame => blame.features)
-}
-
-// The web features that a set leaves out.
-pub fn dropped(set: Names) -> Names {
-  Set.of(web_features().map(feature => feature.name)).difference(set)
 }
 
 pub const day = 1440  // In minutes.
