@@ -2,8 +2,9 @@
 
 import fallback { Fallback, Feature, Options }
 import /core/samples { names, score, standard_features }
-import ./helpers/client { blamed, day, each_minute, last_best, peer, start, today, try_once }
+import ./helpers/client { blamed, day, each_minute, last_best, peer, start, try_once }
 import ./helpers/features { gzip, requiring }
+import ./helpers/texts { restarted }
 
 test "a feature that takes the peer down past the next baseline is never blamed" {
   downtime = each(90s, 30s)
@@ -72,7 +73,7 @@ test "making a required feature optional reopens no blame, until the peer is for
   expect blamed(learner) == [gzip]
 
   features = standard_features.map(feature => Feature { ..feature, is_required: false })
-  learner = Fallback.restore(learner.save(start + 100m, today), features, start + 100m, today)
+  learner = restarted(learner, features, start + 100m, start + 100m)
   stuck = last_best(each_minute(edit learner, 100, 200, set => not set.has_all(pair)))
   expect score(features, stuck).0 == 124
 

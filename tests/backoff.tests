@@ -4,30 +4,26 @@ import fallback { Attempt, Fallback, Options, Outcome, Purpose }
 import random
 import /core/catalog { Names }
 import /core/samples { Letter, Sample, avoids, names, optional_names, standard_features }
-import ./helpers/client { answer, peer, start, today, try_once }
+import ./helpers/client { answer, day, peer, start, try_once, waits }
 import ./helpers/features { gzip }
+import ./helpers/texts { restarted }
 
 const gzip_with_h2 = names(["gzip", "h2"])
-
-fn waits(learner: Fallback) -> List<Duration> { learner.blames(peer).map(blame => blame.wait) }
-
-fn restarted(learner: Fallback, after: Duration) -> Fallback {
-  Fallback.restore(learner.save(start + after, today), standard_features, start + after, today)
-}
 
 // Returns a week's proposals, and the minute of each failure with the wait that followed it.
 fn blame_gzip_for_a_week(restarts: Bool) -> (List<(Purpose, Names)>, List<(Int, Duration)>) {
   var learner = Fallback(standard_features)
   var proposals = List<(Purpose, Names)>(), failures = List<(Int, Duration)>()
-  for minute in 0..7 * 1440 {
+  for minute in 0..7 * day {
+    now = start + 1m * minute
     attempt = try_once(edit learner, [gzip_with_h2], 1m * minute)
     proposals.push((attempt.purpose, attempt.features))
     if not avoids(attempt.features, [gzip_with_h2]) {
-      learner.blame(peer, "gzip", start + 1m * minute)
+      learner.blame(peer, "gzip", now)
       failures.push((minute, waits(learner)[0]))
     }
 
-    if restarts { learner = restarted(learner, 1m * minute) }
+    if restarts { learner = restarted(learner, standard_features, now, now) }
   }
 
   (proposals, failures)
@@ -115,7 +111,7 @@ test "the user's blame waits what the model says, in any order of calls" (
     }
 
     if rng.below(20) == 0 {
-      learner = Fallback.restore(learner.save(now, today), features, now, today, options)
+      learner = restarted(learner, features, now, now, options)
       lost_count = attempts.size
     }
   }

@@ -8,8 +8,9 @@ import /core/samples {
   Sample, allowed_sets, is_best, names, score, standard_features, web_features,
 }
 import /core/snapshot { Snapshot }
-import ./helpers/client { answer, blamed, boot, peer, settle, start, today, try_once }
+import ./helpers/client { answer, blamed, peer, settle, start, taught, try_once, waits }
 import ./helpers/features { draw_fault, everything, gzip, h2, outage, ranges }
+import ./helpers/texts { boot, restarted, today }
 
 const pipelining = names(["pipelining"])
 
@@ -75,7 +76,7 @@ test "blaming after each failure takes no search, and the wait still doubles" {
   }
 
   expect failures == [0, 10, 31, 72]
-  expect learner.blames(peer).map(blame => blame.wait) == [80m]
+  expect waits(learner) == [80m]
 }
 
 test "new blame ends a search, and repeated blame doesn't" {
@@ -124,8 +125,7 @@ test "a pair's blame stays, with its wait" {
 }
 
 test "blaming what a search has blamed changes nothing" {
-  var learner = Fallback(standard_features)
-  _ = settle(edit learner, [gzip])
+  var learner = taught(standard_features, [gzip])
   learner.blame("other", "h2", start)
   before = learner.save(start + 5m, today)
   learner.blame(peer, "gzip", start + 5m)
@@ -188,7 +188,7 @@ test "the blame is saved and restored, even before any attempt" {
 test "a feature's retest waits while its prerequisite is blamed, whichever was blamed first" {
   var learner = blaming(each(["keep-alive", "pipelining"], ["pipelining", "keep-alive"]))
   if each(false, true) {
-    learner = Fallback.restore(learner.save(start, today), standard_features, start, today)
+    learner = restarted(learner, standard_features, start, start)
   }
 
   keep_alive = names(["keep-alive"])
@@ -212,7 +212,7 @@ test "a feature's retest waits while a pair of its prerequisites is blamed" {
   learner.blame(peer, "ranges", start + 1h)
   _ = settle(edit learner, [pair], 5m)
   learner.blame(peer, "push", start)
-  learner = Fallback.restore(learner.save(start + 5m, today), features, start + 5m, today)
+  learner = restarted(learner, features, start + 5m, start + 5m)
   expect blamed(learner) == [ranges, names(["push"]), pair]
 
   expect try_once(edit learner, [], 10m).purpose == :best

@@ -4,8 +4,9 @@ import fallback { Fallback, Feature, Purpose }
 import random
 import /core/catalog { Names }
 import /core/samples { Letter, Sample, optional_names, standard_features }
-import ./helpers/client { blamed, peer, settle, start, today, try_once }
+import ./helpers/client { blamed, peer, settle, start, taught, try_once }
 import ./helpers/features { gzip, outage }
+import ./helpers/texts { today }
 
 const week = 24h * 7
 
@@ -17,12 +18,6 @@ type Client {
   restarts: Bool = false,  // If so, it's saved and restored in every pause.
   time: Duration = 0s,
   proposals: List<(Purpose, Names)> = [],
-}
-
-fn blaming_gzip(seed: Int) -> Client {
-  var learner = Fallback(standard_features)
-  _ = settle(edit learner, [gzip])
-  Client { learner, rng: random.new(seed) }
 }
 
 // Makes bursts, 30 to 90 minutes apart, until no blame is left or the time is up.
@@ -45,13 +40,13 @@ fn Client.run(edit self, faults: [Names], until: Duration) {
 }
 
 test "a repaired peer gets gzip back within a week" {
-  var client = blaming_gzip(each(0..20))
+  var client = Client { learner: taught(standard_features, [gzip]), rng: random.new(each(0..20)) }
   client.run([], week)
   expect blamed(client.learner).is_empty()
 }
 
 test "so does one that's repaired after a week, and restarts change no proposal" {
-  var lasting = blaming_gzip(each(0..20))
+  var lasting = Client { learner: taught(standard_features, [gzip]), rng: random.new(each(0..20)) }
   var restarting = Client { ..lasting, restarts: true }
   lasting.run([gzip], week)
   restarting.run([gzip], week)

@@ -8,15 +8,14 @@ import /core/catalog { Names }
 import /core/samples { Letter, Sample, is_allowed, names, optional_names }
 import /core/search { Stage }
 import /core/snapshot { SavedPeer, Snapshot }
-import ./helpers/client { boot, peer, start, today, try_once }
-
-const format_1: [u8] = embed "format-1.json"
+import ./helpers/client { peer, start, try_once }
+import ./helpers/texts { boot, format_1, restarted, restored, today }
 
 fn restore_edited(old_part: Str, new_part: Str) -> Fallback {
   text = format_1.utf8_lossy()
   expect text.contains(old_part)
   features = Snapshot.read(format_1).features
-  Fallback.restore(text.replace(old_part, new_part), features, boot, today)
+  restored(text.replace(old_part, new_part), features)
 }
 
 test "a text that no learner could have saved is refused" {
@@ -56,7 +55,7 @@ test "a text whose blame names a required feature can be saved and restored once
   var learner = Fallback.restore(named, features, start, today)
   for _ in 0..2 { _ = try_once(edit learner, [], 1h) }
   expect learner.blames(peer).is_empty()
-  expect Fallback.restore(learner.save(start + 1h, today), features, boot, today) succeeds
+  expect restarted(learner, features, start + 1h, boot) succeeds
 }
 
 fn edit_set(edit set: Names, edit rng: random.Rng) {
@@ -136,20 +135,13 @@ test "an edited text is refused, or its learner only proposes allowed sets and c
       if edit saved.peers.get(peer) is some(known) { edit_peer(edit known, edit rng) }
     }
 
-    var learner = Fallback.restore(
-      json.encode(saved),
-      features,
-      boot,
-      today,
-    ) catch InvalidSave.damaged(_) {
-      continue
-    }
+    var learner = restored(json.encode(saved), features) catch InvalidSave.damaged(_) { continue }
 
-    expect Fallback.restore(learner.save(boot, today), features, boot, today) succeeds
+    expect restarted(learner, features, boot, boot) succeeds
     if rng.choice(optional) is some(name) {
       var blaming = copy learner
       blaming.blame(peer, name, boot)
-      expect Fallback.restore(blaming.save(boot, today), features, boot, today) succeeds
+      expect restarted(blaming, features, boot, boot) succeeds
     }
 
     answer_at_random(edit learner, features, edit rng)

@@ -2,7 +2,7 @@
 
 import fallback { Fallback }
 import /core/samples { standard_features }
-import ./helpers/client { blamed, peer, start, try_once }
+import ./helpers/client { blamed, peer, start, try_once, waits }
 import ./helpers/features { gzip }
 
 test "forgetting a peer drops the wait of the user's lifted blame" {
@@ -14,7 +14,7 @@ test "forgetting a peer drops the wait of the user's lifted blame" {
   (forgets, wait) = each((false, 20m), (true, 10m))
   if forgets { learner.forget(peer) }
   learner.blame(peer, "gzip", start + 11m)
-  expect learner.blames(peer).map(blame => blame.wait) == [wait]
+  expect waits(learner) == [wait]
 }
 
 test "a late failure of the best set makes a forgotten peer troubled again" {

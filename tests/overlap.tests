@@ -5,7 +5,7 @@ import tasks
 import /core/samples {
   Letter, Sample, allowed_sets, avoids, is_best, names, standard_features, web_features,
 }
-import ./helpers/client { answer, blamed, peer, settle, start, try_once }
+import ./helpers/client { answer, blamed, peer, settle, start, taught, try_once }
 import ./helpers/features { dropped, gzip }
 
 // Makes attempts with a peer that mishandles gzip, up to a baseline, which is left unreported.
@@ -154,8 +154,7 @@ test "new blame waits from the report that places it" {
 }
 
 test "a retest that's slow to fail restarts the wait" {
-  var learner = Fallback(web_features())
-  _ = settle(edit learner, [gzip])
+  var learner = taught(web_features(), [gzip])
   learner.report(learner.propose(peer, start + 10m), :failed, start + 13m)
   for _ in 0..2 {
     expect learner.propose(peer, start + 23m - 1us).purpose == :best
@@ -166,8 +165,7 @@ test "a retest that's slow to fail restarts the wait" {
 }
 
 test "a report with an earlier time doesn't bring a retest forward" {
-  var learner = Fallback(web_features())
-  _ = settle(edit learner, [gzip])
+  var learner = taught(web_features(), [gzip])
   learner.report(learner.propose(peer, start + 10m), :failed, start + 9m)
   for _ in 0..2 {
     expect learner.propose(peer, start + 20m - 1us).purpose == :best
@@ -175,8 +173,7 @@ test "a report with an earlier time doesn't bring a retest forward" {
 }
 
 test "an old retest doesn't lift new blame" {
-  var learner = Fallback(web_features())
-  _ = settle(edit learner, [gzip])
+  var learner = taught(web_features(), [gzip])
   retest = try_once(edit learner, [], 10m)
   _ = settle(edit learner, [gzip], 11m)
   learner.report(retest, :worked, start + 12m)
@@ -184,8 +181,7 @@ test "an old retest doesn't lift new blame" {
 }
 
 test "a failed retest counts once, however often it's reported" {
-  var learner = Fallback(web_features())
-  _ = settle(edit learner, [gzip])
+  var learner = taught(web_features(), [gzip])
   retest = learner.propose(peer, start + 10m)
   for _ in 0..3 {
     learner.report(retest, :failed, start + 10m)
@@ -196,8 +192,7 @@ test "a failed retest counts once, however often it's reported" {
 }
 
 test "a retest from before the wait doubled can lift the blame or restart the wait, but no more" {
-  var learner = Fallback(web_features())
-  _ = settle(edit learner, [gzip])
+  var learner = taught(web_features(), [gzip])
   first = learner.propose(peer, start + 10m)
   best = learner.propose(peer, start + 10m)
   second = learner.propose(peer, start + 20m)

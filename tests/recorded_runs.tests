@@ -5,8 +5,9 @@ import random
 import xxh
 import /core/catalog { Names }
 import /core/samples { optional_names, web_features }
-import ./helpers/client { answer, peer, start, today }
+import ./helpers/client { answer, peer, start }
 import ./helpers/features { draw_fault }
+import ./helpers/texts { today }
 
 test "a lone caller's proposals stay exactly as they are" {
   features = web_features()

@@ -5,7 +5,8 @@ import json
 import random
 import /core/samples { avoids, is_best, names, numbered_features, score }
 import /core/snapshot { Snapshot }
-import ./helpers/client { day, each_minute, last_best, peer, start, today }
+import ./helpers/client { day, each_minute, last_best, peer, start }
+import ./helpers/texts { today }
 
 test "a peer that took two features gets all back but the one that's still broken" {
   (count, value) = each((6, 15), (12, 66))

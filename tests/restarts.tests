@@ -4,24 +4,16 @@ import fallback { Attempt, Fallback, Options, Outcome }
 import random
 import tasks
 import /core/samples { Letter, Sample, names, optional_names, standard_features }
-import ./helpers/client { answer, blamed, boot, peer, settle, start, today, try_once }
+import ./helpers/client { answer, blamed, peer, settle, start, taught, try_once }
 import ./helpers/features { draw_fault, everything, gzip }
+import ./helpers/texts { boot, restarted, today }
 
 const all_but_gzip = everything(standard_features).difference(gzip)
 
-fn restarted(learner: Fallback, after: Duration, downtime: Duration) -> Fallback {
-  Fallback.restore(learner.save(start + after, today), standard_features, boot, today + downtime)
-}
-
-fn blaming_gzip() -> Fallback {
-  var learner = Fallback(standard_features)
-  _ = settle(edit learner, [gzip])
-  learner
-}
-
 test "the time between runs counts towards a wait, unless the calendar has gone back" {
   (downtime, left) = each((5m, 60s), (-24h * 365, 6m))
-  var learner = restarted(blaming_gzip(), 4m, downtime)
+  earlier = taught(standard_features, [gzip])
+  var learner = restarted(earlier, standard_features, start + 4m, boot, downtime: downtime)
   early = learner.propose(peer, boot + left - each(1ms, 1us))
   expect early.purpose == :best and early.features == all_but_gzip
 
@@ -30,12 +22,13 @@ test "the time between runs counts towards a wait, unless the calendar has gone 
 }
 
 test "a wait that ended between runs makes the first proposal a retest" {
-  var learner = restarted(blaming_gzip(), 4m, 24h)
+  earlier = taught(standard_features, [gzip])
+  var learner = restarted(earlier, standard_features, start + 4m, boot, downtime: 24h)
   expect learner.propose(peer, boot).purpose == :retest(gzip)
 }
 
 test "waits carry over to a clock that has no earlier time" {
-  text = blaming_gzip().save(start + 4m, today)
+  text = taught(standard_features, [gzip]).save(start + 4m, today)
   var learner = Fallback.restore(text, standard_features, start, today + 5m)
   expect learner.propose(peer, start + 60s - 1us).purpose == :best
   expect learner.propose(peer, start + 60s).purpose == :retest(gzip)
@@ -49,9 +42,9 @@ test "waits carry over to a clock that has no earlier time" {
 }
 
 test "a retest from before the save is ignored, and is repeated after its wait" {
-  var earlier = blaming_gzip()
+  var earlier = taught(standard_features, [gzip])
   lost = earlier.propose(peer, start + 10m)
-  var learner = restarted(earlier, 10m, 0s)
+  var learner = restarted(earlier, standard_features, start + 10m, boot)
   expect learner.propose(peer, boot).purpose == :best
   learner.report(lost, each(:worked, :failed), boot + 1m)
   expect blamed(learner) == [gzip]
@@ -64,7 +57,7 @@ test "a healthy peer's failure from before the save opens no search, even two ru
   var learner = Fallback(standard_features)
   lost = learner.propose(peer, start)
   for _ in 0..each(1, 2) {
-    learner = restarted(learner, 0s, 0s)
+    learner = restarted(learner, standard_features, start, boot)
     _ = learner.propose(peer, boot)
   }
 
@@ -96,7 +89,7 @@ test "a step in flight is lost, and is given out again after report_timeout" {
   a = earlier.propose(peer, start)
   expect a.purpose == :baseline
 
-  var learner = restarted(earlier, 2s, 3s)
+  var learner = restarted(earlier, standard_features, start + 2s, boot, downtime: 3s)
   learner.report(a, :failed, boot)
   expect learner.troubled_peers() == [peer]
   b = learner.propose(peer, boot + 4999ms)

@@ -1,17 +1,10 @@
 import fallback { Attempt, Fallback, Options, Outcome }
 import random
-import /core/catalog { Names }
 import /core/samples { Letter, Sample, allowed_sets, is_best, names, web_features }
-import ./helpers/client { blamed, peer, settle, start, try_once }
+import ./helpers/client { blamed, peer, settle, start, taught, try_once, waits }
 import ./helpers/features { dropped, gzip, outage, ranges }
 
 const triple = names(["gzip", "ranges", "trailers"])
-
-fn taught(faults: [Names], options: Options = Options {}) -> Fallback {
-  var learner = Fallback(web_features(), options)
-  _ = settle(edit learner, faults)
-  learner
-}
 
 // The retest is of gzip, and fails.
 fn expect_retest_due_at(edit learner: Fallback, time: Duration, gives_way: Bool) {
@@ -24,7 +17,7 @@ fn expect_retest_due_at(edit learner: Fallback, time: Duration, gives_way: Bool)
 }
 
 test "a repaired peer gets its feature back after the wait, and no sooner" {
-  var learner = taught([gzip])
+  var learner = taught(web_features(), [gzip])
   expect dropped(web_features(), try_once(edit learner, [], 10m - 1us).features) == gzip
 
   retest = try_once(edit learner, [], 10m)
@@ -34,7 +27,8 @@ test "a repaired peer gets its feature back after the wait, and no sooner" {
 }
 
 test "each failed retest doubles the wait, up to the longest" {
-  var learner = taught([gzip], Options { first_wait: 1m, longest_wait: 5m }), time = 0s
+  var learner = taught(web_features(), [gzip], Options { first_wait: 1m, longest_wait: 5m })
+  var time = 0s
   for wait in [1m, 2m, 4m, 5m, 5m] {
     time += wait
     expect_retest_due_at(edit learner, time, gives_way: wait != 1m)
@@ -43,7 +37,7 @@ test "each failed retest doubles the wait, up to the longest" {
 }
 
 test "a retest gives way just once, though that attempt is lost or opens a search" {
-  var learner = taught([gzip])
+  var learner = taught(web_features(), [gzip])
   _ = settle(edit learner, [gzip], 10m)
   first = learner.propose(peer, start + 30m)
   expect first.purpose == :best
@@ -60,20 +54,20 @@ test "a retest gives way just once, though that attempt is lost or opens a searc
 }
 
 test "a first wait that's longer than the longest isn't cut short" {
-  var learner = taught([gzip], Options { first_wait: 48h })
+  var learner = taught(web_features(), [gzip], Options { first_wait: 48h })
   _ = settle(edit learner, [gzip], 48h)
   expect learner.blames(peer)[0].wait == 48h
 }
 
 test "a retest that fails in an outage doesn't lengthen the wait" {
-  var learner = taught([gzip])
+  var learner = taught(web_features(), [gzip])
   for _ in 0..each(2..8) { _ = try_once(edit learner, [outage], 10m) }
   _ = settle(edit learner, [gzip], 10m)
-  expect learner.blames(peer).map(blame => blame.wait) == [10m]
+  expect waits(learner) == [10m]
 }
 
 test "a retest that fails along with the bare minimum doesn't lengthen the wait" {
-  var learner = taught([gzip])
+  var learner = taught(web_features(), [gzip])
   slow = learner.propose(peer, start + 10m - 1s)
   expect try_once(edit learner, [outage], 10m).purpose == :retest(gzip)
   learner.report(slow, :failed, start + 10m)
@@ -83,7 +77,7 @@ test "a retest that fails along with the bare minimum doesn't lengthen the wait"
 }
 
 test "a stopgap's failure of the bare minimum keeps the wait from doubling" {
-  var learner = taught([gzip])
+  var learner = taught(web_features(), [gzip])
   slow = learner.propose(peer, start + 10m - 1s)
   expect try_once(edit learner, [gzip], 10m).purpose == :retest(gzip)
   learner.report(slow, :failed, start + 10m)
@@ -126,7 +120,7 @@ test "an outage that the bare minimum shows lengthens no wait, whatever the orde
 }
 
 test "a success from before a failed retest doesn't lengthen the wait" {
-  var learner = taught([gzip])
+  var learner = taught(web_features(), [gzip])
   slow = learner.propose(peer, start + 10m - 1s)
   expect try_once(edit learner, [outage], 10m).purpose == :retest(gzip)
   learner.report(slow, :worked, start + 10m)
@@ -134,7 +128,7 @@ test "a success from before a failed retest doesn't lengthen the wait" {
 }
 
 test "a failure from before a failed retest doesn't keep the wait from doubling" {
-  var learner = taught([gzip])
+  var learner = taught(web_features(), [gzip])
   slow = learner.propose(peer, start + 10m - 1s)
   expect try_once(edit learner, [gzip], 10m).purpose == :retest(gzip)
   learner.report(slow, :failed, start + 10m)
@@ -143,7 +137,7 @@ test "a failure from before a failed retest doesn't keep the wait from doubling"
 }
 
 test "one caller gets the retest, which is repeated if it's never reported" {
-  var learner = taught([gzip])
+  var learner = taught(web_features(), [gzip])
   expect learner.propose(peer, start + 10m).purpose == :retest(gzip)
   for _ in 0..3 { expect learner.propose(peer, start + 19m).purpose == :best }
   expect learner.propose(peer, start + 20m).purpose == :retest(gzip)
@@ -151,7 +145,7 @@ test "one caller gets the retest, which is repeated if it's never reported" {
 
 test "a client that seldom connects gets its best set between retests, which take turns" {
   faults = [gzip, ranges]
-  var learner = taught(faults), time = 0s
+  var learner = taught(web_features(), faults), time = 0s
   for fault in faults[..] + faults {
     time += 2000h
     expect try_once(edit learner, faults, time).purpose == :retest(fault)
@@ -160,7 +154,7 @@ test "a client that seldom connects gets its best set between retests, which tak
 }
 
 test "the retest that's been due for longest goes first" {
-  var learner = taught([gzip])
+  var learner = taught(web_features(), [gzip])
   _ = settle(edit learner, [gzip], 10m)
 
   // Now gzip is due at 30m, and gives way. And ranges will be due 10m after it's blamed.
@@ -173,7 +167,7 @@ test "the retest that's been due for longest goes first" {
 test "waits of thousands of years still double exactly" {
   forever = Duration.from_ms(Int.max_value())
   var wait = 24h * 365 * 100, time = 0s
-  var learner = taught([gzip], Options { first_wait: wait, longest_wait: forever })
+  var learner = taught(web_features(), [gzip], Options { first_wait: wait, longest_wait: forever })
   for round in 0..8 {
     time += wait
     expect_retest_due_at(edit learner, time, gives_way: round > 0)
@@ -184,7 +178,7 @@ test "waits of thousands of years still double exactly" {
 
 test "a pair isn't retested while one of its features is blamed alone" {
   pair = names(["gzip", "ranges"])
-  var learner = taught([pair])
+  var learner = taught(web_features(), [pair])
   _ = settle(edit learner, [gzip], 5m)
   expect try_once(edit learner, [pair], 10m).purpose == :best
   expect try_once(edit learner, [pair], 15m).purpose == :retest(gzip)
@@ -193,7 +187,7 @@ test "a pair isn't retested while one of its features is blamed alone" {
 }
 
 test "a fault of three features is retested whole, until the third is ruled out" {
-  var learner = taught([triple])
+  var learner = taught(web_features(), [triple])
   expect try_once(edit learner, [triple], 10m).features.has_all(triple)
   expect dropped(web_features(), settle(edit learner, [gzip], 10m)) == names(["gzip", "trailers"])
   for _ in 0..4 { _ = try_once(edit learner, [gzip], 20m) }
@@ -202,7 +196,7 @@ test "a fault of three features is retested whole, until the third is ruled out"
 }
 
 test "a fault of three features isn't forgotten when two of them work alone" {
-  var learner = taught([triple])
+  var learner = taught(web_features(), [triple])
   _ = settle(edit learner, [gzip], 5m)
   _ = settle(edit learner, [gzip], 10m)
 
@@ -214,14 +208,14 @@ test "a fault of three features isn't forgotten when two of them work alone" {
 }
 
 test "a pair's retest alone doesn't make its group wait again" {
-  var learner = taught([triple])
+  var learner = taught(web_features(), [triple])
   _ = settle(edit learner, [gzip], 5m)
   for _ in 0..5 { _ = try_once(edit learner, [], 15m) }
   expect learner.troubled_peers().is_empty()
 }
 
 test "a pair's late success alone doesn't repeat its group's retest" {
-  var learner = taught([triple])
+  var learner = taught(web_features(), [triple])
   _ = settle(edit learner, [gzip], 5m)
   alone = learner.propose(peer, start + 10m)
   for _ in 0..3 { _ = try_once(edit learner, [triple], 15m) }
@@ -232,7 +226,7 @@ test "a pair's late success alone doesn't repeat its group's retest" {
 }
 
 test "a peer that comes to insist on a blamed feature isn't lost" {
-  var learner = taught([gzip])
+  var learner = taught(web_features(), [gzip])
   for minute in 0..15 {
     now = start + 1m * minute
     attempt = learner.propose(peer, now)

@@ -3,19 +3,14 @@
 import fallback { Fallback, InvalidFeatures, InvalidSave }
 import json
 import /core/samples { names, standard_features }
-import ./helpers/client { boot, peer, settle, start, today, try_once }
+import ./helpers/client { blamed, peer, start, taught, try_once }
 import ./helpers/features { gzip, outage, ranges }
-
-// Saved by the first version. It has to stay readable, so never edit it.
-const format_1: [u8] = embed "format-1.json"
-
-fn restore(text: [u8]) -> Fallback { Fallback.restore(text, standard_features, boot, today) }
+import ./helpers/texts { boot, format_1, restarted, restored, today, two_blames }
 
 // Its peer has been down, has a blame whose retest has failed, and has a search's step in flight.
 fn eventful_learner() -> Fallback {
   faults = [gzip, ranges]
-  var learner = Fallback(standard_features)
-  _ = settle(edit learner, [gzip])
+  var learner = taught(standard_features, [gzip])
   for _ in 0..2 { _ = try_once(edit learner, [outage], 1m) }
   slow = learner.propose(peer, start + 9m)
   _ = try_once(edit learner, faults, 10m)
@@ -30,7 +25,7 @@ test "a learner is saved in format 1" {
 }
 
 test "format 1 is read back whole" {
-  expect json.equals(restore(format_1).save(boot, today), format_1)
+  expect json.equals(restored(format_1).save(boot, today), format_1)
 }
 
 test "the text names no healthy peer" {
@@ -50,28 +45,22 @@ test "the text names no healthy peer" {
   expect not text.contains(each("healthy", "recovered", "forgotten"))
 }
 
-fn two_blames() -> Text {
-  var learner = Fallback(standard_features)
-  _ = settle(edit learner, [names(["gzip", "pipelining"]), names(["early-hints"])])
-  learner.save(start, today)
-}
-
 test "a text that's empty, cut short or something else is refused" {
-  expect restore(each("", "hello", `{}`, `[]`, `{"fallback_format":1}`)) fails InvalidSave.damaged(
-    _
-  )
+  other: Text = each("", "hello", `{}`, `[]`, `{"fallback_format":1}`)
+  expect restored(other) fails InvalidSave.damaged(_)
+
   text = two_blames()
-  for size in 0..text.size { expect restore(text[..size]) fails InvalidSave.damaged(_) }
+  for size in 0..text.size { expect restored(text[..size]) fails InvalidSave.damaged(_) }
 }
 
 test "a final newline does no harm" {
-  expect restore(two_blames() + each("", "\n", "\r\n")).blames(peer).size == 2
+  expect restored(two_blames() + each("", "\n", "\r\n")).blames(peer).size == 2
 }
 
 test "a later format is refused as one, whatever else it holds" {
   renumbered = two_blames().replace(`"fallback_format":1`, `"fallback_format":2`)
-  expect restore(renumbered) fails InvalidSave.unknown_format(2)
-  expect restore(`{"peers":7,"fallback_format":3}`) fails InvalidSave.unknown_format(3)
+  expect restored(renumbered) fails InvalidSave.unknown_format(2)
+  expect restored(`{"peers":7,"fallback_format":3}`) fails InvalidSave.unknown_format(3)
 }
 
 test "a bad list of features is refused as it always is" {
@@ -89,10 +78,7 @@ const odd_names: List<Text> = ["", `"`, "a,b", "a\nb", "🙂", "\0", `\`, " a", 
 test "any feature's name survives" {
   features = odd_names.map(name => fallback.Feature { name })
   fault = names([odd_names[each(0..odd_names.size)]])
-  var learner = Fallback(features)
-  _ = settle(edit learner, [fault])
-  restored = Fallback.restore(learner.save(start, today), features, boot, today)
-  expect restored.blames(peer).map(blame => blame.features) == [fault]
+  expect blamed(restarted(taught(features, [fault]), features, start, boot)) == [fault]
 }
 
 test "50,000 peers each keep their blame, under their own names" {
@@ -106,7 +92,7 @@ test "50,000 peers each keep their blame, under their own names" {
     }
   }
 
-  restored = restore(learner.save(start, today))
-  expect restored.troubled_peers() == peers
-  expect peers.all(name => restored.blames(name).map(blame => blame.features) == [gzip])
+  later = restored(learner.save(start, today))
+  expect later.troubled_peers() == peers
+  expect peers.all(name => later.blames(name).map(blame => blame.features) == [gzip])
 }

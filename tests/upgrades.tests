@@ -7,30 +7,18 @@ import /core/samples {
   Letter, Sample, allowed_sets, is_allowed, is_best, names, optional_names, score,
   standard_features,
 }
-import ./helpers/client { blamed, boot, peer, settle, start, today, try_once }
+import ./helpers/client { blamed, peer, settle, start, try_once }
 import ./helpers/features { changing, dropped, everything, gzip, requiring, without }
+import ./helpers/texts { boot, restarted, restored, today, two_blames }
 
+// What `two_blames` has blamed.
 const pair = names(["gzip", "pipelining"])
 const hints = names(["early-hints"])
-
-fn upgraded(text: Str, features: [Feature], options: Options = Options {}) -> Fallback {
-  Fallback.restore(text, features, boot, today, options)
-}
-
-fn two_blames() -> Text {
-  var learner = Fallback(standard_features)
-  _ = settle(edit learner, [pair])
-  _ = settle(edit learner, [pair, hints])
-  expect learner.blames(peer).map(blame => blame.combination)
-    == [names(["tls", "gzip", "keep-alive", "pipelining"]), names(["tls", "h2", "early-hints"])]
-
-  learner.save(start, today)
-}
 
 test "the best set follows the new features and values" {
   features =
     changing("gzip", feature => feature.value = 25) + [Feature { name: "brotli", value: 45 }]
-  var learner = upgraded(two_blames(), features)
+  var learner = restored(two_blames(), features)
   expect blamed(learner) == [pair, hints]
 
   best = learner.propose(peer, boot)
@@ -40,21 +28,21 @@ test "the best set follows the new features and values" {
 
 test "blame stays when another feature is removed or required" {
   features = each(without("ranges"), requiring("keep-alive"))
-  expect blamed(upgraded(two_blames(), features)) == [pair, hints]
+  expect blamed(restored(two_blames(), features)) == [pair, hints]
 }
 
 test "blame is dropped when a feature of its combination is removed or has other prerequisites" {
   text = two_blames()
-  expect blamed(upgraded(text, without("gzip"))) == [hints]
-  expect blamed(upgraded(text, changing("early-hints", feature => feature.prerequisites = [])))
+  expect blamed(restored(text, without("gzip"))) == [hints]
+  expect blamed(restored(text, changing("early-hints", feature => feature.prerequisites = [])))
     == [pair]
-  expect blamed(upgraded(text, changing("h2", feature => feature.prerequisites = ["tls"])))
+  expect blamed(restored(text, changing("h2", feature => feature.prerequisites = ["tls"])))
     == [pair]
-  expect upgraded(text, without("tls")).troubled_peers().is_empty()
+  expect restored(text, without("tls")).troubled_peers().is_empty()
 }
 
 test "a required feature loses its blame, and joins the other retests" {
-  var learner = upgraded(two_blames(), requiring("gzip"))
+  var learner = restored(two_blames(), requiring("gzip"))
   expect blamed(learner) == [hints]
 
   retest = learner.propose(peer, boot + 10m)
@@ -67,12 +55,12 @@ test "a required feature loses its blame, and joins the other retests" {
 test "a feature that a required one comes to need loses its blame" {
   features =
     standard_features + [Feature { name: "sync", is_required: true, prerequisites: ["gzip"] }]
-  expect blamed(upgraded(two_blames(), features)) == [hints]
+  expect blamed(restored(two_blames(), features)) == [hints]
 }
 
 test "a feature that's required and later removed costs no other blame" {
-  text = upgraded(two_blames(), requiring("ranges")).save(boot, today)
-  var learner = upgraded(text, without("ranges"))
+  text = restored(two_blames(), requiring("ranges")).save(boot, today)
+  var learner = restored(text, without("ranges"))
   expect blamed(learner) == [pair, hints]
   expect not learner.propose(peer, boot + 10m).features.has("ranges")
 }
@@ -92,7 +80,7 @@ test "a wait moves to the nearest length that the options allow, and keeps its s
     (Options { first_wait: 1m, longest_wait: 2h }, 40m),
   )
 
-  var learner = upgraded(earlier.save(start + 110m, today), standard_features, options)
+  var learner = restored(earlier.save(start + 110m, today), standard_features, options)
   expect learner.blames(peer)[0].wait == 40m + left
   if left > 0s {
     for _ in 0..2 {
@@ -116,7 +104,7 @@ test "a lifted blame's wait moves to the nearest length too, before it's doubled
   (options, wait) =
     each((Options {}, 40m), (Options { longest_wait: 15m }, 15m), (Options { first_wait: 1h }, 2h))
 
-  var learner = upgraded(just_lifted(), without("ranges"), options)
+  var learner = restored(just_lifted(), without("ranges"), options)
   learner.blame(peer, "gzip", boot)
   expect learner.blames(peer)[0].wait == wait
 }
@@ -124,7 +112,7 @@ test "a lifted blame's wait moves to the nearest length too, before it's doubled
 test "a lifted blame is forgotten if its feature is gone, required or has other prerequisites" {
   relinked = changing("gzip", feature => feature.prerequisites = ["h2"])
   features = each(without("gzip"), requiring("gzip"), relinked)
-  expect upgraded(just_lifted(), features).troubled_peers().is_empty()
+  expect restored(just_lifted(), features).troubled_peers().is_empty()
 }
 
 fn mid_search(features: [Feature]) -> Text {
@@ -134,7 +122,7 @@ fn mid_search(features: [Feature]) -> Text {
 }
 
 test "a search goes on when the features are listed in reverse" {
-  var learner = upgraded(mid_search(standard_features), standard_features.reversed())
+  var learner = restored(mid_search(standard_features), standard_features.reversed())
   for _ in 0..7 {
     expect blamed(learner).is_empty()
     _ = try_once(edit learner, [gzip])
@@ -147,7 +135,7 @@ test "a search goes on when prerequisites are reordered or repeated" {
   text = mid_search(changing("ranges", feature => feature.prerequisites = ["h2", "tls"]))
   listed: List<Text> = each(["tls", "h2"], ["h2", "tls", "h2"])
   features = changing("ranges", feature => feature.prerequisites = listed)
-  expect upgraded(text, features).troubled_peers() == [peer]
+  expect restored(text, features).troubled_peers() == [peer]
 }
 
 test "any other change drops a search, with nothing blamed" {
@@ -163,7 +151,7 @@ test "any other change drops a search, with nothing blamed" {
     (standard_features + [Feature { name: "brotli" }], Options {}),
   )
 
-  var learner = upgraded(mid_search(standard_features), features, options)
+  var learner = restored(mid_search(standard_features), features, options)
   expect learner.troubled_peers().is_empty()
   best = learner.propose(peer, boot)
   expect best.purpose == :best and best.features == everything(features)
@@ -211,7 +199,7 @@ test "over many upgrades, blame stays just as the rules say, and only comes back
       })
     })
 
-    learner = Fallback.restore(learner.save(start + time, today), features, start + time, today)
+    learner = restarted(learner, features, start + time, start + time)
     expect learner.blames(peer)
         .map(blame => (blame.features, blame.combination, blame.waiting_since))
       == kept.map(blame => (blame.features, blame.combination, blame.waiting_since))

@@ -1,15 +1,11 @@
 // A client for the tests. Its peer breaks whenever an attempt holds one of the given faults.
 
-import fallback { Attempt, Fallback, Outcome }
+import fallback { Attempt, Fallback, Feature, Options, Outcome }
 import /core/catalog { Names }
 import /core/samples { avoids }
 
 pub const peer = "peer"
 pub const start = MonotonicTime.distant_past()
-
-// The calendar at a save, and the clock of a later run, which has room for earlier times.
-pub const today = Moment.from_seconds(1_800_000_000)
-pub const boot = start + 10_000h
 
 pub fn answer(attempt: Attempt, faults: [Names]) -> Outcome {
   if avoids(attempt.features, faults) { :worked } else { :failed }
@@ -30,6 +26,15 @@ pub fn settle(edit learner: Fallback, faults: [Names], after: Duration = 0s) -> 
 
   panic("the attempts never settled")
 }
+
+// A new learner that has found these faults.
+pub fn taught(features: [Feature], faults: [Names], options: Options = Options {}) -> Fallback {
+  var learner = Fallback(features, options)
+  _ = settle(edit learner, faults)
+  learner
+}
+
+pub fn waits(learner: Fallback) -> List<Duration> { learner.blames(peer).map(blame => blame.wait) }
 
 pub fn blamed(learner: Fallback) -> List<Names> {
   learner.blames(peer).map(blame => blame.features)
