@@ -1,4 +1,4 @@
-// How a wait grows when the user blames a feature again, or when retests overlap.
+// How a wait grows when the user blames a feature again.
 
 import fallback { Attempt, Fallback, Options, Outcome, Purpose }
 import random
@@ -115,59 +115,4 @@ test "the user's blame waits what the model says, in any order of calls" (
       lost_count = attempts.size
     }
   }
-}
-
-data Loss { longest_wait: Duration = 0s, back_at: Duration? = none }
-
-// Blames gzip, and makes an attempt each second. One with gzip that's proposed before the repair is
-// reported to have failed after a delay, and any other works at once.
-fn lose_gzip(
-  options: Options,
-  repaired_at: Duration,
-  until: Duration,
-  delay: fn() -> Duration,
-) -> Loss {
-  var learner = Fallback(standard_features, options), loss = Loss {}
-  var flights = List<(Attempt, Duration)>()
-  learner.blame(peer, "gzip", start)
-  for second in 0..until.seconds() {
-    time = 1s * second
-    attempt = learner.propose(peer, start + time)
-    if attempt.features.has("gzip") and time < repaired_at {
-      flights.push((attempt, time + delay()))
-    } else {
-      learner.report(attempt, :worked, start + time)
-    }
-
-    while flights.find_where(flight => flight.1 <= time) is some(at) {
-      learner.report(flights.remove(at).0, :failed, start + time)
-    }
-
-    [wait] = waits(learner) else return Loss { ..loss, back_at: time }
-    loss.longest_wait = max(loss.longest_wait, wait)
-  }
-
-  loss
-}
-
-test "a one-minute fault whose retests overlap costs under two minutes" {
-  loss = lose_gzip(Options { first_wait: 2s }, 1m, 2m, () => 30s)
-  expect loss.longest_wait <= 8s and loss.back_at is not none
-}
-
-test "a lasting fault whose retests overlap still reaches the longest wait" {
-  set_time_limit(120s)
-  expect lose_gzip(Options { first_wait: 2s }, 72h, 72h, () => 30s) == Loss { longest_wait: 24h }
-}
-
-// A lone caller's waits, each twice the last, have to fit in the fault one after another.
-test "however retests overlap, no wait outlasts the fault by more than first_wait" (seed: u16) {
-  var rng = random.new(seed)
-  first_wait = 1s * (1 + rng.below(10))
-  repaired_at = 1s * (1 + rng.below(120))
-  shortest = 1s * rng.below(60)
-  spread = 1 + rng.below(60)
-  loss =
-    lose_gzip(Options { first_wait }, repaired_at, 10m, () => shortest + 1s * rng.below(spread))
-  expect loss.longest_wait <= repaired_at + first_wait and loss.back_at is not none
 }

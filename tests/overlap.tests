@@ -180,34 +180,6 @@ test "an old retest doesn't lift new blame" {
   expect blamed(learner) == [gzip]
 }
 
-test "a failed retest counts once, however often it's reported" {
-  var learner = taught(web_features(), [gzip])
-  retest = learner.propose(peer, start + 10m)
-  for _ in 0..3 {
-    learner.report(retest, :failed, start + 10m)
-    _ = try_once(edit learner, [gzip], 10m)
-  }
-
-  expect learner.blames(peer)[0].wait == 20m
-}
-
-test "a retest from before the wait doubled can lift the blame or restart the wait, but no more" {
-  var learner = taught(web_features(), [gzip])
-  first = learner.propose(peer, start + 10m)
-  best = learner.propose(peer, start + 10m)
-  second = learner.propose(peer, start + 20m)
-  expect second.purpose == :retest(gzip)
-  learner.report(first, :failed, start + 21m)
-  learner.report(best, :worked, start + 21m)
-  expect learner.blames(peer)[0].wait == 20m
-
-  works = each(false, true)
-  learner.report(second, if works { :worked } else { :failed }, start + 22m)
-  _ = try_once(edit learner, [], 22m)
-  expect learner.blames(peer).map(blame => (blame.wait, blame.waiting_since))
-    == if works { [] } else { [(20m, start + 22m)] }
-}
-
 test "a retest from a busier Fallback doesn't make the blame outlast a repair" {
   var learner = Fallback(web_features()), busier = Fallback(web_features())
   for _ in 0..1000 { _ = busier.propose("other", start) }

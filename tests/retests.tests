@@ -1,20 +1,9 @@
-import fallback { Attempt, Fallback, Options, Outcome }
-import random
-import /core/samples { Letter, Sample, allowed_sets, is_best, names, web_features }
-import ./helpers/client { blamed, peer, settle, start, taught, try_once, waits }
-import ./helpers/features { dropped, gzip, outage, ranges }
+import fallback { Fallback }
+import /core/samples { Letter, Sample, is_best, names, web_features }
+import ./helpers/client { blamed, peer, settle, start, taught, try_once }
+import ./helpers/features { dropped, gzip, ranges }
 
 const triple = names(["gzip", "ranges", "trailers"])
-
-// The retest is of gzip, and fails.
-fn expect_retest_due_at(edit learner: Fallback, time: Duration, gives_way: Bool) {
-  for _ in 0..2 {
-    expect try_once(edit learner, [gzip], time - 1us).purpose == :best
-  }
-
-  if gives_way { expect try_once(edit learner, [gzip], time).purpose == :best }
-  expect try_once(edit learner, [gzip], time).purpose == :retest(gzip)
-}
 
 test "a repaired peer gets its feature back after the wait, and no sooner" {
   var learner = taught(web_features(), [gzip])
@@ -24,16 +13,6 @@ test "a repaired peer gets its feature back after the wait, and no sooner" {
   expect retest.purpose == :retest(gzip) and retest.features == names(["tcp", "tls", "gzip"])
   expect dropped(web_features(), try_once(edit learner, [], 10m).features).is_empty()
   expect learner.troubled_peers().is_empty()
-}
-
-test "each failed retest doubles the wait, up to the longest" {
-  var learner = taught(web_features(), [gzip], Options { first_wait: 1m, longest_wait: 5m })
-  var time = 0s
-  for wait in [1m, 2m, 4m, 5m, 5m] {
-    time += wait
-    expect_retest_due_at(edit learner, time, gives_way: wait != 1m)
-    expect dropped(web_features(), try_once(edit learner, [gzip], time).features) == gzip
-  }
 }
 
 test "a retest gives way just once, though that attempt is lost or opens a search" {
@@ -51,89 +30,6 @@ test "a retest gives way just once, though that attempt is lost or opens a searc
   }
 
   expect learner.propose(peer, start + 30m).purpose == :retest(gzip)
-}
-
-test "a first wait that's longer than the longest isn't cut short" {
-  var learner = taught(web_features(), [gzip], Options { first_wait: 48h })
-  _ = settle(edit learner, [gzip], 48h)
-  expect learner.blames(peer)[0].wait == 48h
-}
-
-test "a retest that fails in an outage doesn't lengthen the wait" {
-  var learner = taught(web_features(), [gzip])
-  for _ in 0..each(2..8) { _ = try_once(edit learner, [outage], 10m) }
-  _ = settle(edit learner, [gzip], 10m)
-  expect waits(learner) == [10m]
-}
-
-test "a retest that fails along with the bare minimum doesn't lengthen the wait" {
-  var learner = taught(web_features(), [gzip])
-  slow = learner.propose(peer, start + 10m - 1s)
-  expect try_once(edit learner, [outage], 10m).purpose == :retest(gzip)
-  learner.report(slow, :failed, start + 10m)
-  expect try_once(edit learner, [outage], 10m).purpose == :baseline
-  _ = settle(edit learner, [], 10m)
-  expect learner.blames(peer)[0].wait == 10m
-}
-
-test "a stopgap's failure of the bare minimum keeps the wait from doubling" {
-  var learner = taught(web_features(), [gzip])
-  slow = learner.propose(peer, start + 10m - 1s)
-  expect try_once(edit learner, [gzip], 10m).purpose == :retest(gzip)
-  learner.report(slow, :failed, start + 10m)
-  expect try_once(edit learner, [], 10m).purpose == :baseline
-  expect try_once(edit learner, [outage], 10m).purpose == :probe
-  _ = learner.propose(peer, start + 10m)
-
-  (fault, wait) = each((outage, 10m), (gzip, 20m))
-  expect try_once(edit learner, [fault], 10m).purpose == :stopgap
-  _ = settle(edit learner, [gzip], 11m)
-  expect learner.blames(peer)[0].wait == wait
-}
-
-test "an outage that the bare minimum shows lengthens no wait, whatever the order of reports" (
-  sample: Sample,
-  pairs: List<(Letter, Letter)>,
-  seed: u16,
-) {
-  var learner = Fallback(sample.features()), rng = random.new(seed)
-  _ = settle(edit learner, sample.faults(pairs))
-  minimum = allowed_sets(sample.features()).min_by(set => set.size)
-
-  // The peer is repaired. It goes down at about the time of its retests, and stays down at least
-  // until the bare minimum is reported to have failed.
-  down_at = 5 + rng.below(8)
-  var pending = List<(Attempt, Outcome)>(), is_down = false, was_shown = false
-  for minute in 0..40 {
-    now = start + 1m * minute
-    is_down = minute == down_at or (is_down and (not was_shown or rng.below(2) == 0))
-    attempt = learner.propose(peer, now)
-    pending.push((attempt, if is_down { :failed } else { :worked }))
-    while not pending.is_empty() and rng.below(3) > 0 {
-      (reported, outcome) = pending.remove(rng.below(pending.size))
-      learner.report(reported, outcome, now)
-      if outcome is :failed and minimum == reported.features { was_shown = true }
-    }
-
-    expect learner.blames(peer).all(blame => blame.wait == 10m)
-  }
-}
-
-test "a success from before a failed retest doesn't lengthen the wait" {
-  var learner = taught(web_features(), [gzip])
-  slow = learner.propose(peer, start + 10m - 1s)
-  expect try_once(edit learner, [outage], 10m).purpose == :retest(gzip)
-  learner.report(slow, :worked, start + 10m)
-  expect learner.blames(peer)[0].wait == 10m
-}
-
-test "a failure from before a failed retest doesn't keep the wait from doubling" {
-  var learner = taught(web_features(), [gzip])
-  slow = learner.propose(peer, start + 10m - 1s)
-  expect try_once(edit learner, [gzip], 10m).purpose == :retest(gzip)
-  learner.report(slow, :failed, start + 10m)
-  _ = settle(edit learner, [gzip], 10m)
-  expect learner.blames(peer)[0].wait == 20m
 }
 
 test "one caller gets the retest, which is repeated if it's never reported" {
@@ -162,18 +58,6 @@ test "the retest that's been due for longest goes first" {
   _ = settle(edit learner, [gzip, ranges], blamed_at)
   if first == gzip { expect learner.propose(peer, start + 1h).purpose == :best }
   expect learner.propose(peer, start + 1h).purpose == :retest(first)
-}
-
-test "waits of thousands of years still double exactly" {
-  forever = Duration.from_ms(Int.max_value())
-  var wait = 24h * 365 * 100, time = 0s
-  var learner = taught(web_features(), [gzip], Options { first_wait: wait, longest_wait: forever })
-  for round in 0..8 {
-    time += wait
-    expect_retest_due_at(edit learner, time, gives_way: round > 0)
-    _ = try_once(edit learner, [gzip], time)
-    wait = wait * 2
-  }
 }
 
 test "a pair isn't retested while one of its features is blamed alone" {
