@@ -1,12 +1,44 @@
-// A peer takes only a few features at once, and is then repaired in part.
+// A peer that takes only a few features at once has many bad groups. They mustn't pile up, and the
+// limit on them mustn't keep features out after a partial repair.
 
-import fallback { Fallback, Feature, Options }
+import fallback { Fallback, Options }
 import json
 import random
 import /core/samples { avoids, is_best, names, numbered_features, score }
 import /core/snapshot { Snapshot }
-import ./helpers/client { day, each_minute, last_best, peer, start }
+import ./helpers/client { blamed, day, each_minute, last_best, peer, start }
+import ./helpers/features { draw_features }
 import ./helpers/texts { today }
+
+test "groups don't pile up for a lossy peer that takes any three features" {
+  var learner = Fallback(numbered_features(12), Options { longest_wait: 10m })
+  var rng = random.new(1), most_groups = 0
+  for second in 0..20_000 {
+    now = start + 1s * second
+    attempt = learner.propose(peer, now)
+    works = attempt.features.size <= 3 and rng.below(5) > 0
+    learner.report(attempt, if works { :worked } else { :failed }, now)
+    most_groups = max(most_groups, blamed(learner).count(set => set.size > 2))
+  }
+
+  expect most_groups == 12
+}
+
+test "groups don't pile up for a peer that stays as it is, even on a lossy link" (seed: u16) {
+  set_time_limit(120s)
+  var rng = random.new(seed)
+  features = draw_features(edit rng)
+  limit = 1 + rng.below(4)
+  loss_percent = rng.below(11)
+  var learner = Fallback(features, Options { longest_wait: 1h })
+  for hour in 0..48 {
+    _ = each_minute(edit learner, 60 * hour, 60 * (hour + 1), set => {
+      set.size <= limit and rng.below(100) >= loss_percent
+    })
+
+    expect learner.blames(peer).count(blame => blame.features.size > 2) <= features.size
+  }
+}
 
 test "a peer that took two features gets all back but the one that's still broken" {
   (count, value) = each((6, 15), (12, 66))
@@ -50,17 +82,6 @@ test "a learner that an earlier version left at the limit recovers too, over res
   expect score(features, best).0 == 66
 }
 
-// Up to ten features, whose values and prerequisites are drawn.
-fn draw_features(edit rng: random.Rng) -> List<Feature> {
-  var features = numbered_features(5 + rng.below(6))
-  for at, edit feature in features {
-    feature.value = u32(rng.below(20))
-    if at > 0 and rng.below(8) == 0 { feature.prerequisites = ["f{rng.below(at)}"] }
-  }
-
-  features
-}
-
 test "whatever was blamed before, all that works comes back once the rest is blamed" (seed: u16) {
   set_time_limit(120s)
   var rng = random.new(seed)
@@ -77,21 +98,5 @@ test "whatever was blamed before, all that works comes back once the rest is bla
     faults = broken.map(name => names([name]))
     attempts = each_minute(edit learner, repaired_at, repaired_at + day, set => avoids(set, faults))
     expect is_best(features, faults, last_best(attempts))
-  }
-}
-
-test "groups don't pile up for a peer that stays as it is, even on a lossy link" (seed: u16) {
-  set_time_limit(120s)
-  var rng = random.new(seed)
-  features = draw_features(edit rng)
-  limit = 1 + rng.below(4)
-  loss_percent = rng.below(11)
-  var learner = Fallback(features, Options { longest_wait: 1h })
-  for hour in 0..48 {
-    _ = each_minute(edit learner, 60 * hour, 60 * (hour + 1), set => {
-      set.size <= limit and rng.below(100) >= loss_percent
-    })
-
-    expect learner.blames(peer).count(blame => blame.features.size > 2) <= features.size
   }
 }

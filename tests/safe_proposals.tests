@@ -1,11 +1,10 @@
-// A peer may answer in ways that no set of faults explains. The rules still hold, and nothing
-// panics.
+// However a peer answers, each proposal is an allowed set, and only a retest holds a known bad one.
 
 import fallback { Attempt, Fallback, Options }
 import random
 import /core/catalog { Catalog, Names }
 import /core/samples { Sample, is_allowed, numbered_features }
-import ./helpers/client { answer, blamed, peer, settle, start }
+import ./helpers/client { answer, peer, settle, start }
 import ./helpers/features { draw_fault }
 
 test "the rules hold under random answers" (sample: Sample, seed: u16) {
@@ -41,20 +40,6 @@ test "the rules hold under random answers" (sample: Sample, seed: u16) {
   _ = settle(edit learner, [], time)
   for _ in 0..21 { _ = settle(edit learner, [], time + 24h) }
   expect settle(edit learner, [], time + 24h).size == features.size
-}
-
-test "groups don't pile up for a lossy peer that takes any three features" {
-  var learner = Fallback(numbered_features(12), Options { longest_wait: 10m })
-  var rng = random.new(1), most_groups = 0
-  for second in 0..20_000 {
-    now = start + 1s * second
-    attempt = learner.propose(peer, now)
-    works = attempt.features.size <= 3 and rng.below(5) > 0
-    learner.report(attempt, if works { :worked } else { :failed }, now)
-    most_groups = max(most_groups, blamed(learner).count(set => set.size > 2))
-  }
-
-  expect most_groups == 12
 }
 
 data KnownBad { combination: Names, tried_at: MonotonicTime }
