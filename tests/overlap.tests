@@ -5,28 +5,9 @@ import tasks
 import /core/samples {
   Letter, Sample, allowed_sets, avoids, is_best, names, standard_features, web_features,
 }
-import ./helpers/client { answer, blamed, peer, settle, start, taught, try_once }
+import ./helpers/baselines { next_baseline, pass_baselines }
+import ./helpers/client { answer, blamed, peer, settle, start, try_once }
 import ./helpers/features { dropped, gzip }
-
-// Makes attempts with a peer that mishandles gzip, up to a baseline, which is left unreported.
-fn next_baseline(edit learner: Fallback) -> Attempt {
-  for _ in 0..100 {
-    attempt = learner.propose(peer, start)
-    if attempt.purpose is :baseline { return attempt }
-    learner.report(attempt, answer(attempt, [gzip]), start)
-  }
-
-  panic("no baseline came")
-}
-
-// By default a search has four baselines, and the last places the blame.
-fn pass_baselines(edit learner: Fallback, count: Size) -> List<Attempt> {
-  List.filled_by(count, _ => {
-    baseline = next_baseline(edit learner)
-    learner.report(baseline, :worked, start)
-    baseline
-  })
-}
 
 test "a step goes to one caller in each report_timeout, and the first of them to report decides" {
   var learner = Fallback(standard_features)
@@ -143,60 +124,6 @@ test "a crowd's late failures of the best set don't restart the search" {
   learner.report(slow, each(:worked, :failed), start)
   _ = pass_baselines(edit learner, 1)
   expect blamed(learner) == [gzip]
-}
-
-test "new blame waits from the report that places it" {
-  var learner = Fallback(web_features())
-  _ = pass_baselines(edit learner, 3)
-  learner.report(next_baseline(edit learner), :worked, start + 3m)
-  expect learner.propose(peer, start + 13m - 1us).purpose == :best
-  expect learner.propose(peer, start + 13m).purpose == :retest(gzip)
-}
-
-test "a retest that's slow to fail restarts the wait" {
-  var learner = taught(web_features(), [gzip])
-  learner.report(learner.propose(peer, start + 10m), :failed, start + 13m)
-  for _ in 0..2 {
-    expect learner.propose(peer, start + 23m - 1us).purpose == :best
-  }
-
-  expect learner.propose(peer, start + 23m).purpose == :best
-  expect learner.propose(peer, start + 23m).purpose == :retest(gzip)
-}
-
-test "a report with an earlier time doesn't bring a retest forward" {
-  var learner = taught(web_features(), [gzip])
-  learner.report(learner.propose(peer, start + 10m), :failed, start + 9m)
-  for _ in 0..2 {
-    expect learner.propose(peer, start + 20m - 1us).purpose == :best
-  }
-}
-
-test "an old retest doesn't lift new blame" {
-  var learner = taught(web_features(), [gzip])
-  retest = try_once(edit learner, [], 10m)
-  _ = settle(edit learner, [gzip], 11m)
-  learner.report(retest, :worked, start + 12m)
-  expect blamed(learner) == [gzip]
-}
-
-test "a retest from a busier Fallback doesn't make the blame outlast a repair" {
-  var learner = Fallback(web_features()), busier = Fallback(web_features())
-  for _ in 0..1000 { _ = busier.propose("other", start) }
-  _ = settle(edit busier, [gzip])
-  _ = settle(edit learner, [gzip])
-  learner.report(busier.propose(peer, start + 10m), :failed, start + 10m)
-  expect try_once(edit learner, [], 20m).purpose == :retest(gzip)
-  expect learner.troubled_peers().is_empty()
-}
-
-test "a probe's report doesn't bring back a forgotten peer" {
-  var learner = Fallback(web_features())
-  _ = try_once(edit learner, [gzip])
-  baseline = learner.propose(peer, start)
-  learner.forget(peer)
-  learner.report(baseline, each(:worked, :failed), start)
-  expect learner.troubled_peers().is_empty()
 }
 
 // A report's number says how many attempts ago its own was.

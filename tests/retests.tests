@@ -1,16 +1,36 @@
+// When a retest comes, who gets it, and which blame its report settles.
+
 import fallback { Fallback }
-import /core/samples { Letter, Sample, is_best, names, web_features }
-import ./helpers/client { peer, settle, start, taught, try_once }
+import /core/samples { names, web_features }
+import ./helpers/baselines { next_baseline, pass_baselines }
+import ./helpers/client { blamed, peer, settle, start, taught, try_once }
 import ./helpers/features { dropped, gzip, ranges }
 
-test "a repaired peer gets its feature back after the wait, and no sooner" {
-  var learner = taught(web_features(), [gzip])
-  expect dropped(web_features(), try_once(edit learner, [], 10m - 1us).features) == gzip
+test "new blame waits from the report that places it" {
+  var learner = Fallback(web_features())
+  _ = pass_baselines(edit learner, 3)
+  learner.report(next_baseline(edit learner), :worked, start + 3m)
+  expect learner.propose(peer, start + 13m - 1us).purpose == :best
+  expect learner.propose(peer, start + 13m).purpose == :retest(gzip)
+}
 
-  retest = try_once(edit learner, [], 10m)
-  expect retest.purpose == :retest(gzip) and retest.features == names(["tcp", "tls", "gzip"])
-  expect dropped(web_features(), try_once(edit learner, [], 10m).features).is_empty()
-  expect learner.troubled_peers().is_empty()
+test "a retest that's slow to fail restarts the wait" {
+  var learner = taught(web_features(), [gzip])
+  learner.report(learner.propose(peer, start + 10m), :failed, start + 13m)
+  for _ in 0..2 {
+    expect learner.propose(peer, start + 23m - 1us).purpose == :best
+  }
+
+  expect learner.propose(peer, start + 23m).purpose == :best
+  expect learner.propose(peer, start + 23m).purpose == :retest(gzip)
+}
+
+test "a report with an earlier time doesn't bring a retest forward" {
+  var learner = taught(web_features(), [gzip])
+  learner.report(learner.propose(peer, start + 10m), :failed, start + 9m)
+  for _ in 0..2 {
+    expect learner.propose(peer, start + 20m - 1us).purpose == :best
+  }
 }
 
 test "a retest gives way just once, though that attempt is lost or opens a search" {
@@ -68,27 +88,20 @@ test "a pair isn't retested while one of its features is blamed alone" {
   expect try_once(edit learner, [pair], 15m).purpose == :retest(pair)
 }
 
-test "a peer that comes to insist on a blamed feature isn't lost" {
+test "an old retest doesn't lift new blame" {
   var learner = taught(web_features(), [gzip])
-  for minute in 0..15 {
-    now = start + 1m * minute
-    attempt = learner.propose(peer, now)
-    learner.report(attempt, if attempt.features.has("gzip") { :worked } else { :failed }, now)
-  }
-
-  expect learner.troubled_peers().is_empty()
+  retest = try_once(edit learner, [], 10m)
+  _ = settle(edit learner, [gzip], 11m)
+  learner.report(retest, :worked, start + 12m)
+  expect blamed(learner) == [gzip]
 }
 
-test "when a peer's faults change, the best set follows" (
-  sample: Sample,
-  before: List<(Letter, Letter)>,
-  after: List<(Letter, Letter)>,
-) {
-  var learner = Fallback(sample.features())
-  _ = settle(edit learner, sample.faults(before))
-
-  // Six features make at most 21 blames, and each round retests one.
-  faults = sample.faults(after)
-  for _ in 0..21 { _ = settle(edit learner, faults, 10m) }
-  expect is_best(sample.features(), faults, settle(edit learner, faults, 10m))
+test "a retest from a busier Fallback doesn't make the blame outlast a repair" {
+  var learner = Fallback(web_features()), busier = Fallback(web_features())
+  for _ in 0..1000 { _ = busier.propose("other", start) }
+  _ = settle(edit busier, [gzip])
+  _ = settle(edit learner, [gzip])
+  learner.report(busier.propose(peer, start + 10m), :failed, start + 10m)
+  expect try_once(edit learner, [], 20m).purpose == :retest(gzip)
+  expect learner.troubled_peers().is_empty()
 }

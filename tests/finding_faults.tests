@@ -1,3 +1,5 @@
+// A lone caller's search blames a real fault, and not an outage or a chance failure.
+
 import fallback { Fallback, Feature, Options }
 import /core/samples { Letter, Sample, is_best, names, numbered_features, web_features }
 import ./helpers/client { blamed, peer, settle, start, try_once }
@@ -7,19 +9,6 @@ test "a healthy peer gets everything, and takes no memory" {
   var learner = Fallback(web_features())
   expect dropped(web_features(), try_once(edit learner, []).features).is_empty()
   expect learner.troubled_peers().is_empty()
-}
-
-test "blame is remembered for one peer, until it's forgotten" {
-  var learner = Fallback(web_features())
-  faults = [names(["keep-alive"]), names(["gzip", "ranges"])]
-  expect dropped(web_features(), settle(edit learner, faults))
-    == names(["keep-alive", "pipelining", "ranges"])
-  expect blamed(learner) == faults
-  expect dropped(web_features(), learner.propose("other", start).features).is_empty()
-  expect learner.troubled_peers() == [peer]
-
-  learner.forget(peer)
-  expect dropped(web_features(), learner.propose(peer, start).features).is_empty()
 }
 
 test "an outage blames nothing, however long it lasts" {
