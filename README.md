@@ -179,7 +179,7 @@ but a failure of the bare minimum still keeps a wait from doubling. So report ev
 `:probe`, since each that's lost holds up the search, and any retest, for `report_timeout`.
 
 These are means of 20 runs, with the default options and eight features worth 164 in all.
-tests/busy.tests has the cases.
+tests/busy_clients.tests has the cases.
 
 | Attempts | The peer | What the client gets |
 |-|-|-|

@@ -45,14 +45,6 @@ test "the text names no healthy peer" {
   expect not text.contains(each("healthy", "recovered", "forgotten"))
 }
 
-test "a text that's empty, cut short or something else is refused" {
-  other: Text = each("", "hello", `{}`, `[]`, `{"fallback_format":1}`)
-  expect restored(other) fails InvalidSave.damaged(_)
-
-  text = two_blames()
-  for size in 0..text.size { expect restored(text[..size]) fails InvalidSave.damaged(_) }
-}
-
 test "a final newline does no harm" {
   expect restored(two_blames() + each("", "\n", "\r\n")).blames(peer).size == 2
 }

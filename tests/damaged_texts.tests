@@ -1,5 +1,5 @@
-// A saved text has been edited. It's refused, or else the learner keeps its rules, and never
-// panics.
+// A saved text has been damaged or edited. It's refused, or else the learner keeps its rules, and
+// never panics.
 
 import fallback { Fallback, Feature, InvalidSave }
 import json
@@ -9,13 +9,21 @@ import /core/samples { Letter, Sample, is_allowed, names, optional_names }
 import /core/search { Stage }
 import /core/snapshot { SavedPeer, Snapshot }
 import ./helpers/client { peer, start, try_once }
-import ./helpers/texts { boot, format_1, restarted, restored, today }
+import ./helpers/texts { boot, format_1, restarted, restored, today, two_blames }
 
 fn restore_edited(old_part: Str, new_part: Str) -> Fallback {
   text = format_1.utf8_lossy()
   expect text.contains(old_part)
   features = Snapshot.read(format_1).features
   restored(text.replace(old_part, new_part), features)
+}
+
+test "a text that's empty, cut short or something else is refused" {
+  other: Text = each("", "hello", `{}`, `[]`, `{"fallback_format":1}`)
+  expect restored(other) fails InvalidSave.damaged(_)
+
+  text = two_blames()
+  for size in 0..text.size { expect restored(text[..size]) fails InvalidSave.damaged(_) }
 }
 
 test "a text that no learner could have saved is refused" {
