@@ -103,7 +103,7 @@ pub fn Peer.report(
     :best => {
       if outcome is :worked { @clear_lifts_before(attempt) }
 
-      // A set that's no longer the best says nothing more, and nor does one that a search is about.
+      // It says nothing more if the best set has changed, or a search is already looking into it.
       if @search is none and attempt.features == @best {
         @decide_doublings(options, attempt, outcome, attempt_count)
         if outcome is :failed { @open_search(catalog, options, attempt) }

@@ -20,9 +20,8 @@ pub fn Peer.save(self, now: MonotonicTime) -> SavedPeer {
 }
 
 // The first version counted no failures, and only saved `has_failed_retest`, for a pending
-// doubling. That flag still stands for one failure, and `earlier_failures` has the rest. So an old
-// text keeps its one failure, and a new text with no others omits the field, which that version
-// would refuse.
+// doubling. That flag still stands for one failure, and `earlier_failures` has the rest. So a blame
+// in an old text keeps its failure, and one with no others is saved as that version can read it.
 fn Blame.save(self, now: MonotonicTime) -> SavedBlame {
   is_pending = @history.doubling is :pending
   SavedBlame {

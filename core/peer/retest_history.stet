@@ -3,8 +3,8 @@
 part of peer
 
 type RetestHistory {
-  // Attempts up to this number have nothing new to say. At first that's those from before the
-  // blame, and then it's the number of the last retest that failed.
+  // A retest whose number is no higher than this is ignored. It's the number of the last retest
+  // that failed, or until one has, of the last attempt that counted before the blame was placed.
   stale_up_to: Int,
   failure_count: Int = 0,
   doubling: Doubling = :idle,

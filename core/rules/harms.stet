@@ -1,8 +1,8 @@
 // What must never happen to a user, in terms of the list that `blames` returns.
 //
 // Each call's `keeps_rules` gives its changes case by case, much as the code does, so the two could
-// share a mistake. These claims leave the cases out, and would catch it. They should stay as they
-// are when a rule changes.
+// share a mistake. These claims leave the cases out, so they still catch one that does harm. They
+// should stay as they are when a rule changes.
 
 part of peer
 
